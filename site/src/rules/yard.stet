@@ -1,0 +1,139 @@
+// The yard is a row of towers under the sky. It knows how mortars move, but not whose turn it is.
+
+pub const place_count = 8
+pub const mortar_count = 12
+pub const first_sky = 5
+pub const highest_sky = 11
+
+pub table Player | title: Str {
+  clay           | "Clay"
+  ebony          | "Ebony"
+}
+
+pub fn Player.rival(self) -> Player {
+  if self == :clay { :ebony } else { :clay }
+}
+
+// The id lets the picture follow one mortar as it moves.
+pub data Mortar { key id: Int, owner: Player }
+
+// A tower lists its mortars from the ground up.
+pub type Tower = List<Mortar>
+pub type Place = Int where 0 <= it < place_count
+pub type Sky = Int where first_sky <= it <= highest_sky
+
+pub type Yard { pub readonly towers: List<Tower>, pub readonly sky: Sky }
+  claim @towers.size == place_count
+  claim @towers.sum(tower => tower.size) == mortar_count
+  // No tower ever goes through the sky.
+  claim every tower in @towers { tower.size <= @sky }
+
+// Returns none if these towers couldn't stand in a yard.
+pub fn Yard.of(take towers: List<Tower>, sky: Sky) -> Yard? {
+  if towers.size != place_count or towers.any(tower => tower.size > sky) { return none }
+  if towers.sum(tower => tower.size) != mortar_count { return none }
+  Yard { towers, sky }
+}
+
+pub fn Yard.height(self, place: Place) -> Int { @towers[place].size }
+
+pub fn Yard.top(self, place: Place) -> Player? { @towers[place].last()?.owner }
+
+pub fn Yard.scoring_height(self) -> Int { @sky - 1 }
+
+pub fn Yard.is_wedged(self, place: Place) -> Bool { @height(place) == @sky }
+
+// Finds the tower that's next to a place on one side, across any bare ground.
+pub fn Yard.left_of(self, place: Place) -> Place? {
+  claim (result is none) == (every other in 0..place { @height(other) == 0 })
+  claim if result is some(found) { found < place and @are_neighbors(place, found) }
+
+  for other in reverse 0..place {
+    if @height(other) > 0 { return other }
+  }
+
+  none
+}
+
+pub fn Yard.right_of(self, place: Place) -> Place? {
+  claim (result is none) == (every other in place + 1..place_count { @height(other) == 0 })
+  claim if result is some(found) { found > place and @are_neighbors(place, found) }
+
+  for other in place + 1..place_count {
+    if @height(other) > 0 { return other }
+  }
+
+  none
+}
+
+pub spec fn Yard.are_neighbors(self, from: Place, to: Place) -> Bool {
+  is_bare_between = every other in min(from, to) + 1..max(from, to) { @height(other) == 0 }
+  from != to and @height(to) > 0 and is_bare_between
+}
+
+// Moves the top `count` mortars of one tower onto another.
+pub fn Yard.carry(edit self, from: Place, to: Place, count: Int) {
+  require from != to and 0 <= count <= @height(from) and @height(to) + count <= @sky
+
+  // Both what's carried and what's left keep their order, and nothing else changes.
+  spec split = old @height(from) - count
+  claim @towers[from] == (old @towers[from])[..split]
+  claim @towers[to] == old @towers[to] + (old @towers[from])[split..]
+  claim every other in 0..place_count {
+    other == from or other == to or @towers[other] == old @towers[other]
+  }
+
+  claim @sky == old @sky
+
+  kept = @height(from) - count
+  load: Tower = @towers[from][kept..]
+  @towers[from].truncate(kept)
+  @towers[to].append(load)
+}
+
+pub fn Yard.raise_sky(edit self) {
+  require @sky < highest_sky
+  claim @sky == old @sky + 1 and @towers == old @towers
+
+  @sky += 1
+}
+
+// Knocks a tower down. From the bottom up, each of its mortars rolls to the lowest place.
+pub fn Yard.tumble(edit self, place: Place) {
+  claim @sky == old @sky
+
+  // A tumble never builds anything tall, and leaves the other tall towers alone.
+  claim @height(place) <= 2
+  claim every other in 0..place_count {
+    @towers[other] == old @towers[other] or @height(other) <= 2
+  }
+
+  claim every other in 0..place_count {
+    if other != place and old @height(other) >= 2 { @towers[other] == old @towers[other] }
+  }
+
+  fallen = replace(edit @towers[place], [])
+  for mortar in fallen {
+    landing = lowest_place(@towers, place)
+    @towers[landing].push(mortar)
+  }
+}
+
+// A tie goes to the nearest place, and then to the middle, so neither end of the yard is favored.
+fn lowest_place(towers: [Tower], near: Place) -> Place {
+  require towers.size == place_count
+  claim every tower in towers { towers[result].size <= tower.size }
+
+  var best: Place = near
+  for place in 0..place_count {
+    (height, least) = (towers[place].size, towers[best].size)
+    if height < least or (height == least and roll(near, place) < roll(near, best)) { best = place }
+  }
+
+  best
+}
+
+// Says how hard it is to roll from one place to another.
+fn roll(from: Place, to: Place) -> (Int, Int) {
+  ((to - from).abs(), (2 * to - (place_count - 1)).abs())
+}
