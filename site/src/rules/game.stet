@@ -1,0 +1,202 @@
+// The rules of the duel: who may move what, when a tower scores, and who wins.
+import ./yard { Place, Player, Yard, highest_sky, place_count }
+
+pub const points_to_win = 3
+pub const strokes_each = 3
+
+pub type Points = Int where 0 <= it <= points_to_win
+pub type Strokes = Int where 0 <= it <= strokes_each
+pub data Tally { points: Points = 0, strokes: Strokes = strokes_each }
+
+pub data Carry { from: Place, to: Place, count: Int }
+pub type Move = carry(Carry) | bump
+
+pub type Refusal =
+  | game_over
+  | no_strokes
+  | not_on_top
+  | wedged
+  | not_next
+  | too_few
+  | too_many
+  | through_the_sky
+  | wedged_for_good
+
+pub type Game {
+  pub readonly yard: Yard,
+  pub readonly turn: Player,
+  pub readonly clay: Tally,
+  pub readonly ebony: Tally,
+}
+  // Each level that the sky has risen was paid for with one stroke.
+  claim @yard.sky + @clay.strokes + @ebony.strokes == highest_sky
+  claim @clay.points < points_to_win or @ebony.points < points_to_win
+  // No tower is left standing at the scoring height, or wedged under a sky that can't rise.
+  claim every place in 0..place_count { @yard.height(place) != @yard.sky - 1 }
+  claim every place in 0..place_count { @yard.height(place) < highest_sky }
+
+// Returns none if no game could stand like this.
+pub fn Game.of(take yard: Yard, turn: Player, clay: Tally, ebony: Tally) -> Game? {
+  if yard.sky + clay.strokes + ebony.strokes != highest_sky { return none }
+  if clay.points == points_to_win and ebony.points == points_to_win { return none }
+  if yard.towers.any(tower => tower.size == yard.scoring_height()) { return none }
+  if yard.towers.any(tower => tower.size == highest_sky) { return none }
+  Game { yard, turn, clay, ebony }
+}
+
+pub fn Game.tally(self, player: Player) -> Tally {
+  if player == :clay { @clay } else { @ebony }
+}
+
+pub fn Game.winner(self) -> Player? {
+  claim every player: Player { (result == player) == (@tally(player).points == 3) }
+
+  Player.all.first_where(player => @tally(player).points == points_to_win)
+}
+
+// Says why a player couldn't make a move if it were their turn, or none if they could.
+pub fn Game.refusal(self, player: Player, move: Move) -> Refusal? {
+  claim (result is none) == @allows(player, move)
+
+  if @winner() is not none { return :game_over }
+  match move {
+    :bump => if @tally(player).strokes == 0 { :no_strokes } else { none }
+    :carry(carry) => carry_refusal(@yard, player, carry)
+  }
+}
+
+fn carry_refusal(yard: Yard, player: Player, carry: Carry) -> Refusal? {
+  Carry { from, to, count } = carry
+  if yard.top(from) != player { return :not_on_top }
+  if yard.is_wedged(from) { return :wedged }
+  if yard.left_of(from) != to and yard.right_of(from) != to { return :not_next }
+  if count > yard.height(from) { return :too_many }
+  if count < 1 { return :too_few }
+
+  height = yard.height(to) + count
+  if height > yard.sky { return :through_the_sky }
+  if height == highest_sky { return :wedged_for_good }
+  if height <= yard.height(from) { return :too_few }
+  none
+}
+
+// This is the rule as the help gives it, and the code above is proved to agree with it.
+pub spec fn Game.allows(self, player: Player, move: Move) -> Bool {
+  is_open = @clay.points < 3 and @ebony.points < 3
+  is_open and match move {
+    :bump => @tally(player).strokes > 0
+    :carry(Carry { from, to, count }) => {
+      (source, built) = (@yard.towers[from], @yard.towers[to].size + count)
+      can_lift = 1 <= count <= source.size < @yard.sky and source[source.size - 1].owner == player
+      can_rise = @clay.strokes + @ebony.strokes > 0
+      fits = built < @yard.sky or (built == @yard.sky and can_rise)
+      can_lift and @yard.are_neighbors(from, to) and built > source.size and fits
+    }
+  }
+}
+
+// Lists what a player could do if it were their turn.
+pub fn Game.moves(self, player: Player) -> List<Move> {
+  claim every move in result { @allows(player, move) }
+  claim every move: Move {
+    if @allows(player, move) { result.has(move) }
+  }
+
+  var moves = List<Move>()
+  for from in 0..place_count {
+    invariant every move in moves { @allows(player, move) }
+    invariant every carry: Carry {
+      if carry.from < from and @allows(player, :carry(carry)) { moves.has(:carry(carry)) }
+    }
+
+    if @yard.top(from) != player { continue }
+    if @yard.left_of(from) is some(to) { moves.append(@carries(player, from, to)) }
+    if @yard.right_of(from) is some(to) { moves.append(@carries(player, from, to)) }
+  }
+
+  if @refusal(player, :bump) is none { moves.push(:bump) }
+  moves
+}
+
+fn Game.carries(self, player: Player, from: Place, to: Place) -> List<Move> {
+  claim every move in result { @allows(player, move) }
+  claim every carry: Carry {
+    is_here = carry.from == from and carry.to == to
+    if is_here and @allows(player, :carry(carry)) { result.has(:carry(carry)) }
+  }
+
+  var moves = List<Move>()
+  for count in 1..=@yard.height(from) {
+    invariant every carry: Carry {
+      is_done = carry.from == from and carry.to == to and carry.count < count
+      if is_done and @allows(player, :carry(carry)) { moves.has(:carry(carry)) }
+    }
+
+    move = Move.carry(Carry { from, to, count })
+    if @refusal(player, move) is none { moves.push(move) }
+  }
+
+  moves
+}
+
+// Gives the yard as it stands just after a move, before any tower has scored and tumbled.
+pub fn Game.built_by(self, player: Player, move: Move) -> Yard {
+  require @refusal(player, move) is none
+
+  var yard = @yard
+  match move {
+    :carry(carry) => yard.carry(carry.from, carry.to, carry.count)
+    :bump => yard.raise_sky()
+  }
+
+  yard
+}
+
+// Makes a move for the player whose turn it is.
+pub fn Game.play(edit self, move: Move) {
+  spec mover = old @turn
+  spec strokes_spent = if move == :bump { 1 } else { 0 }
+  claim succeeds == (old self).allows(mover, move)
+  claim if fails { identical(self, old self) }
+  claim if succeeds {
+    @yard.sky == old @yard.sky + strokes_spent
+      and @tally(mover).strokes == (old self).tally(mover).strokes - strokes_spent
+      and @tally(mover.rival()).strokes == (old self).tally(mover.rival()).strokes
+  }
+
+  claim @yard.sky >= old @yard.sky
+
+  player = @turn
+  if @refusal(player, move) is some(refusal) { fail refusal }
+  var yard = @built_by(player, move), own = @tally(player), other = @tally(player.rival())
+  if move == :bump { own.strokes -= 1 }
+
+  // One stroke can free towers of both players. The mover's count first, so only one can win.
+  own.points = min(own.points + scoring_places(yard, player).size, points_to_win)
+  if own.points < points_to_win {
+    other.points = min(other.points + scoring_places(yard, player.rival()).size, points_to_win)
+  }
+
+  tumble_scored(edit yard)
+  (clay, ebony) = if player == :clay { (own, other) } else { (other, own) }
+  self = Game { yard, turn: player.rival(), clay, ebony }
+  if @winner() is none and @moves(@turn).is_empty() { @turn = player }
+}
+
+// Lists the towers that a player tops, and that stand exactly one short of the sky.
+pub fn scoring_places(yard: Yard, player: Player) -> List<Place> {
+  var places = List<Place>()
+  for place in 0..place_count {
+    if yard.height(place) == yard.scoring_height() and yard.top(place) == player {
+      places.push(place)
+    }
+  }
+
+  places
+}
+
+fn tumble_scored(edit yard: Yard) {
+  for place in 0..place_count {
+    if yard.height(place) == yard.scoring_height() { yard.tumble(place) }
+  }
+}

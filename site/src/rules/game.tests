@@ -1,0 +1,71 @@
+import ./helpers { carry, game_of }
+import ./notation { write_yard }
+
+fn after(take game: Game, move: Move) -> Game {
+  game.play(move)
+  game
+}
+
+fn points(game: Game) -> (Int, Int) { (game.clay.points, game.ebony.points) }
+
+test "a carry that scores nothing passes the turn" {
+  game = after(game_of("ec e ec e c ce c ce"), carry(1, 4, 5))
+  expect write_yard(game.yard) == "ec e ec e . cec c ce"
+  expect game.turn == :ebony and points(game) == (0, 0)
+}
+
+test "a tower that comes one short of the sky scores, and tumbles" {
+  game = after(game_of("ec . ce e c ce c cee"), carry(2, 0, 2))
+  expect points(game) == (1, 0) and game.turn == :ebony
+  expect write_yard(game.yard) == "e e cc e c ce c cee"
+}
+
+test "a bump moves the scoring height, so the same carry no longer scores" {
+  var game = game_of("ec . ce e c ce c cee", strokes: (3, 2))
+  game.play(carry(2, 0, 2))
+  expect points(game) == (0, 0) and game.yard.height(2) == 4
+}
+
+test "a tower that touches the sky doesn't score, and can't be moved or added to" {
+  game = after(game_of("ec cee c e c ce c e"), carry(2, 0, 1))
+  expect points(game) == (0, 0) and game.yard.is_wedged(1)
+  expect game.refusal(:clay, carry(5, 1, 2)) == :wedged
+  expect game.refusal(:clay, carry(1, 2, 1)) == :through_the_sky
+}
+
+test "a bump scores a wedged tower for whoever tops it" {
+  expect points(after(game_of(". ceeec c e c ce c e"), :bump)) == (1, 0)
+  expect points(after(game_of(". ceece c e c ce c e"), :bump)) == (0, 1)
+  expect points(after(game_of("ceeec ceeec c e . . . ."), :bump)) == (2, 0)
+}
+
+test "if a bump would bring both to three, the one who struck wins" {
+  game = after(game_of("ceece ceeec c e . . . .", points: (2, 2)), :bump)
+  expect game.winner() == :clay and points(game) == (3, 2)
+  expect game.refusal(:ebony, :bump) == :game_over
+}
+
+test "each wrong move is refused for its own reason" {
+  game = game_of("eec e . ec c cee c e")
+  expect game.refusal(:clay, carry(1, 1, 0)) == :not_on_top
+  expect game.refusal(:clay, carry(1, 2, 1)) == :not_on_top
+  expect game.refusal(:clay, carry(1, 3, 2)) == :not_next
+  expect game.refusal(:clay, carry(1, 3, 0)) == :not_next
+  expect game.refusal(:clay, carry(2, 0, 1)) == :too_few
+  expect game.refusal(:clay, carry(0, 4, 5)) == :too_few
+  expect game.refusal(:clay, carry(2, 4, 5)) == :too_many
+  expect game_of("ec e ec e c ce c ce", strokes: (0, 1)).refusal(:clay, :bump) == :no_strokes
+}
+
+test "nothing may be wedged once the last stroke is spent" {
+  yard = "ecececece ec c . . . . ."
+  expect game_of(yard, strokes: (0, 0)).refusal(:clay, carry(2, 1, 0)) == :wedged_for_good
+  expect game_of("ecececec eec c . . . . .", strokes: (0, 1)).refusal(:clay, carry(2, 1, 0)) is none
+}
+
+test "a player with no move is skipped, but one with only a stroke has to use it" {
+  yard = "ec e ec ec ec c ec ."
+  expect after(game_of(yard, strokes: (3, 0)), carry(2, 0, 1)).turn == :clay
+  forced = after(game_of(yard, strokes: (2, 1)), carry(2, 0, 1))
+  expect forced.turn == :ebony and forced.moves(:ebony) == [Move.bump]
+}
