@@ -1,5 +1,6 @@
 // The rules of the duel: who may move what, when a tower scores, and who wins.
-import ./yard { Place, Player, Yard, highest_sky, place_count }
+// What follows from them is proved in laws.stet.
+import ./yard { Place, Player, Yard, has_same_mortars, highest_sky, place_count }
 
 pub const points_to_win = 3
 pub const strokes_each = 3
@@ -152,39 +153,31 @@ pub fn Game.built_by(self, player: Player, move: Move) -> Yard {
   yard
 }
 
-// Makes a move for the player whose turn it is.
-pub fn Game.play(edit self, move: Move) {
-  spec mover = old @turn
-  spec strokes_spent = if move == :bump { 1 } else { 0 }
-  claim succeeds == (old self).allows(mover, move)
-  claim if fails { identical(self, old self) }
-  claim if succeeds {
-    @yard.sky == old @yard.sky + strokes_spent
-      and @tally(mover).strokes == (old self).tally(mover).strokes - strokes_spent
-      and @tally(mover.rival()).strokes == (old self).tally(mover.rival()).strokes
-  }
+// Makes a move for the player whose turn it is. This is the only way that a game changes.
+pub fn Game.after(self, move: Move) -> Game {
+  require @refusal(@turn, move) is none
 
-  claim @yard.sky >= old @yard.sky
-
-  player = @turn
-  if @refusal(player, move) is some(refusal) { fail refusal }
-  var yard = @built_by(player, move), own = @tally(player), other = @tally(player.rival())
+  rival = @turn.rival()
+  var yard = @built_by(@turn, move), own = @tally(@turn), other = @tally(rival)
   if move == :bump { own.strokes -= 1 }
 
   // One stroke can free towers of both players. The mover's count first, so only one can win.
-  own.points = min(own.points + scoring_places(yard, player).size, points_to_win)
+  own.points = min(own.points + scoring_places(yard, @turn).size, points_to_win)
   if own.points < points_to_win {
-    other.points = min(other.points + scoring_places(yard, player.rival()).size, points_to_win)
+    other.points = min(other.points + scoring_places(yard, rival).size, points_to_win)
   }
 
   tumble_scored(edit yard)
-  (clay, ebony) = if player == :clay { (own, other) } else { (other, own) }
-  self = Game { yard, turn: player.rival(), clay, ebony }
-  if @winner() is none and @moves(@turn).is_empty() { @turn = player }
+  (clay, ebony) = if @turn == :clay { (own, other) } else { (other, own) }
+  var next = Game { yard, turn: rival, clay, ebony }
+  if next.winner() is none and next.moves(rival).is_empty() { next.turn = @turn }
+  next
 }
 
 // Lists the towers that a player tops, and that stand exactly one short of the sky.
 pub fn scoring_places(yard: Yard, player: Player) -> List<Place> {
+  claim result.size == towers_scored(yard, player)
+
   var places = List<Place>()
   for place in 0..place_count {
     if yard.height(place) == yard.scoring_height() and yard.top(place) == player {
@@ -195,8 +188,23 @@ pub fn scoring_places(yard: Yard, player: Player) -> List<Place> {
   places
 }
 
+pub spec fn towers_scored(yard: Yard, player: Player) -> Int {
+  yard.towers.count(tower => tower.size == yard.sky - 1 and tower[tower.size - 1].owner == player)
+}
+
 fn tumble_scored(edit yard: Yard) {
+  claim yard.sky == old yard.sky
+  claim every place in 0..place_count { yard.height(place) != yard.sky - 1 }
+  claim every place in 0..place_count {
+    yard.height(place) <= 2 or yard.towers[place] == old yard.towers[place]
+  }
+
+  claim (old yard).towers.any(tower => tower.size == yard.sky - 1) or yard.towers == old yard.towers
+  claim has_same_mortars(yard.towers, old yard.towers)
+
   for place in 0..place_count {
+    invariant has_same_mortars(yard.towers, old yard.towers)
+
     if yard.height(place) == yard.scoring_height() { yard.tumble(place) }
   }
 }

@@ -1,46 +1,40 @@
 import ./helpers { carry, game_of }
 import ./notation { write_yard }
 
-fn after(take game: Game, move: Move) -> Game {
-  game.play(move)
-  game
-}
-
 fn points(game: Game) -> (Int, Int) { (game.clay.points, game.ebony.points) }
 
 test "a carry that scores nothing passes the turn" {
-  game = after(game_of("ec e ec e c ce c ce"), carry(1, 4, 5))
+  game = game_of("ec e ec e c ce c ce").after(carry(1, 4, 5))
   expect write_yard(game.yard) == "ec e ec e . cec c ce"
   expect game.turn == :ebony and points(game) == (0, 0)
 }
 
 test "a tower that comes one short of the sky scores, and tumbles" {
-  game = after(game_of("ec . ce e c ce c cee"), carry(2, 0, 2))
+  game = game_of("ec . ce e c ce c cee").after(carry(2, 0, 2))
   expect points(game) == (1, 0) and game.turn == :ebony
   expect write_yard(game.yard) == "e e cc e c ce c cee"
 }
 
 test "a bump moves the scoring height, so the same carry no longer scores" {
-  var game = game_of("ec . ce e c ce c cee", strokes: (3, 2))
-  game.play(carry(2, 0, 2))
+  game = game_of("ec . ce e c ce c cee", strokes: (3, 2)).after(carry(2, 0, 2))
   expect points(game) == (0, 0) and game.yard.height(2) == 4
 }
 
 test "a tower that touches the sky doesn't score, and can't be moved or added to" {
-  game = after(game_of("ec cee c e c ce c e"), carry(2, 0, 1))
+  game = game_of("ec cee c e c ce c e").after(carry(2, 0, 1))
   expect points(game) == (0, 0) and game.yard.is_wedged(1)
   expect game.refusal(:clay, carry(5, 1, 2)) == :wedged
   expect game.refusal(:clay, carry(1, 2, 1)) == :through_the_sky
 }
 
 test "a bump scores a wedged tower for whoever tops it" {
-  expect points(after(game_of(". ceeec c e c ce c e"), :bump)) == (1, 0)
-  expect points(after(game_of(". ceece c e c ce c e"), :bump)) == (0, 1)
-  expect points(after(game_of("ceeec ceeec c e . . . ."), :bump)) == (2, 0)
+  expect points(game_of(". ceeec c e c ce c e").after(:bump)) == (1, 0)
+  expect points(game_of(". ceece c e c ce c e").after(:bump)) == (0, 1)
+  expect points(game_of("ceeec ceeec c e . . . .").after(:bump)) == (2, 0)
 }
 
 test "if a bump would bring both to three, the one who struck wins" {
-  game = after(game_of("ceece ceeec c e . . . .", points: (2, 2)), :bump)
+  game = game_of("ceece ceeec c e . . . .", points: (2, 2)).after(:bump)
   expect game.winner() == :clay and points(game) == (3, 2)
   expect game.refusal(:ebony, :bump) == :game_over
 }
@@ -65,7 +59,7 @@ test "nothing may be wedged once the last stroke is spent" {
 
 test "a player with no move is skipped, but one with only a stroke has to use it" {
   yard = "ec e ec ec ec c ec ."
-  expect after(game_of(yard, strokes: (3, 0)), carry(2, 0, 1)).turn == :clay
-  forced = after(game_of(yard, strokes: (2, 1)), carry(2, 0, 1))
+  expect game_of(yard, strokes: (3, 0)).after(carry(2, 0, 1)).turn == :clay
+  forced = game_of(yard, strokes: (2, 1)).after(carry(2, 0, 1))
   expect forced.turn == :ebony and forced.moves(:ebony) == [Move.bump]
 }

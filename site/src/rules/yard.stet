@@ -71,6 +71,14 @@ pub spec fn Yard.are_neighbors(self, from: Place, to: Place) -> Bool {
   from != to and @height(to) > 0 and is_bare_between
 }
 
+pub spec fn has_same_mortars(towers: [Tower], others: [Tower]) -> Bool {
+  every mortar: Mortar { copies(towers, mortar) == copies(others, mortar) }
+}
+
+spec fn copies(towers: [Tower], mortar: Mortar) -> Int {
+  towers.sum(tower => tower.count(other => other == mortar))
+}
+
 // Moves the top `count` mortars of one tower onto another.
 pub fn Yard.carry(edit self, from: Place, to: Place, count: Int) {
   require from != to and 0 <= count <= @height(from) and @height(to) + count <= @sky
@@ -84,6 +92,7 @@ pub fn Yard.carry(edit self, from: Place, to: Place, count: Int) {
   }
 
   claim @sky == old @sky
+  claim has_same_mortars(@towers, old @towers)
 
   kept = @height(from) - count
   load: Tower = @towers[from][kept..]
@@ -101,6 +110,7 @@ pub fn Yard.raise_sky(edit self) {
 // Knocks a tower down. From the bottom up, each of its mortars rolls to the lowest place.
 pub fn Yard.tumble(edit self, place: Place) {
   claim @sky == old @sky
+  claim has_same_mortars(@towers, old @towers)
 
   // A tumble never builds anything tall, and leaves the other tall towers alone.
   claim @height(place) <= 2
@@ -113,7 +123,12 @@ pub fn Yard.tumble(edit self, place: Place) {
   }
 
   fallen = replace(edit @towers[place], [])
-  for mortar in fallen {
+  for index, mortar in fallen {
+    invariant every other: Mortar {
+      copies(@towers, other) + fallen[index..].count(it => it == other)
+        == copies(old @towers, other)
+    }
+
     landing = lowest_place(@towers, place)
     @towers[landing].push(mortar)
   }

@@ -1,0 +1,135 @@
+// The laws that hold for every move of every game. They're proved, and none of this is ever run.
+import ./game { Carry, Game, Move, towers_scored }
+import ./yard { Place, Player, Yard, has_same_mortars }
+
+pub proof fn the_sky_rises_one_level_for_each_stroke(game: Game, move: Move) {
+  require game.allows(game.turn, move)
+
+  spec next = game.after(move)
+  spec spent = if move == :bump { 1 } else { 0 }
+  claim next.yard.sky == game.yard.sky + spent
+  claim next.tally(game.turn).strokes == game.tally(game.turn).strokes - spent
+  claim next.tally(game.turn.rival()).strokes == game.tally(game.turn.rival()).strokes
+}
+
+pub proof fn a_carry_keeps_the_mortars_in_order(game: Game, carry: Carry) {
+  require game.allows(game.turn, :carry(carry))
+
+  spec before = game.yard.towers
+  spec built = game.built_by(game.turn, :carry(carry)).towers
+  spec split = before[carry.from].size - carry.count
+  claim built[carry.from] == before[carry.from][..split]
+  claim built[carry.to] == before[carry.to] + before[carry.from][split..]
+  claim every place: Place {
+    place == carry.from or place == carry.to or built[place] == before[place]
+  }
+}
+
+pub proof fn a_bump_moves_no_mortar(game: Game) {
+  require game.allows(game.turn, :bump)
+  claim game.built_by(game.turn, :bump).towers == game.yard.towers
+}
+
+pub proof fn nothing_tumbles_unless_a_tower_is_one_short(game: Game, move: Move) {
+  require game.allows(game.turn, move)
+
+  spec built = game.built_by(game.turn, move)
+
+  require every tower in built.towers { tower.size != built.sky - 1 }
+
+  claim game.after(move).yard.towers == built.towers
+}
+
+pub proof fn no_mortar_is_lost_or_doubled(game: Game, move: Move) {
+  require game.allows(game.turn, move)
+  claim has_same_mortars(game.after(move).yard.towers, game.yard.towers)
+}
+
+// The one exception is a rival's tower that's freed by the stroke that wins the game.
+pub proof fn each_tower_one_short_scores_for_its_top(game: Game, move: Move, player: Player) {
+  require game.allows(game.turn, move)
+
+  spec next = game.after(move)
+  spec had = game.tally(player).points
+  spec due = min(had + towers_scored(game.built_by(game.turn, move), player), 3)
+  spec is_too_late = player != game.turn and next.winner() == game.turn
+  claim next.tally(player).points == if is_too_late { had } else { due }
+}
+
+pub proof fn a_carry_never_scores_for_the_rival(game: Game, carry: Carry) {
+  require game.allows(game.turn, :carry(carry))
+
+  spec rival = game.turn.rival()
+  claim game.after(:carry(carry)).tally(rival) == game.tally(rival)
+}
+
+pub proof fn nobody_who_can_move_is_skipped(game: Game, move: Move, reply: Move) {
+  require game.allows(game.turn, move)
+
+  spec next = game.after(move)
+  claim if next.allows(game.turn.rival(), reply) { next.turn == game.turn.rival() }
+}
+
+pub proof fn whoever_is_next_can_move(game: Game, move: Move) {
+  require game.allows(game.turn, move)
+
+  spec next = game.after(move)
+  claim next.winner() is not none or any reply: Move { next.allows(next.turn, reply) }
+
+  if next.winner() is none { someone_can_move(next) }
+}
+
+// A move scores, or spends a stroke, or gathers the mortars into taller towers. There are only so
+// many points and strokes, and twelve mortars can be gathered only so far, so every game ends.
+pub proof fn every_move_uses_something_up(game: Game, move: Move) {
+  require game.allows(game.turn, move)
+
+  spec next = game.after(move)
+  spec scored = next.clay.points + next.ebony.points - game.clay.points - game.ebony.points
+  spec has_risen = next.yard.sky > game.yard.sky
+  claim scored >= 0
+  claim scored > 0 or has_risen or gathering(next.yard) > gathering(game.yard)
+
+  if move is :carry(carry) { a_carry_gathers(game, carry) }
+  each_tower_one_short_scores_for_its_top(game, move, :clay)
+  each_tower_one_short_scores_for_its_top(game, move, :ebony)
+  built = game.built_by(game.turn, move)
+  if move != :bump and scored == 0 {
+    prove towers_scored(built, :clay) == 0 and towers_scored(built, :ebony) == 0
+    nothing_tumbles_unless_a_tower_is_one_short(game, move)
+  }
+}
+
+proof fn a_carry_gathers(game: Game, carry: Carry) {
+  require game.allows(game.turn, :carry(carry))
+  claim gathering(game.built_by(game.turn, :carry(carry))) > gathering(game.yard)
+}
+
+spec fn gathering(yard: Yard) -> Int { yard.towers.sum(tower => tower.size * tower.size) }
+
+proof fn someone_can_move(game: Game) {
+  require game.winner() is none
+  claim any player: Player {
+    any move: Move { game.allows(player, move) }
+  }
+
+  if game.clay.strokes > 0 {
+    prove game.allows(:clay, :bump)
+  } else if game.ebony.strokes > 0 {
+    prove game.allows(:ebony, :bump)
+  } else {
+    // With no strokes left, no tower is wedged or holds all the mortars. So there are two
+    // neighbors, and the top of the shorter one can go onto the taller one.
+    yard = game.yard
+    first: Place = if yard.height(0) > 0 { 0 } else { yard.right_of(0) else 0 }
+    second: Place = yard.right_of(first) else 0
+    prove yard.are_neighbors(first, second) and yard.are_neighbors(second, first)
+    (from, to) = if yard.height(first) <= yard.height(second) {
+      (first, second)
+    } else {
+      (second, first)
+    }
+
+    prove game.allows(yard.top(from) else :clay, :carry(Carry { from, to, count: 1 }))
+  }
+}
