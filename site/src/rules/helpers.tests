@@ -1,5 +1,6 @@
 import ./game { Carry, Game, Move, Points, Strokes, Tally }
 import ./notation { read_yard }
+import ./openings { Opening, new_game }
 import ./yard { Place, highest_sky }
 
 // Sets up a game with Clay to move. Each pair has Clay's number first, and the strokes that are
@@ -16,3 +17,15 @@ pub fn game_of(
 }
 
 pub fn carry(count: Int, from: Place, to: Place) -> Move { :carry(Carry { from, to, count }) }
+
+// Plays on from an opening, with each pick choosing one of the moves, until someone wins.
+pub fn game_after_picks(opening: Opening, picks: [u8]) -> Game {
+  var game = new_game(opening, :clay)
+  for pick in picks {
+    if game.winner() is not none { break }
+    moves = game.moves(game.turn)
+    game = game.after(moves[Int(pick) % moves.size])
+  }
+
+  game
+}

@@ -1,0 +1,31 @@
+// The yards that a game can start from. Each is its own mirror image with the colors swapped.
+import ./game { Game, Tally }
+import ./notation { read_yard }
+import ./yard { Player, first_sky }
+
+const yards: List<Text> = [
+  "ec e ec e c ce c ce",
+  "ec e ce c e ec c ce",
+  "ce c ec e c ce e ec",
+  "ce e ec c e ce c ec",
+  "ec c ce e c ec e ce",
+  "ce c ce c e ec e ec",
+]
+
+pub const opening_count = 6
+pub type Opening = Int where 0 <= it < opening_count
+
+pub fn new_game(opening: Opening, starter: Player) -> Game {
+  yard = read_yard(yards[opening], first_sky) else panic("an opening isn't a yard")
+  Game.of(yard, starter, Tally {}, Tally {}) else panic("an opening isn't a game")
+}
+
+test "each opening is the same for both players, and gives neither a point at once" (
+  opening: Opening,
+  starter: Player,
+) {
+  game = new_game(opening, starter)
+  owners = game.yard.towers.map(tower => tower.map(mortar => mortar.owner))
+  expect owners.reversed() == owners.map(tower => tower.map(owner => owner.rival()))
+  expect game.moves(starter).all(move => game.after(move).tally(starter).points == 0)
+}

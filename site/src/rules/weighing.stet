@@ -1,0 +1,101 @@
+// Weighs building against bumping, for the opponent's moves and for the player's hints.
+import ./game { Carry, Game, Move }
+import ./yard { Player, Tower }
+
+// A position's worth is measured in hundredths of a point.
+pub const point_worth = 100
+pub const win_worth = 1000
+const stroke_worth = 20
+const beyond_any_worth = 10_000
+
+// This is the number of moves that are looked at, counting both players'.
+pub type Foresight = Int where 1 <= it <= 8
+
+pub data Choice { move: Move, worth: Int }
+
+// Each side of the scale has the best move of its kind, or none if there's no such move.
+pub data Weighing { build: Choice?, bump: Choice? }
+
+// The heavier side wins. If they're level it builds, since the stroke can still be used later.
+pub fn Weighing.best(self) -> Choice? {
+  claim result == @build or result == @bump
+  claim if @build is some(build) { result is some(best) and best.worth >= build.worth }
+  claim if @bump is some(bump) { result is some(best) and best.worth >= bump.worth }
+
+  build = @build else return @bump
+  bump = @bump else return build
+  if bump.worth > build.worth { bump } else { build }
+}
+
+// Weighs the moves of the player whose turn it is. `luck` picks among builds of equal worth.
+pub fn weigh(game: Game, foresight: Foresight, luck: Size) -> Weighing {
+  claim if result.build is some(build) {
+    build.move != :bump and game.allows(game.turn, build.move)
+  }
+
+  claim (result.build is none) == (every carry: Carry { not game.allows(game.turn, :carry(carry)) })
+  claim result.bump?.move == if game.allows(game.turn, :bump) { some(Move.bump) } else { none }
+
+  var builds = List<Choice>(), bump: Choice? = none
+  moves = game.moves(game.turn)
+  for index, move in moves {
+    invariant every build in builds { build.move != :bump and game.allows(game.turn, build.move) }
+    invariant builds.is_empty() == (every done in moves[..index] { done == :bump })
+    invariant bump?.move == if moves[..index].has(:bump) { some(Move.bump) } else { none }
+
+    next = game.after(move)
+    worth = worth_ahead(next, game.turn, foresight - 1, -beyond_any_worth, beyond_any_worth)
+    choice = Choice { move, worth }
+    if move == :bump { bump = choice } else { builds.push(choice) }
+  }
+
+  Weighing { build: heaviest(builds, luck), bump }
+}
+
+fn heaviest(choices: [Choice], luck: Size) -> Choice? {
+  claim (result is none) == choices.is_empty()
+  claim if result is some(best) {
+    choices.has(best) and every other in choices { other.worth <= best.worth }
+  }
+
+  most = (try choices.max_by(choice => choice.worth)).worth
+  equals = choices.filter(choice => choice.worth == most)
+  equals[luck % equals.size]
+}
+
+// Gives what a game is worth to a player if both play their best for `depth` more moves, strokes
+// included. This is minimax with alpha-beta pruning, so it's exact only between `low` and `high`.
+fn worth_ahead(game: Game, player: Player, depth: Int, low: Int, high: Int) -> Int {
+  if game.winner() is some(winner) {
+    // Adding the depth that's left makes it hurry to win, and put off losing.
+    return if winner == player { win_worth + depth } else { -win_worth - depth }
+  }
+
+  if depth <= 0 {
+    return standing(game, player) - standing(game, player.rival())
+  }
+
+  var floor = low, ceiling = high
+  for move in game.moves(game.turn) {
+    worth = worth_ahead(game.after(move), player, depth - 1, floor, ceiling)
+    if game.turn == player { floor = max(floor, worth) } else { ceiling = min(ceiling, worth) }
+    if floor >= ceiling { break }
+  }
+
+  if game.turn == player { floor } else { ceiling }
+}
+
+// Adds up a player's points, the strokes they have left and the towers they top.
+fn standing(game: Game, player: Player) -> Int {
+  tally = game.tally(player)
+  towers = game.yard.towers.sum(tower => tower_worth(game, player, tower))
+  tally.points * point_worth + tally.strokes * stroke_worth + towers
+}
+
+// A wedged tower is most of a point to a player who has a stroke to free it with. It's worth far
+// less if they have to wait for the rival to strike.
+fn tower_worth(game: Game, player: Player, tower: Tower) -> Int {
+  if tower.last()?.owner != player { return 0 }
+  if tower.size < game.yard.sky { return 4 + 2 * tower.size }
+  if game.tally(player).strokes > 0 { 65 } else { 15 }
+}

@@ -1,0 +1,71 @@
+import ./helpers { carry, game_after_picks, game_of }
+import ./openings { Opening, new_game, opening_count }
+
+fn choose(game: Game, foresight: Foresight, luck: Size = 0) -> Move {
+  weigh(game, foresight, luck).best()?.move else panic("there's no move")
+}
+
+// This is minimax with no pruning.
+fn plain_worth(game: Game, player: Player, depth: Int) -> Int {
+  if game.winner() == player { return 1000 + depth }
+  if game.winner() == player.rival() { return -1000 - depth }
+  if depth == 0 {
+    return standing(game, player) - standing(game, player.rival())
+  }
+
+  worths = game.moves(game.turn).map(move => plain_worth(game.after(move), player, depth - 1))
+  (if game.turn == player { worths.max() } else { worths.min() }) else panic("there's no move")
+}
+
+test "pruning changes neither side of the scale" (opening: Opening, picks: List<u8>) {
+  game = game_after_picks(opening, picks)
+  weighing = weigh(game, 3, 0)
+  (bumps, builds) = (
+    game.moves(game.turn).filter(move => move == :bump),
+    game.moves(game.turn).filter(move => move != :bump),
+  )
+  expect weighing.build?.worth
+    == builds.map(move => plain_worth(game.after(move), game.turn, 2)).max()
+  expect weighing.bump?.worth
+    == bumps.map(move => plain_worth(game.after(move), game.turn, 2)).max()
+}
+
+test "a standing counts points, strokes and the towers that are topped" {
+  game = game_of(". ceeec c e c ce c e", points: (1, 2))
+  expect standing(game, :clay) == 100 + 60 + 65 + 3 * 6
+  expect standing(game, :ebony) == 200 + 60 + 6 + 8 + 6
+}
+
+test "it takes a winning point" {
+  game = game_of("ec . ce e c ce c cee", points: (2, 2))
+  expect game.after(choose(game, each(2, 4, 8))).winner() == :clay
+}
+
+test "it bumps when only that spoils the rival's winning point" {
+  game = game_of("ce ce e c c ec c ce", points: (0, 2))
+  expect choose(game, 2) == :bump
+}
+
+test "under the same sky, who holds the strokes changes the height that it builds to" {
+  yard = "cec e ec e . cc eec ."
+  (holding, lacking) = (game_of(yard, strokes: (3, 0)), game_of(yard, strokes: (0, 3)))
+  expect holding.yard == lacking.yard
+  expect choose(holding, 4) == carry(3, 0, 1)
+  expect choose(lacking, 4) == carry(2, 2, 3)
+}
+
+test "seeing further wins most games" {
+  var wins = 0
+  for opening in 0..opening_count {
+    for starter in Player.all {
+      var game = new_game(opening, starter)
+      while game.winner() is none {
+        game = game.after(choose(game, if game.turn == :clay { 4 } else { 2 }))
+      }
+
+      if game.winner() == :clay { wins += 1 }
+    }
+  }
+
+  expect wins >= 9
+}
