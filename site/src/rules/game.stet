@@ -144,7 +144,7 @@ fn Game.carries(self, player: Player, from: Place, to: Place) -> List<Move> {
 pub fn Game.built_by(self, player: Player, move: Move) -> Yard {
   require @refusal(player, move) is none
 
-  var yard = @yard
+  var yard = copy @yard
   match move {
     :carry(carry) => yard.carry(carry.from, carry.to, carry.count)
     :bump => yard.raise_sky()
