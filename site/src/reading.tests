@@ -1,0 +1,33 @@
+// Helpers for page tests, which read the yard back from where its shapes are drawn.
+import test_tabs { BrowserTab, css }
+
+// Gives the last number in an element's style, as in "translate: 0 558px".
+pub fn shift(tab: BrowserTab, selector: Str) -> Int {
+  style = tab.attribute(css(selector), "style") else panic("{selector} has no style")
+  number = style.replace("px", "").replace(";", "").words().list().last()?.to_int()
+  number else panic("can't read {style}")
+}
+
+// Writes the drawn yard in the notation of rules/notation.stet.
+pub fn drawn_yard(tab: BrowserTab) -> Text {
+  var towers = List.filled(8, List<(Int, Text)>())
+  for nth in 1..=tab.count(css(".mortar")) {
+    mortar = ".mortar:nth-child({nth})"
+    place = (shift(tab, mortar) - 143) / 82
+    level = (604 - shift(tab, "{mortar} .rise")) / 46
+    towers[place].push((level, if tab.count(css("{mortar} .clay")) == 1 { "c" } else { "e" }))
+  }
+
+  towers.map(write_tower).join(" ")
+}
+
+fn write_tower(mortars: List<(Int, Text)>) -> Text {
+  if mortars.is_empty() { return "." }
+  sorted = mortars.sorted()
+  for level, mortar in sorted { expect mortar.0 == level }
+  sorted.map(mortar => mortar.1).join("")
+}
+
+pub fn drawn_sky(tab: BrowserTab) -> Int { (604 - shift(tab, ".sky")) / 46 }
+
+pub fn drawn_scoring_line(tab: BrowserTab) -> Int { (604 - shift(tab, ".scoring-line")) / 46 }
