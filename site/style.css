@@ -20,5 +20,13 @@
 body { margin: 0; background: var(--night); }
 
 .page { display: grid; height: 100dvh; }
-.stage { display: grid; min-height: 0; overflow: hidden; }
-.picture { min-height: 0; }
+
+/* The scoreboard hangs in front of the top of the picture, where there's always sky. */
+.stage { display: grid; grid-template: minmax(0, 1fr) auto / minmax(0, 1fr); min-height: 0; overflow: hidden; }
+.stage > * { position: relative; }
+.scoreboard { grid-area: 1 / 1; align-self: start; z-index: 1; }
+.picture { grid-area: 1 / 1; padding-top: 16px; }
+
+@media (prefers-reduced-motion: reduce) {
+  *, ::before, ::after { animation: none !important; transition: none !important; }
+}

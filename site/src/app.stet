@@ -1,12 +1,14 @@
-import ./rules/duel { Duel, Setup }
+import ./controls { Controls }
 import ./scene/scene { Scene }
-
-var duel = Duel(Setup {})
+import ./scoreboard { Scoreboard }
 
 view Page() {
   <main class="light page">
+    <h1 class="sr-only">"The Sky Moves Up"</h1>
     <div class="stage">
-      <div class="picture"><Scene yard={@duel.game.yard}/></div>
+      <Scoreboard/>
+      <div class="picture"><Scene/></div>
+      <Controls/>
     </div>
   </main>
 }

@@ -1,5 +1,24 @@
-// Helpers for page tests, which read the yard back from where its shapes are drawn.
-import test_tabs { BrowserTab, css }
+// Helpers for page tests, which set up a duel and read the yard back from where its shapes are
+// drawn.
+import json
+import test_tabs { BrowserTab, css, open_blank_tab }
+import ./rules/duel { Opponent, Setup }
+import ./rules/game { Move }
+import ./saved { SavedDuel }
+
+// Opens the page on a duel that began from "ec e ec e c ce c ce", with Clay moving first.
+pub fn open_duel(opponent: Opponent, moves: List<Move> = []) -> BrowserTab {
+  tab = open_blank_tab()
+  tab.store(:local, "duel", json.encode(SavedDuel { setup: Setup { opponent }, moves }))
+  tab.visit("/")
+  tab
+}
+
+// Gives the stars and the pestles that are lit on a player's card.
+pub fn drawn_tally(tab: BrowserTab, player: Str) -> (Int, Int) {
+  card = ".player.{player}"
+  (tab.count(css("{card} .won")), tab.count(css("{card} .strokes path:not(.spent)")))
+}
 
 // Gives the last number in an element's style, as in "translate: 0 558px".
 pub fn shift(tab: BrowserTab, selector: Str) -> Int {

@@ -1,8 +1,9 @@
 // A duel is a game together with who is playing it and how it got here.
-import ./game { Game, Move }
+import json { Json }
+import ./game { Game, Move, scoring_places }
 import ./openings { Opening, new_game }
 import ./weighing { Foresight }
-import ./yard { Player }
+import ./yard { Place, Player, Yard }
 
 // The opponent always plays Ebony. One with no foresight is a second person at the same screen.
 pub table Opponent | title: Str | foresight: Foresight? | about: Str {
@@ -13,8 +14,19 @@ pub table Opponent | title: Str | foresight: Foresight? | about: Str {
 }
 
 pub data Setup { opponent: Opponent = :kofi, opening: Opening = 0, starter: Player = :clay }
+pub Setup is Json
+pub Opponent is Json
 
 pub data Turn { before: Game, move: Move }
+
+pub fn Turn.player(self) -> Player { @before.turn }
+
+pub fn Turn.built(self) -> Yard { @before.built_by(@player(), @move) }
+
+pub fn Turn.scoring_places(self) -> List<Place> {
+  yard = @built()
+  Player.all.flat_map(player => scoring_places(yard, player)).sorted()
+}
 
 pub type Duel { pub readonly setup: Setup, pub readonly turns: List<Turn>, pub readonly game: Game }
 
@@ -50,7 +62,7 @@ pub fn Duel.play(edit self, move: Move) -> Bool {
 
 // Finds the last turn that a person took, unless the sky has risen since it began.
 pub fn Duel.turn_to_take_back(self) -> Size? {
-  index = try @turns.find_last_where(turn => @is_person(turn.before.turn))
+  index = try @turns.find_last_where(turn => @is_person(turn.player()))
   if @turns[index].before.yard.sky == @game.yard.sky { index } else { none }
 }
 

@@ -1,5 +1,6 @@
 // The rules of the duel: who may move what, when a tower scores, and who wins.
 // What follows from them is proved in laws.stet.
+import json { Json }
 import ./yard { Place, Player, Yard, has_same_mortars, highest_sky, place_count }
 
 pub const points_to_win = 3
@@ -11,6 +12,8 @@ pub data Tally { points: Points = 0, strokes: Strokes = strokes_each }
 
 pub data Carry { from: Place, to: Place, count: Int }
 pub type Move = carry(Carry) | bump
+pub Carry is Json
+pub Move is Json
 
 pub type Refusal =
   | game_over

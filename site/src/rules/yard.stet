@@ -1,4 +1,5 @@
 // The yard is a row of towers under the sky. It knows how mortars move, but not whose turn it is.
+import json { Json }
 
 pub const place_count = 8
 pub const mortar_count = 12
@@ -9,6 +10,8 @@ pub table Player | title: Str {
   clay           | "Clay"
   ebony          | "Ebony"
 }
+
+pub Player is Json
 
 pub fn Player.rival(self) -> Player {
   if self == :clay { :ebony } else { :clay }

@@ -1,12 +1,22 @@
 // Puts the whole picture together.
-import ../rules/yard { Yard, place_count }
+import ../rules/yard { Player, place_count }
+import ../session
 import ../words { letter }
 import ./geometry { ground, middle_of, spots, top_of }
 import ./mortar { MortarShape }
+import ./pounder { Pounder }
 import ./sky { ScoringLine, SkyCloth }
 import ./village { Village }
 
-pub view Scene(yard: Yard) {
+live striker: Player? = match session.showing {
+  some(showing) if showing.beat == :winding_up and showing.turn.move == :bump =>
+    showing.turn.player()
+  else => none
+}
+
+pub view Scene() {
+  yard = session.shown_yard
+
   <svg
     class="scene"
     viewBox="0 0 {geometry.width} {geometry.height}"
@@ -17,6 +27,15 @@ pub view Scene(yard: Yard) {
     <Village/>
     <ScoringLine sky={yard.sky}/>
     <SkyCloth sky={yard.sky}/>
+    for player in Player.all {
+      <Pounder
+        player={player}
+        sky={yard.sky}
+        is_striking={@striker == player}
+        has_strokes={session.shown_game.tally(player).strokes > 0}
+        is_boy={player == :ebony and session.duel.setup.opponent == :kofi}
+      />
+    }
     for place in 0..place_count {
       <text class="letter" x={middle_of(place)} y={ground + 38}>{letter(place)}</text>
     }

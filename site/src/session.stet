@@ -1,0 +1,58 @@
+// The duel that's being played, and the showing of each move. A move is made and saved at once,
+// and the picture then catches up with it, one beat at a time.
+import storage
+import ./rules/duel { Turn }
+import ./rules/game { Move }
+import ./saved { SavedDuel }
+
+pub type Beat = winding_up | landing | scoring | tumbling
+pub data Showing { turn: Turn, beat: Beat }
+
+live saved = storage.slot("duel", SavedDuel {})
+
+pub var duel = @saved.value.resume()
+pub var showing: Showing? = none
+
+// The score and the turn change only when the picture has caught up.
+pub live shown_game = match @showing {
+  some(Showing { turn, beat: :winding_up | :landing }) => turn.before
+  else => @duel.game
+}
+
+pub live shown_yard = match @showing {
+  some(Showing { turn, beat: :landing | :scoring }) => turn.built()
+  else => @shown_game.yard
+}
+
+pub live is_waiting_for_move = @showing is none and @duel.game.winner() is none
+pub live is_persons_turn = @is_waiting_for_move and @duel.is_person(@duel.game.turn)
+
+// Makes a person's move. It does nothing if it isn't their turn, or the rules refuse the move.
+pub fn play(move: Move) {
+  if @is_persons_turn { make_move(move) }
+}
+
+fn make_move(move: Move) {
+  turn = Turn { before: @duel.game, move }
+  if not @duel.play(move) { return }
+  @saved.set(SavedDuel.of(@duel))
+  show(turn)
+}
+
+action show(turn: Turn) {
+  restart if running
+
+  if turn.move == :bump { await hold_beat(turn, :winding_up, 280ms) }
+  await hold_beat(turn, :landing, 520ms)
+  if not turn.scoring_places().is_empty() {
+    await hold_beat(turn, :scoring, 900ms)
+    await hold_beat(turn, :tumbling, 750ms)
+  }
+
+  @showing = none
+}
+
+fn hold_beat(turn: Turn, beat: Beat, time: Duration) {
+  @showing = Showing { turn, beat }
+  await sleep(time)
+}
