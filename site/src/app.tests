@@ -1,4 +1,4 @@
-import test_tabs { css, open_tab, wait }
+import test_tabs { css, open_tab, role, wait }
 import ./reading { drawn_scoring_line, drawn_sky, drawn_tally, drawn_yard, open_duel }
 
 with test_tabs
@@ -12,7 +12,9 @@ test "the first screen shows the opening yard under a low sky" {
 
 test "a bump raises the sky one level, and costs its player one stroke" {
   tab = open_duel(:friend)
+  expect tab.texts(css(".bump small")) == ["Lifts it to 6"]
   tab.click(css(".bump"))
+  expect tab.texts(role(:status)) == ["Clay bumped the sky up to 6."]
   wait(1s)
   expect drawn_sky(tab) == 6 and drawn_scoring_line(tab) == 5
   expect drawn_tally(tab, "clay") == (0, 2) and drawn_tally(tab, "ebony") == (0, 3)

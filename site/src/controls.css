@@ -16,3 +16,6 @@
 .bump { background: var(--gold); }
 .bump:hover:enabled { background: #ffcd5c; }
 .choice:disabled { background: #ffffff14; color: #e2c4aa; opacity: 1; box-shadow: none; }
+
+[role="status"] { margin: 0; font: 1.2rem/1.3 var(--font-heading); text-align: center; }
+.choice small { display: block; color: inherit; font-size: 0.78rem; font-weight: 400; line-height: 1.2; }
