@@ -19,3 +19,13 @@
 
 [role="status"] { margin: 0; font: 1.2rem/1.3 var(--font-heading); text-align: center; }
 .choice small { display: block; color: inherit; font-size: 0.78rem; font-weight: 400; line-height: 1.2; }
+
+.quiet { background: #ffffff1f; color: inherit; font-weight: 500; }
+.quiet:hover:enabled { background: #ffffff38; }
+
+.set-down { flex: 0 1 250px; justify-content: start; padding-inline: 12px; text-align: left; white-space: normal; }
+.to-right { flex-direction: row-reverse; justify-content: flex-start; text-align: right; }
+
+.load-size { display: flex; align-items: center; justify-content: center; gap: 8px; }
+.load-size b { min-width: 1.4ch; font: 700 1.5rem var(--font-heading); text-align: center; }
+.load-size .choice { min-width: 44px; height: 44px; padding: 0 12px; }

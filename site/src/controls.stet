@@ -1,19 +1,35 @@
 // The strip of earth under the yard, which says what's happening and has the buttons for a turn.
 import icons { Icon }
+import ./hand { Load, Side }
 import ./session
 import ./words
 
 live status = match session.showing {
-  none => words.situation(session.duel)
+  none => between_moves()
   some(showing) if showing.beat is :scoring | :tumbling =>
     words.scorers(session.duel.setup, showing.turn) else ""
   some(showing) => words.deed(session.duel.setup, showing.turn)
 }
 
+fn between_moves() -> Text {
+  if hand.complaint is some(reason) { return "{words.refusal(reason)}." }
+  load = hand.held else return words.situation(session.duel)
+  height = session.duel.game.yard.height(load.from)
+  "Holding {load.count} from {words.letter(load.from)}. The new tower must be taller than {height}."
+}
+
 pub view Controls() {
   <div class="controls">
     <p role="status">{@status}</p>
-    <div class="choices"><BumpButton/></div>
+    <div class="choices">
+      if hand.held is some(load) {
+        <SetDownButton side={:left}/>
+        <LoadSize load={load}/>
+        <SetDownButton side={:right}/>
+      } else {
+        <BumpButton/>
+      }
+    </div>
   </div>
 }
 
@@ -30,4 +46,50 @@ view BumpButton() {
       }
     </span>
   </button>
+}
+
+view SetDownButton(side: Side) {
+  carry = hand.carry_to(side)
+  is_allowed = carry is some(found) and hand.refusal(found) is none
+
+  <button
+    class="choice set-down to-{side.name}"
+    disabled={not is_allowed}
+    on.click={hand.set_down(side)}
+  >
+    <Icon name={if side == :left { icons.arrow_left } else { icons.arrow_right }}/>
+    <span>
+      if carry is some(found) {
+        "Onto {words.letter(found.to)}"
+        <small>{words.forecast(session.duel.setup, session.duel.game, :carry(found))}</small>
+      } else {
+        "No tower this way"
+      }
+    </span>
+  </button>
+}
+
+view LoadSize(load: Load) {
+  height = session.duel.game.yard.height(load.from)
+
+  <div class="load-size" role="group" aria-label="Mortars held">
+    <button
+      class="choice"
+      aria-label="Hold fewer"
+      disabled={load.count == 1}
+      on.click={hand.change_count(-1)}
+    >
+      <Icon name={icons.minus}/>
+    </button>
+    <b>"{load.count}"</b>
+    <button
+      class="choice"
+      aria-label="Hold more"
+      disabled={load.count == height}
+      on.click={hand.change_count(1)}
+    >
+      <Icon name={icons.plus}/>
+    </button>
+    <button class="choice quiet" on.click={hand.put_back()}>"Put back"</button>
+  </div>
 }

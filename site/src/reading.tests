@@ -50,3 +50,16 @@ fn write_tower(mortars: List<(Int, Text)>) -> Text {
 pub fn drawn_sky(tab: BrowserTab) -> Int { (604 - shift(tab, ".sky")) / 46 }
 
 pub fn drawn_scoring_line(tab: BrowserTab) -> Int { (604 - shift(tab, ".scoring-line")) / 46 }
+
+// Moves the pointer to the mortar that has `level` others under it.
+pub fn point_at_mortar(tab: BrowserTab, place: Int, level: Int) {
+  tab.point_at(css(".scene"), F64(143 + place * 82), F64(581 - level * 46))
+}
+
+pub fn click_mortar(tab: BrowserTab, place: Int, level: Int) {
+  point_at_mortar(tab, place, level)
+  tab.pointer_down()
+  tab.pointer_up()
+}
+
+pub fn status(tab: BrowserTab) -> Text { tab.texts(css(".controls [role=status]")).join("") }

@@ -1,6 +1,7 @@
 // The duel that's being played, and the showing of each move. A move is made and saved at once,
 // and the picture then catches up with it, one beat at a time.
 import storage
+import ./hand
 import ./rules/duel { Turn }
 import ./rules/game { Move }
 import ./saved { SavedDuel }
@@ -36,6 +37,7 @@ fn make_move(move: Move) {
   turn = Turn { before: @duel.game, move }
   if not @duel.play(move) { return }
   @saved.set(SavedDuel.of(@duel))
+  hand.put_back()
   show(turn)
 }
 

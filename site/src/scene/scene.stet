@@ -1,11 +1,11 @@
 // Puts the whole picture together.
-import ../rules/yard { Player, place_count }
+import ../rules/yard { Player }
 import ../session
-import ../words { letter }
-import ./geometry { ground, middle_of, spots, top_of }
-import ./mortar { MortarShape }
+import ./geometry
+import ./places { Places, Previews }
 import ./pounder { Pounder }
 import ./sky { ScoringLine, SkyCloth }
+import ./towers { Towers }
 import ./village { Village }
 
 live striker: Player? = match session.showing {
@@ -36,17 +36,8 @@ pub view Scene() {
         is_boy={player == :ebony and session.duel.setup.opponent == :kofi}
       />
     }
-    for place in 0..place_count {
-      <text class="letter" x={middle_of(place)} y={ground + 38}>{letter(place)}</text>
-    }
-    <g>
-      for spot in spots(yard) key spot.mortar.id {
-        <g class="mortar" style.translate="{middle_of(spot.place)}px">
-          <g class="rise" style.translate="0 {top_of(spot.level)}px">
-            <MortarShape owner={spot.mortar.owner}/>
-          </g>
-        </g>
-      }
-    </g>
+    <Previews/>
+    <Towers/>
+    <Places/>
   </svg>
 }

@@ -1,0 +1,87 @@
+// The columns that hear the pointer, and the outlines that show where a load can go.
+import ../hand { Side }
+import ../rules/game { Carry }
+import ../rules/yard { Place, place_count }
+import ../session
+import ../words
+import ./geometry { ground, level_height, middle_of, place_width, top_of }
+import ./mortar { MortarShape }
+
+// A column reaches this far into the ground, to take in its letter.
+const footing = 56
+
+pub view Places() {
+  for place in 0..place_count { <Column place={place}/> }
+}
+
+view Column(place: Place) {
+  game = session.shown_game
+  yard = session.shown_yard
+  can_lift = session.is_persons_turn and yard.top(place) == game.turn and not yard.is_wedged(place)
+
+  <g class="place" class.own={can_lift} transform="translate({middle_of(place)} 0)">
+    <circle class="badge-disc" cy={ground + 31} r="16"/>
+    <text class="letter" y={ground + 32}>{words.letter(place)}</text>
+    <rect
+      id="place-{place}"
+      class="column"
+      x={-place_width / 2}
+      y={top_of(yard.sky)}
+      width={place_width}
+      height={yard.sky * level_height + footing}
+      rx="8"
+      role="button"
+      tabindex="0"
+      aria-label={words.tower(yard, place)}
+      aria-pressed={hand.held?.from == place}
+      on.click={hand.tap(place, level_under(event))}
+      on.keydown.enter.prevent={hand.tap(place, none)}
+      on.keydown.space.prevent={hand.tap(place, none)}
+    />
+  </g>
+}
+
+// Counts the levels between the ground and the pointer. It's negative for the letter.
+fn level_under(event: PointerEvent) -> Int? {
+  if event.width <= 0.0 { return none }
+  above_ground = (event.height - event.y) * F64(place_width) / event.width - F64(footing)
+  (above_ground / F64(level_height)).floor().to_int()
+}
+
+pub view Previews() {
+  for side in Side.all {
+    if hand.carry_to(side) is some(carry) and hand.refusal(carry) is none {
+      <Preview carry={carry}/>
+    }
+  }
+}
+
+view Preview(carry: Carry) {
+  game = session.duel.game
+  built = game.built_by(game.turn, :carry(carry))
+  height = built.height(carry.to)
+
+  <g
+    class="preview"
+    class.scores={height == built.scoring_height()}
+    transform="translate({middle_of(carry.to)} 0)"
+  >
+    <rect
+      class="beam"
+      x="-39"
+      y={top_of(height) - 4}
+      width="78"
+      height={height * level_height + 4}
+      rx="10"
+    />
+    for level in height - carry.count..height {
+      <g class="ghost-mortar" transform="translate(0 {top_of(level)})">
+        <MortarShape owner={built.towers[carry.to][level].owner}/>
+      </g>
+    }
+    <g transform="translate(0 {top_of(height - 1) - 24})">
+      <circle class="tag" r="15"/>
+      <text class="tag-text" y="1">"{height}"</text>
+    </g>
+  </g>
+}

@@ -1,0 +1,47 @@
+// Draws the mortars. Each is told only where it belongs, and towers.css takes it there.
+import ../hand { Load }
+import ../session
+import ./geometry { Spot, middle_of, spots, top_of }
+import ./mortar { MortarShape, StarShape }
+
+const lift_height = 18
+
+pub view Towers() {
+  <g class="towers" class.tumbling={session.showing?.beat == :tumbling}>
+    for spot in spots(session.shown_yard) key spot.mortar.id { <StandingMortar spot={spot}/> }
+  </g>
+  if session.showing is some(showing) and showing.beat == :scoring {
+    for place in showing.turn.scoring_places() {
+      <g
+        class="prize"
+        transform="translate({middle_of(place)} {top_of(session.shown_yard.sky) + 22})"
+      >
+        <g class="halo"><circle r="30"/></g>
+        <g class="star"><StarShape/></g>
+      </g>
+    }
+  }
+}
+
+view StandingMortar(spot: Spot) {
+  is_lifted = hand.held is some(load) and is_in(load, spot)
+  rise = if is_lifted { lift_height } else { 0 }
+
+  <g class="mortar" class.lifted={is_lifted} style.translate="{middle_of(spot.place)}px">
+    <g class="rise" style.translate="0 {top_of(spot.level) - rise}px">
+      <g class="spin" class.scored={has_scored(spot)}><MortarShape owner={spot.mortar.owner}/></g>
+    </g>
+  </g>
+}
+
+fn is_in(load: Load, spot: Spot) -> Bool {
+  spot.place == load.from and spot.level >= session.shown_yard.height(load.from) - load.count
+}
+
+// Whether this mortar is in a tower that's scoring or tumbling.
+fn has_scored(spot: Spot) -> Bool {
+  showing = session.showing else return false
+  if showing.beat is :winding_up | :landing { return false }
+  built = showing.turn.built()
+  showing.turn.scoring_places().any(place => built.towers[place].has(spot.mortar))
+}
