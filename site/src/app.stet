@@ -1,9 +1,10 @@
 import ./controls { Controls }
+import ./keys
 import ./scene/scene { Scene }
 import ./scoreboard { Scoreboard }
 
 view Page() {
-  <main class="light page">
+  <main class="light page" on.keydown={keys.press(event)}>
     <h1 class="sr-only">"The Sky Moves Up"</h1>
     <div class="stage">
       <Scoreboard/>

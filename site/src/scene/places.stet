@@ -4,6 +4,7 @@ import ../rules/game { Carry }
 import ../rules/yard { Place, place_count }
 import ../session
 import ../words
+import ./dragging
 import ./geometry { ground, level_height, middle_of, place_width, top_of }
 import ./mortar { MortarShape }
 
@@ -34,7 +35,11 @@ view Column(place: Place) {
       tabindex="0"
       aria-label={words.tower(yard, place)}
       aria-pressed={hand.held?.from == place}
-      on.click={hand.tap(place, level_under(event))}
+      on.pointerdown={dragging.begin(event, place, level_under(event))}
+      on.pointermove={dragging.follow(event)}
+      on.pointerup={dragging.finish(event)}
+      on.pointercancel={dragging.cancel()}
+      on.click={dragging.click(place, level_under(event))}
       on.keydown.enter.prevent={hand.tap(place, none)}
       on.keydown.space.prevent={hand.tap(place, none)}
     />

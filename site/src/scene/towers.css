@@ -2,6 +2,7 @@
 .mortar { transition: translate 380ms 90ms ease-in-out; }
 .rise { transition: translate 220ms ease-out; }
 .lifted { filter: drop-shadow(0 0 5px #fff) drop-shadow(0 6px 3px #5a281566); }
+.dragged, .dragged .rise { transition: none; }
 
 .spin { transform-origin: 0 -22px; }
 .scored { filter: drop-shadow(0 0 9px #ffb300); animation: teeter 300ms 300ms 2 ease-in-out; }

@@ -1,6 +1,7 @@
 // Draws the mortars. Each is told only where it belongs, and towers.css takes it there.
 import ../hand { Load }
 import ../session
+import ./dragging
 import ./geometry { Spot, middle_of, spots, top_of }
 import ./mortar { MortarShape, StarShape }
 
@@ -25,9 +26,16 @@ pub view Towers() {
 
 view StandingMortar(spot: Spot) {
   is_lifted = hand.held is some(load) and is_in(load, spot)
-  rise = if is_lifted { lift_height } else { 0 }
+  dragged_by = if is_lifted { dragging.offset } else { none }
+  (dx, dy) = dragged_by else (0, 0)
+  rise = if is_lifted { lift_height - dy } else { 0 }
 
-  <g class="mortar" class.lifted={is_lifted} style.translate="{middle_of(spot.place)}px">
+  <g
+    class="mortar"
+    class.lifted={is_lifted}
+    class.dragged={dragged_by is not none}
+    style.translate="{middle_of(spot.place) + dx}px"
+  >
     <g class="rise" style.translate="0 {top_of(spot.level) - rise}px">
       <g class="spin" class.scored={has_scored(spot)}><MortarShape owner={spot.mortar.owner}/></g>
     </g>

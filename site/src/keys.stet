@@ -1,0 +1,46 @@
+// The keyboard's commands.
+import widgets/shortcuts { Command }
+import ./hand { Side }
+import ./rules/yard { Place, place_count }
+import ./session
+import ./words
+
+pub type Action = tap(Place) | hold(step: Int) | set_down(Side) | put_back | bump
+
+const holding_commands: List<Command<Action>> = [
+  Command { id: :hold(1), label: "Hold more", keys: "up" },
+  Command { id: :hold(-1), label: "Hold fewer", keys: "down" },
+  Command { id: :set_down(:left), label: "Set down on the left", keys: "left" },
+  Command { id: :set_down(:right), label: "Set down on the right", keys: "right" },
+  Command { id: :put_back, label: "Put back", keys: "escape" },
+]
+
+const game_commands: List<Command<Action>> = [
+  Command { id: :bump, label: "Bump the sky", keys: "s" },
+]
+
+var listener = shortcuts.Listener()
+
+pub fn press(event: KeyEvent) {
+  // With nothing held, the arrows are left to scroll the page.
+  var commands = place_commands() + game_commands
+  if hand.held is not none { commands.extend(holding_commands) }
+  if @listener.press(event, commands) is some(chosen) { run(chosen) }
+}
+
+fn place_commands() -> List<Command<Action>> {
+  List.filled_by(place_count, place => {
+    letter = words.letter(place)
+    Command { id: Action.tap(place), label: "Tower {letter}", keys: letter.lower_ascii() }
+  })
+}
+
+fn run(chosen: Action) {
+  match chosen {
+    :tap(place) => hand.tap(place, none)
+    :hold(step) => hand.change_count(step)
+    :set_down(side) => hand.set_down(side)
+    :put_back => hand.put_back()
+    :bump => session.play(:bump)
+  }
+}
