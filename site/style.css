@@ -11,6 +11,7 @@
   --clay: #c9482a;
   --ebony: #2b2438;
   --earth: #5a2815;
+  --faded-ink: #6b5a4e;
   --paper: #fdf5e4;
 
   /* The picture shrinks on a phone, so its lettering is scaled up there. */
@@ -19,7 +20,7 @@
 
 body { margin: 0; background: var(--night); }
 
-.page { display: grid; height: 100dvh; }
+.page { display: grid; grid-template: minmax(0, 1fr) / minmax(0, 1fr) 340px; height: 100dvh; min-height: 560px; }
 
 /* The scoreboard hangs in front of the top of the picture, where there's always sky. */
 .stage { display: grid; grid-template: minmax(0, 1fr) auto / minmax(0, 1fr); min-height: 0; overflow: hidden; }

@@ -1,5 +1,6 @@
 import ./controls { Controls }
 import ./keys
+import ./panel/panel { Panel }
 import ./scene/scene { Scene }
 import ./scoreboard { Scoreboard }
 
@@ -11,5 +12,6 @@ view Page() {
       <div class="picture"><Scene/></div>
       <Controls/>
     </div>
+    <Panel/>
   </main>
 }

@@ -9,11 +9,13 @@
   color: var(--ebony);
   font-size: 1rem;
   font-weight: 600;
+  white-space: normal;
 }
 
 .choice:hover:enabled { background: #fff; }
 .choice:focus-visible { outline: 3px solid #fff; outline-offset: 2px; }
-.bump { background: var(--gold); }
+.bump { flex: 0 1 310px; background: var(--gold); }
+.weigh { flex: 0 1 190px; }
 .bump:hover:enabled { background: #ffcd5c; }
 .choice:disabled { background: #ffffff14; color: #e2c4aa; opacity: 1; box-shadow: none; }
 
@@ -23,7 +25,7 @@
 .quiet { background: #ffffff1f; color: inherit; font-weight: 500; }
 .quiet:hover:enabled { background: #ffffff38; }
 
-.set-down { flex: 0 1 250px; justify-content: start; padding-inline: 12px; text-align: left; white-space: normal; }
+.set-down { flex: 0 1 250px; justify-content: start; padding-inline: 12px; text-align: left; }
 .to-right { flex-direction: row-reverse; justify-content: flex-start; text-align: right; }
 
 .load-size { display: flex; align-items: center; justify-content: center; gap: 8px; }

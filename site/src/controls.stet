@@ -1,7 +1,9 @@
 // The strip of earth under the yard, which says what's happening and has the buttons for a turn.
 import icons { Icon }
 import ./hand { Load, Side }
+import ./panel/scale_words
 import ./session
+import ./thinking
 import ./words
 
 live status = match session.showing {
@@ -28,6 +30,7 @@ pub view Controls() {
         <SetDownButton side={:right}/>
       } else {
         <BumpButton/>
+        <WeighButton/>
       }
     </div>
   </div>
@@ -43,6 +46,23 @@ view BumpButton() {
       "Bump the sky"
       if session.is_persons_turn {
         <small>{words.forecast(session.duel.setup, game, :bump)}</small>
+      }
+    </span>
+  </button>
+}
+
+view WeighButton() {
+  <button
+    class="choice quiet weigh"
+    disabled={not session.is_persons_turn}
+    aria-busy={thinking.ask_for_hint.running}
+    on.click={thinking.ask_for_hint()}
+  >
+    <Icon name={icons.scale}/>
+    <span>
+      "Weigh it"
+      if thinking.is_hint and thinking.verdict?.weighing.best() is some(best) {
+        <small>"Best: {scale_words.plan(session.duel.game, best.move)}"</small>
       }
     </span>
   </button>

@@ -3,9 +3,10 @@ import widgets/shortcuts { Command }
 import ./hand { Side }
 import ./rules/yard { Place, place_count }
 import ./session
+import ./thinking
 import ./words
 
-pub type Action = tap(Place) | hold(step: Int) | set_down(Side) | put_back | bump
+pub type Action = tap(Place) | hold(step: Int) | set_down(Side) | put_back | bump | weigh
 
 const holding_commands: List<Command<Action>> = [
   Command { id: :hold(1), label: "Hold more", keys: "up" },
@@ -17,6 +18,7 @@ const holding_commands: List<Command<Action>> = [
 
 const game_commands: List<Command<Action>> = [
   Command { id: :bump, label: "Bump the sky", keys: "s" },
+  Command { id: :weigh, label: "Weigh it", keys: "w" },
 ]
 
 var listener = shortcuts.Listener()
@@ -42,5 +44,6 @@ fn run(chosen: Action) {
     :set_down(side) => hand.set_down(side)
     :put_back => hand.put_back()
     :bump => session.play(:bump)
+    :weigh => thinking.ask_for_hint()
   }
 }

@@ -33,6 +33,10 @@ pub fn play(move: Move) {
   if @is_persons_turn { make_move(move) }
 }
 
+pub fn play_for_opponent(move: Move) {
+  if not @duel.is_person(@duel.game.turn) { make_move(move) }
+}
+
 fn make_move(move: Move) {
   turn = Turn { before: @duel.game, move }
   if not @duel.play(move) { return }
@@ -44,7 +48,13 @@ fn make_move(move: Move) {
 action show(turn: Turn) {
   restart if running
 
-  if turn.move == :bump { await hold_beat(turn, :winding_up, 280ms) }
+  if turn.move == :bump {
+    await hold_beat(turn, :winding_up, 280ms)
+  } else if not @duel.is_person(turn.player()) {
+    // A person has already lifted their load, but the opponent has yet to.
+    await hold_beat(turn, :winding_up, 500ms)
+  }
+
   await hold_beat(turn, :landing, 520ms)
   if not turn.scoring_places().is_empty() {
     await hold_beat(turn, :scoring, 900ms)

@@ -173,7 +173,8 @@ pub fn Game.after(self, move: Move) -> Game {
   tumble_scored(edit yard)
   (clay, ebony) = if @turn == :clay { (own, other) } else { (other, own) }
   var next = Game { yard, turn: rival, clay, ebony }
-  if next.winner() is none and next.moves(rival).is_empty() { next.turn = @turn }
+  is_stuck = other.strokes == 0 and next.winner() is none and next.moves(rival).is_empty()
+  if is_stuck { next.turn = @turn }
   next
 }
 

@@ -76,7 +76,19 @@ pub proof fn whoever_is_next_can_move(game: Game, move: Move) {
   spec next = game.after(move)
   claim next.winner() is not none or any reply: Move { next.allows(next.turn, reply) }
 
-  if next.winner() is none { someone_can_move(next) }
+  rival = game.turn.rival()
+  if next.winner() is none {
+    someone_can_move(next)
+    if next.tally(rival).strokes > 0 {
+      prove next.turn == rival and next.allows(rival, :bump)
+    } else if next.turn == rival {
+      prove any reply: Move { next.allows(rival, reply) }
+    } else {
+      prove every reply: Move { not next.allows(rival, reply) } by {
+        nobody_who_can_move_is_skipped(game, move, reply)
+      }
+    }
+  }
 }
 
 // A move scores, or spends a stroke, or gathers the mortars into taller towers. There are only so

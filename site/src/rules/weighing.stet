@@ -43,8 +43,10 @@ pub fn weigh(game: Game, foresight: Foresight, luck: Size) -> Weighing {
     invariant builds.is_empty() == (every done in moves[..index] { done == :bump })
     invariant bump?.move == if moves[..index].has(:bump) { some(Move.bump) } else { none }
 
-    next = game.after(move)
-    worth = worth_ahead(next, game.turn, foresight - 1, -beyond_any_worth, beyond_any_worth)
+    // A build that's worse than an earlier one needs no exact worth.
+    to_match = if move == :bump { none } else { builds.map(build => build.worth).max() }
+    low = (to_match else -beyond_any_worth) - 1
+    worth = worth_ahead(game.after(move), game.turn, foresight - 1, low, beyond_any_worth)
     choice = Choice { move, worth }
     if move == :bump { bump = choice } else { builds.push(choice) }
   }
@@ -71,18 +73,28 @@ fn worth_ahead(game: Game, player: Player, depth: Int, low: Int, high: Int) -> I
     return if winner == player { win_worth + depth } else { -win_worth - depth }
   }
 
-  if depth <= 0 {
-    return standing(game, player) - standing(game, player.rival())
-  }
+  if depth <= 0 { return lead(game, player) }
 
   var floor = low, ceiling = high
-  for move in game.moves(game.turn) {
+  for move in promising_first(game, depth) {
     worth = worth_ahead(game.after(move), player, depth - 1, floor, ceiling)
     if game.turn == player { floor = max(floor, worth) } else { ceiling = min(ceiling, worth) }
     if floor >= ceiling { break }
   }
 
   if game.turn == player { floor } else { ceiling }
+}
+
+// Trying good moves first prunes more, but near the end of a search the sorting doesn't pay.
+fn promising_first(game: Game, depth: Int) -> List<Move> {
+  moves = game.moves(game.turn)
+  if depth < 3 { return moves }
+  ranked = moves.map(move => (lead(game.after(move), game.turn), move))
+  ranked.sorted_by(pair => -pair.0).map(pair => pair.1)
+}
+
+fn lead(game: Game, player: Player) -> Int {
+  standing(game, player) - standing(game, player.rival())
 }
 
 // Adds up a player's points, the strokes they have left and the towers they top.

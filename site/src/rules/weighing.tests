@@ -17,17 +17,19 @@ fn plain_worth(game: Game, player: Player, depth: Int) -> Int {
   (if game.turn == player { worths.max() } else { worths.min() }) else panic("there's no move")
 }
 
-test "pruning changes neither side of the scale" (opening: Opening, picks: List<u8>) {
+test "pruning changes neither side of the scale" (opening: Opening, picks: List<u8>, luck: u8) {
   game = game_after_picks(opening, picks)
-  weighing = weigh(game, 3, 0)
+  weighing = weigh(game, 4, luck)
   (bumps, builds) = (
     game.moves(game.turn).filter(move => move == :bump),
     game.moves(game.turn).filter(move => move != :bump),
   )
+  expect weighing.build.map(build => plain_worth(game.after(build.move), game.turn, 3))
+    == weighing.build?.worth
   expect weighing.build?.worth
-    == builds.map(move => plain_worth(game.after(move), game.turn, 2)).max()
+    == builds.map(move => plain_worth(game.after(move), game.turn, 3)).max()
   expect weighing.bump?.worth
-    == bumps.map(move => plain_worth(game.after(move), game.turn, 2)).max()
+    == bumps.map(move => plain_worth(game.after(move), game.turn, 3)).max()
 }
 
 test "a standing counts points, strokes and the towers that are topped" {

@@ -7,6 +7,14 @@ import ./mortar { MortarShape, StarShape }
 
 const lift_height = 18
 
+live lifted: Load? = match session.showing {
+  some(showing) if showing.beat == :winding_up and showing.turn.move is :carry(carry) => Load {
+    from: carry.from,
+    count: carry.count,
+  }
+  else => hand.held
+}
+
 pub view Towers() {
   <g class="towers" class.tumbling={session.showing?.beat == :tumbling}>
     for spot in spots(session.shown_yard) key spot.mortar.id { <StandingMortar spot={spot}/> }
@@ -25,7 +33,7 @@ pub view Towers() {
 }
 
 view StandingMortar(spot: Spot) {
-  is_lifted = hand.held is some(load) and is_in(load, spot)
+  is_lifted = @lifted is some(load) and is_in(load, spot)
   dragged_by = if is_lifted { dragging.offset } else { none }
   (dx, dy) = dragged_by else (0, 0)
   rise = if is_lifted { lift_height - dy } else { 0 }

@@ -1,0 +1,47 @@
+// The opponent's turns and the person's hints, both of which end up on the scale.
+import ./rules/game { Game }
+import ./rules/weighing { Foresight, Weighing, weigh }
+import ./session
+
+const hint_foresight = 8
+
+pub data Verdict { game: Game, weighing: Weighing }
+
+var latest: Verdict? = none
+
+// A verdict stays on the scale for its own turn. The opponent's also stays while it's answered.
+pub live verdict = if @latest is some(latest) and is_recent(latest) { some(latest) } else { none }
+pub live is_hint = @verdict is some(verdict) and session.duel.is_person(verdict.game.turn)
+
+fn is_recent(found: Verdict) -> Bool {
+  duel = session.duel
+  was_last = duel.turns.last()?.before == found.game and not duel.is_person(found.game.turn)
+  was_last or duel.game == found.game
+}
+
+task take_opponents_turn {
+  run while session.is_waiting_for_move and not session.is_persons_turn
+  restart on session.duel
+
+  foresight = session.duel.setup.opponent.foresight else return
+  await sleep(250ms)
+  weighing = put_on_scale(foresight, luck: Random.below(1000))
+
+  // This gives the scale time to tip before the move is made.
+  await sleep(750ms)
+  session.play_for_opponent(weighing.best()?.move else panic("the opponent has no move"))
+}
+
+pub action ask_for_hint() {
+  skip if running
+
+  // Weighing takes a moment, so the page first shows that it has begun.
+  await sleep(50ms)
+  if session.is_persons_turn and not @is_hint { _ = put_on_scale(hint_foresight, luck: 0) }
+}
+
+fn put_on_scale(foresight: Foresight, luck: Size = 0) -> Weighing {
+  weighing = weigh(session.duel.game, foresight, luck)
+  @latest = Verdict { game: session.duel.game, weighing }
+  weighing
+}
