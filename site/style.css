@@ -23,10 +23,13 @@ body { margin: 0; background: var(--night); }
 .page { display: grid; grid-template: minmax(0, 1fr) / minmax(0, 1fr) 340px; height: 100dvh; min-height: 560px; }
 
 /* The scoreboard hangs in front of the top of the picture, where there's always sky. */
-.stage { display: grid; grid-template: minmax(0, 1fr) auto / minmax(0, 1fr); min-height: 0; overflow: hidden; }
+.stage { display: grid; grid-template: "picture" minmax(0, 1fr) "controls" auto / minmax(0, 1fr); min-height: 0; overflow: hidden; }
 .stage > * { position: relative; }
-.scoreboard { grid-area: 1 / 1; align-self: start; z-index: 1; }
-.picture { grid-area: 1 / 1; padding-top: 16px; }
+.scoreboard { grid-area: picture; align-self: start; z-index: 1; }
+.picture { grid-area: picture; padding-top: 16px; }
+
+dialog { background: var(--paper); color: var(--ebony); }
+dialog h2 { font: 700 1.5rem/1.2 var(--font-heading); }
 
 @media (prefers-reduced-motion: reduce) {
   *, ::before, ::after { animation: none !important; transition: none !important; }

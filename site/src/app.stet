@@ -1,8 +1,10 @@
 import ./controls { Controls }
+import ./ending { Banner }
 import ./keys
 import ./panel/panel { Panel }
 import ./scene/scene { Scene }
 import ./scoreboard { Scoreboard }
+import ./session
 
 view Page() {
   <main class="light page" on.keydown={keys.press(event)}>
@@ -10,6 +12,7 @@ view Page() {
     <div class="stage">
       <Scoreboard/>
       <div class="picture"><Scene/></div>
+      if session.is_over { <Banner/> }
       <Controls/>
     </div>
     <Panel/>

@@ -1,4 +1,4 @@
-import test_tabs { css, open_blank_tab, open_tab, wait }
+import test_tabs { BrowserTab, css, open_blank_tab, open_tab, wait }
 import ./reading {
   click_mortar, drawn_scoring_line, drawn_sky, drawn_tally, drawn_yard, open_duel, point_at_mortar,
   status,
@@ -224,4 +224,96 @@ test "a hint names a move without making it, and goes once the turn is over" {
   expect drawn_yard(tab) == ". eec ec e c ce c ce"
   tab.press("s")
   expect tab.count(css(".plan")) == 0
+}
+
+test "the tale lists each move and each point, newest first" {
+  tab = open_duel(:friend, [carry(2, 0, 1), carry(1, 3, 4), carry(3, 1, 2), carry(1, 4, 5), :bump])
+  expect tab.texts(css(".story li")) == [
+    "Clay bumped the sky up to 6. Clay scored on C!",
+    "Ebony carried 1 from E to F, making 3.",
+    "Clay carried 3 from B to C, wedging it.",
+    "Ebony carried 1 from D to E, making 2.",
+    "Clay carried 2 from A to B, making 3.",
+  ]
+}
+
+test "a move can be taken back while it's shown, weighed or answered" {
+  set_time_limit(2m)
+  delay = each(0s, 600ms, 1200ms, 1800ms, 3s, 6s)
+  tab = open_duel(:kofi)
+  for key in ["e", "left"] { tab.press(key) }
+  wait(delay)
+  tab.click("Take back")
+  wait(5s)
+  expect drawn_yard(tab) == "ec e ec e c ce c ce" and drawn_tally(tab, "ebony") == (0, 3)
+  tab.reload()
+  expect tab.count(css(".story li")) == 0
+}
+
+test "a stroke can't be taken back" {
+  tab = open_duel(:friend, [:bump])
+  tab.press("u")
+  expect drawn_sky(tab) == 6
+  tab.hover("Take back")
+  wait(1s)
+  expect tab.is_visible("The sky never comes down, so that can't be taken back")
+}
+
+test "a new game can be thought better of" {
+  tab = open_duel(:friend, [:bump])
+  tab.click("New game")
+  expect tab.is_visible("This ends the game that you're playing.")
+  tab.click("Esi")
+  tab.press("s")
+  tab.click("Cancel")
+  wait(1s)
+  expect drawn_sky(tab) == 6 and tab.texts(css(".player h2")) == ["Clay", "Ebony"]
+}
+
+test "a new game that's begun in the middle of a move starts clean" {
+  tab = open_duel(:friend)
+  tab.press("s")
+  tab.press("n")
+  tab.click("Esi")
+  tab.click(css("[name=starter][value=ebony]"))
+  tab.click("Begin")
+  expect status(tab) == "Esi is weighing it up…" and drawn_sky(tab) == 5
+  expect drawn_yard(tab) != "ec e ec e c ce c ce"
+  wait(4s)
+  expect tab.count(css(".story li")) == 1 and tab.count(css(".story .ebony")) == 1
+}
+
+// Asks the scale for the best move, and makes it by the keyboard.
+fn follow_the_scale(tab: BrowserTab) {
+  tab.press("w")
+  wait(100ms)
+  match tab.texts(css(".heavier .plan")).join("").lower_ascii().words().list() {
+    [count, "from", from, "to", to] => {
+      tab.press(from)
+      while tab.texts(css(".load-size b")) != [count] { tab.click("Hold more") }
+      tab.press(to)
+    }
+    else => tab.press("s")
+  }
+}
+
+test "following the scale beats Kofi, and the third point ends the game" {
+  set_time_limit(2m)
+  tab = open_duel(:kofi)
+  while tab.count(css(".ending")) == 0 {
+    if tab.is_enabled(css(".weigh")) { follow_the_scale(tab) }
+    wait(8s)
+  }
+
+  (lost, strokes) = drawn_tally(tab, "ebony")
+  expect tab.texts(css(".ending h2")) == ["You win, 3 to {lost}."]
+  expect drawn_tally(tab, "clay").0 == 3
+  expect drawn_sky(tab) == 11 - strokes - drawn_tally(tab, "clay").1
+
+  yard = drawn_yard(tab)
+  for key in ["s", "a", "right", "d", "left"] { tab.press(key) }
+  wait(1s)
+  expect drawn_yard(tab) == yard
+  tab.click("Challenge Esi")
+  expect tab.texts(css(".player h2")) == ["You", "Esi"] and drawn_tally(tab, "clay") == (0, 3)
 }

@@ -14,9 +14,10 @@
 
 .choice:hover:enabled { background: #fff; }
 .choice:focus-visible { outline: 3px solid #fff; outline-offset: 2px; }
-.bump { flex: 0 1 310px; background: var(--gold); }
+.leading { background: var(--gold); }
+.bump { flex: 0 1 310px; }
 .weigh { flex: 0 1 190px; }
-.bump:hover:enabled { background: #ffcd5c; }
+.leading:hover:enabled { background: #ffcd5c; }
 .choice:disabled { background: #ffffff14; color: #e2c4aa; opacity: 1; box-shadow: none; }
 
 [role="status"] { margin: 0; font: 1.2rem/1.3 var(--font-heading); text-align: center; }

@@ -2,6 +2,7 @@
 import icons { Icon }
 import ./hand { Load, Side }
 import ./panel/scale_words
+import ./rules/duel { Opponent }
 import ./session
 import ./thinking
 import ./words
@@ -24,7 +25,9 @@ pub view Controls() {
   <div class="controls">
     <p role="status">{@status}</p>
     <div class="choices">
-      if hand.held is some(load) {
+      if session.is_over {
+        <Rematch/>
+      } else if hand.held is some(load) {
         <SetDownButton side={:left}/>
         <LoadSize load={load}/>
         <SetDownButton side={:right}/>
@@ -40,7 +43,7 @@ view BumpButton() {
   game = session.shown_game
   can_bump = session.is_persons_turn and game.refusal(game.turn, :bump) is none
 
-  <button class="choice bump" disabled={not can_bump} on.click={session.play(:bump)}>
+  <button class="choice leading bump" disabled={not can_bump} on.click={session.play(:bump)}>
     <Icon name={icons.arrow_up_to_line}/>
     <span>
       "Bump the sky"
@@ -112,4 +115,26 @@ view LoadSize(load: Load) {
     </button>
     <button class="choice quiet" on.click={hand.put_back()}>"Put back"</button>
   </div>
+}
+
+view Rematch() {
+  setup = session.duel.setup
+
+  <button
+    class="choice leading"
+    autofocus
+    on.click={session.begin(setup.opponent, setup.starter.rival())}
+  >
+    <Icon name={icons.rotate_cw}/>
+    "Play again"
+  </button>
+  if session.duel.game.winner() == :clay and harder_than(setup.opponent) is some(next) {
+    <button class="choice" on.click={session.begin(next, :clay)}>"Challenge {next.title}"</button>
+  }
+}
+
+table harder_than(opponent: Opponent) -> Opponent? {
+  :kofi => :esi
+  :esi  => :aberewa
+  else  => none
 }

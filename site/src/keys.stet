@@ -1,12 +1,21 @@
 // The keyboard's commands.
 import widgets/shortcuts { Command }
 import ./hand { Side }
+import ./panel/panel
 import ./rules/yard { Place, place_count }
 import ./session
 import ./thinking
 import ./words
 
-pub type Action = tap(Place) | hold(step: Int) | set_down(Side) | put_back | bump | weigh
+pub type Action =
+  | tap(Place)
+  | hold(step: Int)
+  | set_down(Side)
+  | put_back
+  | bump
+  | weigh
+  | take_back
+  | new_game
 
 const holding_commands: List<Command<Action>> = [
   Command { id: :hold(1), label: "Hold more", keys: "up" },
@@ -19,6 +28,8 @@ const holding_commands: List<Command<Action>> = [
 const game_commands: List<Command<Action>> = [
   Command { id: :bump, label: "Bump the sky", keys: "s" },
   Command { id: :weigh, label: "Weigh it", keys: "w" },
+  Command { id: :take_back, label: "Take back", keys: "u" },
+  Command { id: :new_game, label: "New game", keys: "n" },
 ]
 
 var listener = shortcuts.Listener()
@@ -45,5 +56,7 @@ fn run(chosen: Action) {
     :put_back => hand.put_back()
     :bump => session.play(:bump)
     :weigh => thinking.ask_for_hint()
+    :take_back => session.take_back()
+    :new_game => panel.open(:new_game)
   }
 }

@@ -10,6 +10,7 @@ import ./saved { SavedDuel }
 pub fn open_duel(opponent: Opponent, moves: List<Move> = []) -> BrowserTab {
   tab = open_blank_tab()
   tab.store(:local, "duel", json.encode(SavedDuel { setup: Setup { opponent }, moves }))
+  tab.set_frame_rate(4)
   tab.visit("/")
   tab
 }

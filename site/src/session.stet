@@ -2,8 +2,10 @@
 // and the picture then catches up with it, one beat at a time.
 import storage
 import ./hand
-import ./rules/duel { Turn }
+import ./rules/duel { Duel, Opponent, Setup, Turn }
 import ./rules/game { Move }
+import ./rules/openings { opening_count }
+import ./rules/yard { Player }
 import ./saved { SavedDuel }
 
 pub type Beat = winding_up | landing | scoring | tumbling
@@ -25,6 +27,7 @@ pub live shown_yard = match @showing {
   else => @shown_game.yard
 }
 
+pub live is_over = @showing is none and @duel.game.winner() is not none
 pub live is_waiting_for_move = @showing is none and @duel.game.winner() is none
 pub live is_persons_turn = @is_waiting_for_move and @duel.is_person(@duel.game.turn)
 
@@ -40,9 +43,29 @@ pub fn play_for_opponent(move: Move) {
 fn make_move(move: Move) {
   turn = Turn { before: @duel.game, move }
   if not @duel.play(move) { return }
-  @saved.set(SavedDuel.of(@duel))
-  hand.put_back()
+  start_from_here()
   show(turn)
+}
+
+pub fn take_back() {
+  if @duel.turn_to_take_back() is none { return }
+  @duel.take_back()
+  start_from_here()
+}
+
+// Starts a new duel, always in a different yard from the last one.
+pub fn begin(opponent: Opponent, starter: Player) {
+  opening = (@duel.setup.opening + 1 + Random.below(opening_count - 1)) % opening_count
+  @duel = Duel(Setup { opponent, opening, starter })
+  start_from_here()
+}
+
+// Saves the duel after a change, and drops whatever was going on before it.
+fn start_from_here() {
+  @saved.set(SavedDuel.of(@duel))
+  show.stop()
+  @showing = none
+  hand.put_back()
 }
 
 action show(turn: Turn) {

@@ -2,7 +2,7 @@
 import ./rules/duel { Duel, Setup, Turn }
 import ./rules/game { Game, Move, Refusal, scoring_places }
 import ./rules/outlook { Outlook, chances, outlook }
-import ./rules/yard { Place, Player, Yard }
+import ./rules/yard { Place, Player, Yard, first_sky }
 
 pub fn letter(place: Place) -> Text { "{Char(u8('A') + u8(place))}" }
 
@@ -113,6 +113,12 @@ pub fn situation(duel: Duel) -> Text {
   }
 
   "{opening} {advice(setup, game)}"
+}
+
+pub fn epilogue(game: Game) -> Text {
+  risen = game.yard.sky - first_sky
+  if risen == 0 { return "Nobody touched the sky, and it still hangs low." }
+  "The sky moved up {risen.with_noun("level", "levels")}, and it has never come down."
 }
 
 fn advice(setup: Setup, game: Game) -> Text {

@@ -9,4 +9,7 @@
   color: var(--ebony);
 }
 
-.panel :global(h2) { font: 700 1.2rem/1.3 var(--font-heading); }
+.panel :global(section > h2) { font: 700 1.2rem/1.3 var(--font-heading); }
+
+.tools { display: flex; gap: 6px; }
+.tools > button:not(.icon) { flex: 1; padding-inline: 8px; }

@@ -1,8 +1,52 @@
 // The column beside the yard, or under it on a phone.
+import icons { Icon }
+import widgets/tooltips
+import ../session
+import ./new_game { NewGame }
 import ./scale { Scale }
+import ./story { Story }
+
+pub type Popup = new_game
+
+var popup: Popup? = none
+
+pub fn open(chosen: Popup) { @popup = chosen }
 
 pub view Panel() {
   <aside class="panel">
+    <div class="tools">
+      <button on.click={open(:new_game)}>"New game"</button>
+      <TakeBackButton/>
+    </div>
     <Scale/>
+    <Story/>
+    match @popup {
+      some(:new_game) => <NewGame on.close={@popup = none}/>
+      none => {}
+    }
+    <tooltips.Tooltips/>
   </aside>
+}
+
+// This stays in reach when it can't be used, so that its tooltip can say why.
+view TakeBackButton() {
+  duel = session.duel
+  is_blocked = duel.turn_to_take_back() is none
+  has_moved = duel.turns.any(turn => duel.is_person(turn.player()))
+
+  <button
+    class="icon"
+    aria-label="Take back"
+    aria-disabled={is_blocked}
+    data-tip={
+      if is_blocked and has_moved {
+        "The sky never comes down, so that can't be taken back"
+      } else {
+        "Take back your move"
+      }
+    }
+    on.click={session.take_back()}
+  >
+    <Icon name={icons.undo_2}/>
+  </button>
 }

@@ -1,0 +1,9 @@
+.story { display: flex; flex: 1; flex-direction: column; gap: 8px; min-height: 150px; padding-top: 14px; border-top: 1px solid #5a281526; }
+h2 { margin: 0; }
+p { margin: 0; font: 1.02rem/1.45 var(--font-heading); }
+
+ol { flex: 1 1 0; min-height: 110px; margin: 0; padding: 0 0 0 2em; overflow-y: auto; font-size: 0.88rem; }
+li { margin: 0 0 5px; padding-left: 8px; border-left: 4px solid var(--ebony); line-height: 1.35; }
+li.clay { border-color: var(--clay); }
+li::marker { color: var(--faded-ink); font-size: 0.75rem; }
+strong { color: #8a4a00; }
