@@ -317,3 +317,15 @@ test "following the scale beats Kofi, and the third point ends the game" {
   tab.click("Challenge Esi")
   expect tab.texts(css(".player h2")) == ["You", "Esi"] and drawn_tally(tab, "clay") == (0, 3)
 }
+
+test "the help pictures each rule, with a star where a tower scores" {
+  tab = open_tab("/")
+  tab.click("How to play")
+  expect tab.texts(css(".lesson h3")) == ["Carry", "Score", "Bump", "Wedge"]
+  stars = List.filled_by(4, nth => tab.count(css(".lesson:nth-child({nth + 1}) .star")))
+  expect stars == [0, 1, 0, 1]
+  tab.click("Got it")
+  expect not tab.is_visible("Got it")
+  tab.press("?")
+  expect tab.is_visible("Got it")
+}

@@ -1,7 +1,7 @@
 // The keyboard's commands.
 import widgets/shortcuts { Command }
 import ./hand { Side }
-import ./panel/panel
+import ./panel/panel { Popup }
 import ./rules/yard { Place, place_count }
 import ./session
 import ./thinking
@@ -15,7 +15,7 @@ pub type Action =
   | bump
   | weigh
   | take_back
-  | new_game
+  | open(Popup)
 
 const holding_commands: List<Command<Action>> = [
   Command { id: :hold(1), label: "Hold more", keys: "up" },
@@ -29,7 +29,8 @@ const game_commands: List<Command<Action>> = [
   Command { id: :bump, label: "Bump the sky", keys: "s" },
   Command { id: :weigh, label: "Weigh it", keys: "w" },
   Command { id: :take_back, label: "Take back", keys: "u" },
-  Command { id: :new_game, label: "New game", keys: "n" },
+  Command { id: :open(:new_game), label: "New game", keys: "n" },
+  Command { id: :open(:help), label: "How to play", keys: "?" },
 ]
 
 var listener = shortcuts.Listener()
@@ -57,6 +58,10 @@ fn run(chosen: Action) {
     :bump => session.play(:bump)
     :weigh => thinking.ask_for_hint()
     :take_back => session.take_back()
-    :new_game => panel.open(:new_game)
+    :open(popup) => panel.open(popup)
   }
+}
+
+pub view KeySheet() {
+  <shortcuts.Sheet commands={holding_commands + game_commands}/>
 }

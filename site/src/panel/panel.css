@@ -13,3 +13,5 @@
 
 .tools { display: flex; gap: 6px; }
 .tools > button:not(.icon) { flex: 1; padding-inline: 8px; }
+.tools > button:not(.primary) { background: #5a281514; }
+.tools > button:not(.primary):hover { background: #5a281526; }

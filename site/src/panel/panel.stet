@@ -2,11 +2,12 @@
 import icons { Icon }
 import widgets/tooltips
 import ../session
+import ./help { Help }
 import ./new_game { NewGame }
 import ./scale { Scale }
 import ./story { Story }
 
-pub type Popup = new_game
+pub type Popup = help | new_game
 
 var popup: Popup? = none
 
@@ -15,12 +16,14 @@ pub fn open(chosen: Popup) { @popup = chosen }
 pub view Panel() {
   <aside class="panel">
     <div class="tools">
+      <button class="primary" on.click={open(:help)}>"How to play"</button>
       <button on.click={open(:new_game)}>"New game"</button>
       <TakeBackButton/>
     </div>
     <Scale/>
     <Story/>
     match @popup {
+      some(:help) => <Help on.close={@popup = none}/>
       some(:new_game) => <NewGame on.close={@popup = none}/>
       none => {}
     }
