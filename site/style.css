@@ -31,6 +31,24 @@ body { margin: 0; background: var(--night); }
 dialog { background: var(--paper); color: var(--ebony); }
 dialog h2 { font: 700 1.5rem/1.2 var(--font-heading); }
 
+/* In a narrow window the panel goes under the yard. */
+@media (max-width: 960px) {
+  .page { grid-template: auto auto / minmax(0, 1fr); height: auto; min-height: 100dvh; }
+  .stage { max-height: max(100dvh, 400px); }
+}
+
+@media (max-height: 500px) {
+  :root { --label-scale: 1.4; }
+}
+
+/* On a phone the scoreboard gets a row of its own, and the picture spills a little at each side. */
+@media (max-width: 620px) {
+  :root { --label-scale: 1.4; }
+  .stage { grid-template: "scores" auto "picture" auto "controls" auto / minmax(0, 1fr); max-height: none; }
+  .scoreboard { grid-area: scores; }
+  .picture { margin-inline: -3%; padding-top: 0; }
+}
+
 @media (prefers-reduced-motion: reduce) {
   *, ::before, ::after { animation: none !important; transition: none !important; }
 }

@@ -11,7 +11,7 @@ test "the first screen shows the opening yard under a low sky" {
   tab = open_tab("/")
   expect drawn_yard(tab) == "ec e ec e c ce c ce"
   expect drawn_sky(tab) == 5 and drawn_scoring_line(tab) == 4
-  expect tab.is_visible("The sky stands at 5") and tab.is_visible("a tower of 4 scores")
+  expect tab.is_visible("The sky stands at 5, so a tower of 4 scores")
 }
 
 test "a bump raises the sky one level, and costs its player one stroke" {
@@ -58,6 +58,7 @@ test "a click lifts a mortar with all above it, and a second click sets them dow
   click_mortar(tab, 1, 0)
   wait(1s)
   expect drawn_yard(tab) == "ec eec . e c ce c ce"
+  expect tab.texts(css(".height")) == ["2", "3", "1", "1", "2", "1", "2"]
   expect status(tab) == "Ebony's turn. There's a point to be had."
 }
 
@@ -88,6 +89,7 @@ test "a tower one short of the sky stands, scores and then tumbles" {
 
 test "a wedged tower can't be lifted" {
   tab = open_duel(:friend, [carry(2, 0, 1), carry(1, 3, 4), carry(3, 1, 2), carry(1, 4, 5)])
+  expect tab.attribute(css(".wedge"), "transform") == "translate(307 374)"
   click_mortar(tab, 2, 4)
   expect status(tab) == "That tower is wedged until the sky rises."
   expect tab.count(css(".lifted")) == 0
@@ -328,4 +330,16 @@ test "the help pictures each rule, with a star where a tower scores" {
   expect not tab.is_visible("Got it")
   tab.press("?")
   expect tab.is_visible("Got it")
+}
+
+test "the yard and its buttons fit the window" {
+  (width, height) = each((360, 640), (768, 1024), (1366, 650))
+  tab = open_blank_tab()
+  tab.resize(width, height)
+  tab.visit("/")
+  tab.press("c")
+  expect not tab.overflows_horizontally(css("html"))
+  for box in tab.bounding_boxes(css(".column, .choice, .player")) {
+    expect box.x >= 0.0 and box.x + box.width <= F64(width) and box.y + box.height <= F64(height)
+  }
 }

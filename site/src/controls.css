@@ -32,3 +32,15 @@
 .load-size { display: flex; align-items: center; justify-content: center; gap: 8px; }
 .load-size b { min-width: 1.4ch; font: 700 1.5rem var(--font-heading); text-align: center; }
 .load-size .choice { min-width: 44px; height: 44px; padding: 0 12px; }
+
+/* The strip keeps one height whatever it holds, so that the page doesn't jump under a finger. */
+@media (max-width: 620px) {
+  .controls { gap: 6px; padding: 0 10px 12px; }
+  [role="status"] { display: grid; align-items: center; min-height: 2.6em; font-size: 1.05rem; }
+  .choices { flex-wrap: wrap; align-content: start; gap: 8px; min-height: 116px; }
+  .choice { min-height: 44px; padding-inline: 10px; }
+  .bump { flex-basis: 100%; height: 64px; }
+  .weigh { flex-basis: 100%; padding-block: 0; }
+  .set-down { flex: 1 1 40%; height: 64px; }
+  .load-size { order: 1; width: 100%; }
+}

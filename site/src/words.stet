@@ -131,5 +131,5 @@ fn advice(setup: Setup, game: Game) -> Text {
   }
 
   or_bump = if game.tally(game.turn).strokes > 0 { ", or bump the sky" } else { "" }
-  "Pick up from a tower with {game.turn.name} on top{or_bump}."
+  "Pick up from a tower with your mortar on top{or_bump}."
 }

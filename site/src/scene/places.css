@@ -4,6 +4,7 @@ text { text-anchor: middle; dominant-baseline: middle; font: 700 calc(18px * var
 .column:focus-visible { stroke: #2c3f97; stroke-width: 3; }
 .own .column { cursor: grab; }
 
+.height { fill: #74340a; font-size: calc(16px * var(--label-scale)); font-weight: 400; }
 .letter { fill: #f3cfa6; }
 .badge-disc { fill: transparent; r: calc(16px * var(--label-scale)); transition: fill 200ms; }
 .own .badge-disc { fill: #f3cfa6; }

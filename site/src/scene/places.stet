@@ -23,6 +23,11 @@ view Column(place: Place) {
   <g class="place" class.own={can_lift} transform="translate({middle_of(place)} 0)">
     <circle class="badge-disc" cy={ground + 31} r="16"/>
     <text class="letter" y={ground + 32}>{words.letter(place)}</text>
+    if shows_height(place) {
+      <text class="height" y={top_of(yard.height(place)) - 14} aria-hidden="true">
+        "{yard.height(place)}"
+      </text>
+    }
     <rect
       id="place-{place}"
       class="column"
@@ -44,6 +49,12 @@ view Column(place: Place) {
       on.keydown.space.prevent={hand.tap(place, none)}
     />
   </g>
+}
+
+// The number would be in the way of a load that's moving, and a wedged tower has no room for it.
+fn shows_height(place: Place) -> Bool {
+  yard = session.shown_yard
+  session.showing is none and hand.held is none and 0 < yard.height(place) < yard.sky
 }
 
 // Counts the levels between the ground and the pointer. It's negative for the letter.

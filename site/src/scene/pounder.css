@@ -18,8 +18,8 @@
   transition: rotate 280ms;
 }
 
-.pestle { fill: #b07a3c; stroke: #6e4318; transition: translate 450ms cubic-bezier(0.5, 0, 0.9, 0.6), opacity 1s; }
-.pestle.spent { opacity: 0.35; }
+.pestle { fill: #b07a3c; stroke: #6e4318; transition: translate 450ms cubic-bezier(0.5, 0, 0.9, 0.6), fill 1s; }
+.pestle.spent { fill: #dcc09a; stroke: #b99a72; }
 
 .striking .arms { rotate: -42deg; }
 .striking .pestle { transition: translate 280ms cubic-bezier(0.4, -0.15, 0.9, 0.7); }

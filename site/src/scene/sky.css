@@ -8,7 +8,12 @@
 .curl { fill: none; stroke: #8fa0e8; stroke-width: 2; stroke-linecap: round; }
 
 text { text-anchor: middle; font-family: var(--font-heading); font-style: italic; }
-.sky-label text { fill: #fff3d6; font-size: calc(22px * var(--label-scale)); }
+.sky-label { fill: #fff3d6; font-size: calc(22px * var(--label-scale)); }
 
-.scoring-line path { stroke: #9a4d0b; stroke-width: 2; stroke-dasharray: 2 8; stroke-linecap: round; }
-.scoring-line text { fill: #74340a; font-size: calc(17px * var(--label-scale)); }
+.title { transition: opacity 600ms; }
+.title.gone { opacity: 0; }
+.name { fill: var(--gold); font-size: 64px; font-style: normal; font-weight: 700; }
+.motto { fill: #dfe4ff; font-size: calc(21px * min(var(--label-scale), 1.3)); }
+
+.scoring-line { fill: #c9830f; }
+.dashes { stroke: #9a4d0b; stroke-width: 2; stroke-dasharray: 2 8; stroke-linecap: round; }

@@ -3,6 +3,9 @@ import ../rules/yard { Sky }
 import ./geometry { overhang, top_of, width, yard_left, yard_right }
 import ./mortar { StarShape }
 
+// Any higher, and the title would slide behind the scoreboard.
+const last_sky_with_title = 6
+
 pub view SkyCloth(sky: Sky) {
   across = width + 2 * overhang
 
@@ -17,23 +20,31 @@ pub view SkyCloth(sky: Sky) {
       height={overhang - 30}
       fill="url(#sky-stamps)"
     />
-    <path class="moon" d="M640-205a46 46 0 1 0 44 66a38 38 0 0 1-44-66Z"/>
-    <Cloud x={170} y={-96}/>
-    <Cloud x={700} y={-92}/>
-    <Cloud x={-130} y={-150}/>
-    <Cloud x={1010} y={-170}/>
+    <path class="moon" d="M790-222a46 46 0 1 0 44 66a38 38 0 0 1-44-66Z"/>
+    <Cloud x={80} y={-96}/>
+    <Cloud x={812} y={-104}/>
+    <Cloud x={-190} y={-170}/>
+    <Cloud x={1090} y={-190}/>
     <rect x={-overhang} y="-18" width={across} height="18" fill="url(#sky-hem)"/>
-    <g class="sky-label" transform="translate({width / 2} -34)">
-      <text>"The sky stands at {sky}"</text>
+    <g class="title" class.gone={sky > last_sky_with_title} aria-hidden="true">
+      // This patch of plain cloth keeps the stamps away from the letters.
+      <rect x="150" y="-255" width="560" height="125" fill="url(#sky-dye)"/>
+      <text class="name" x={width / 2} y="-190">"The Sky Moves Up"</text>
+      <text class="motto" x={width / 2} y="-144">
+        "Top a tower one short of the sky, three times, to win."
+      </text>
     </g>
+    <text class="sky-label" x={width / 2} y="-34">
+      "The sky stands at {sky}, so a tower of {sky - 1} scores"
+    </text>
   </g>
 }
 
 // This line is always one level under the hem, and rises with it.
 pub view ScoringLine(sky: Sky) {
   <g class="scoring-line" style.translate="0 {top_of(sky - 1)}px">
-    <path d="M{yard_left} 0H{yard_right}"/>
-    <text x={width / 2} y="-9">"a tower of {sky - 1} scores"</text>
+    <path class="dashes" d="M{yard_left} 0H{yard_right}"/>
+    for x in [yard_left, yard_right] { <g transform="translate({x} 0) scale(0.7)"><StarShape/></g> }
   </g>
 }
 

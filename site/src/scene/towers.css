@@ -11,9 +11,14 @@
 .tumbling .rise { transition: translate 650ms cubic-bezier(0.5, -0.45, 0.8, 0.7); }
 .tumbling .scored { filter: none; animation: roll 650ms ease-in-out; }
 
+.wedge { animation: appear 300ms 400ms backwards; }
+.wedge rect { fill: var(--paper); stroke: var(--earth); }
+.wedge text { fill: var(--ebony); font: 700 16px var(--font-heading); text-anchor: middle; }
+
 .star { fill: var(--gold); stroke: #8a5200; stroke-width: 0.5; scale: 2.4; animation: shine 600ms ease-out; }
 .halo { fill: #fff; opacity: 0; animation: ripple 800ms ease-out; }
 
+@keyframes appear { from { opacity: 0; } }
 @keyframes teeter { 25% { rotate: -4deg; } 75% { rotate: 4deg; } }
 @keyframes roll { to { rotate: 360deg; } }
 @keyframes shine { from { scale: 0; rotate: -135deg; } 60% { scale: 3.4; } }

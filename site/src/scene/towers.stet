@@ -1,5 +1,6 @@
 // Draws the mortars. Each is told only where it belongs, and towers.css takes it there.
 import ../hand { Load }
+import ../rules/yard { place_count }
 import ../session
 import ./dragging
 import ./geometry { Spot, middle_of, spots, top_of }
@@ -19,6 +20,14 @@ pub view Towers() {
   <g class="towers" class.tumbling={session.showing?.beat == :tumbling}>
     for spot in spots(session.shown_yard) key spot.mortar.id { <StandingMortar spot={spot}/> }
   </g>
+  for place in 0..place_count {
+    if session.shown_yard.is_wedged(place) {
+      <g class="wedge" transform="translate({middle_of(place)} {top_of(session.shown_yard.sky)})">
+        <rect x="-38" y="-20" width="76" height="21" rx="10"/>
+        <text y="-4.5">"wedged"</text>
+      </g>
+    }
+  }
   if session.showing is some(showing) and showing.beat == :scoring {
     for place in showing.turn.scoring_places() {
       <g
