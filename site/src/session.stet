@@ -7,6 +7,7 @@ import ./rules/game { Move }
 import ./rules/openings { opening_count }
 import ./rules/yard { Player }
 import ./saved { SavedDuel }
+import ./sound
 
 pub type Beat = winding_up | landing | scoring | tumbling
 pub data Showing { turn: Turn, beat: Beat }
@@ -89,5 +90,16 @@ action show(turn: Turn) {
 
 fn hold_beat(turn: Turn, beat: Beat, time: Duration) {
   @showing = Showing { turn, beat }
+  make_sound(turn, beat)
   await sleep(time)
+}
+
+fn make_sound(turn: Turn, beat: Beat) {
+  match (beat, turn.move) {
+    (:winding_up, _) => {}
+    (:landing, :carry(carry)) => sound.knock(turn.built().height(carry.to))
+    (:landing, :bump) => sound.thump()
+    (:scoring, _) => sound.chime()
+    (:tumbling, _) => sound.clatter()
+  }
 }

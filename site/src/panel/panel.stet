@@ -2,6 +2,7 @@
 import icons { Icon }
 import widgets/tooltips
 import ../session
+import ../sound
 import ./help { Help }
 import ./new_game { NewGame }
 import ./scale { Scale }
@@ -19,6 +20,7 @@ pub view Panel() {
       <button class="primary" on.click={open(:help)}>"How to play"</button>
       <button on.click={open(:new_game)}>"New game"</button>
       <TakeBackButton/>
+      <SoundButton/>
     </div>
     <Scale/>
     <Story/>
@@ -51,5 +53,13 @@ view TakeBackButton() {
     on.click={session.take_back()}
   >
     <Icon name={icons.undo_2}/>
+  </button>
+}
+
+view SoundButton() {
+  label = if sound.is_muted { "Turn sound on" } else { "Turn sound off" }
+
+  <button class="icon" aria-label={label} data-tip={label} on.click={sound.toggle()}>
+    <Icon name={if sound.is_muted { icons.volume_x } else { icons.volume_2 }}/>
   </button>
 }
