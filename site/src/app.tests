@@ -350,3 +350,46 @@ test "sound stays off after a reload" {
   tab.reload()
   expect tab.is_visible("Turn sound on")
 }
+
+test "a double click on Put back doesn't hit the bump that takes its place" {
+  tab = open_duel(:friend)
+  tab.press("c")
+  tab.point_at("Put back", 4.0, 20.0)
+  tab.double_click("Put back")
+  wait(1s)
+  expect drawn_sky(tab) == 5 and tab.count(css(".lifted")) == 0
+}
+
+test "a key that's held down bumps only once" {
+  tab = open_duel(:friend)
+  tab.key_down("s")
+  wait(1s)
+  tab.key_repeat("s")
+  wait(1s)
+  expect drawn_sky(tab) == 6
+}
+
+test "two tabs each keep their own game, and the latest move is the one that's saved" {
+  first = open_duel(:friend)
+  second = open_tab("/")
+  first.press("s")
+  for key in ["c", "left"] { second.press(key) }
+  wait(1s)
+  expect drawn_sky(first) == 6 and drawn_sky(second) == 5
+  first.reload()
+  expect drawn_sky(first) == 5 and drawn_yard(first) == "ec eec . e c ce c ce"
+}
+
+test "the game goes on when nothing can be saved" {
+  tab = open_duel(:friend)
+  tab.set_storage_full(true)
+  tab.press("s")
+  wait(1s)
+  expect drawn_sky(tab) == 6 and tab.is_enabled(css(".bump"))
+}
+
+test "random use breaks nothing" {
+  set_time_limit(2m)
+  tab = open_duel(each(:kofi, :friend))
+  tab.run_random_steps(60)
+}

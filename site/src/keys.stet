@@ -36,6 +36,9 @@ const game_commands: List<Command<Action>> = [
 var listener = shortcuts.Listener()
 
 pub fn press(event: KeyEvent) {
+  // A key that's held down would otherwise go on to spend the next turn's stroke too.
+  if event.repeat and hand.held is none { return }
+
   // With nothing held, the arrows are left to scroll the page.
   var commands = place_commands() + game_commands
   if hand.held is not none { commands.extend(holding_commands) }

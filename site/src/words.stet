@@ -103,8 +103,16 @@ pub fn situation(duel: Duel) -> Text {
   }
 
   who = name(setup, game.turn)
-  if not duel.is_person(game.turn) { return "{who} is weighing it up…" }
-  opening = if duel.turns.last()?.before.turn == game.turn {
+  goes_again = duel.turns.last()?.before.turn == game.turn
+  if not duel.is_person(game.turn) {
+    return if goes_again {
+      "You can't move, so {who} goes again…"
+    } else {
+      "{who} is weighing it up…"
+    }
+  }
+
+  opening = if goes_again {
     "{name(setup, game.turn.rival())} can't move, so go again."
   } else if who == "You" {
     "Your turn."
@@ -117,7 +125,7 @@ pub fn situation(duel: Duel) -> Text {
 
 pub fn epilogue(game: Game) -> Text {
   risen = game.yard.sky - first_sky
-  if risen == 0 { return "Nobody touched the sky, and it still hangs low." }
+  if risen == 0 { return "Nobody bumped the sky, and it still hangs low." }
   "The sky moved up {risen.with_noun("level", "levels")}, and it has never come down."
 }
 

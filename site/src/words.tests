@@ -1,3 +1,4 @@
+import random
 import ./rules/duel { Opponent }
 import ./rules/helpers { carry, game_of }
 
@@ -47,4 +48,31 @@ test "a tower is read from the top down" {
   yard = game_of(". ceece c e c ce c e").yard
   expect tower(yard, 0) == "A: bare ground"
   expect tower(yard, 1) == "B: 5 high and wedged, ebony on clay on ebony on ebony on clay"
+}
+
+// Plays at random until a game comes up in which this player has just been skipped.
+fn duel_that_skips(player: Player) -> Duel {
+  var rng = random.new(1), duel = Duel(Setup {})
+  loop {
+    mover = duel.game.turn
+    moves = duel.game.moves(mover)
+    _ = duel.play(moves[rng.below(moves.size)])
+    if duel.game.winner() is not none {
+      duel = Duel(Setup {})
+    } else if mover != player and duel.game.turn == mover {
+      return duel
+    }
+  }
+}
+
+test "a skipped turn is explained" {
+  expect situation(duel_that_skips(:ebony)).starts_with("Kofi can't move, so go again. ")
+  expect situation(duel_that_skips(:clay)) == "You can't move, so Kofi goes again…"
+}
+
+test "the epilogue counts how far the sky rose" {
+  yard = "ec e ec e c ce c ce"
+  expect epilogue(game_of(yard)) == "Nobody bumped the sky, and it still hangs low."
+  expect epilogue(game_of(yard, strokes: (1, 2)))
+    == "The sky moved up 3 levels, and it has never come down."
 }
