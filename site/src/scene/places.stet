@@ -44,6 +44,7 @@ view Column(place: Place) {
       on.pointermove={dragging.follow(event)}
       on.pointerup={dragging.finish(event)}
       on.pointercancel={dragging.cancel()}
+      on.lostpointercapture={dragging.cancel()}
       on.click={dragging.click(place, level_under(event))}
       on.keydown.enter.prevent={hand.tap(place, none)}
       on.keydown.space.prevent={hand.tap(place, none)}

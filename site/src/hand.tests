@@ -1,0 +1,85 @@
+import test_tabs { css, wait }
+import ./reading { click_mortar, drawn_sky, drawn_yard, open_duel, status }
+import ./rules/helpers { carry }
+
+with test_tabs
+
+test "a click lifts a mortar with all above it, and a second click sets them down in order" {
+  tab = open_duel(:friend)
+  click_mortar(tab, 2, 0)
+  expect tab.count(css(".lifted")) == 2 and tab.texts(css(".preview")) == ["3", "3"]
+  expect status(tab) == "Holding 2 from C. The new tower must be taller than 2."
+  click_mortar(tab, 1, 0)
+  wait(1s)
+  expect drawn_yard(tab) == "ec eec . e c ce c ce"
+  expect tab.texts(css(".height")) == ["2", "3", "1", "1", "2", "1", "2"]
+  expect status(tab) == "Ebony's turn. There's a point to be had."
+}
+
+test "the buttons split a tower, and say why a load can't go" {
+  tab = open_duel(:friend, [carry(2, 0, 1), carry(1, 3, 4)])
+  click_mortar(tab, 1, 0)
+  expect tab.texts(css(".set-down"))
+    == ["No tower this way", "Onto C Wedges it, then Ebony can score"]
+  tab.click("Hold fewer")
+  tab.click("Hold fewer")
+  expect tab.texts(css(".to-right small")) == ["Too few to beat the old height"]
+  expect tab.is_disabled(css(".to-right")) and tab.count(css(".preview")) == 0
+  tab.click("Hold more")
+  expect tab.texts(css(".preview.scores")) == ["4"]
+}
+
+test "a wedged tower can't be lifted" {
+  tab = open_duel(:friend, [carry(2, 0, 1), carry(1, 3, 4), carry(3, 1, 2), carry(1, 4, 5)])
+  expect tab.attribute(css(".wedge"), "transform") == "translate(307 374)"
+  click_mortar(tab, 2, 4)
+  expect status(tab) == "That tower is wedged until the sky rises."
+  expect tab.count(css(".lifted")) == 0
+}
+
+test "a wrong click is explained, and moves nothing" {
+  tab = open_duel(:friend)
+  click_mortar(tab, 1, 0)
+  expect status(tab) == "You can only lift from a tower that you top."
+  click_mortar(tab, 2, 0)
+  tab.click("Hold fewer")
+  click_mortar(tab, 3, 0)
+  expect status(tab) == "Too few to beat the old height."
+  click_mortar(tab, 7, 0)
+  expect status(tab) == "Mortars only go to the next tower along."
+  tab.click("Put back")
+  expect drawn_yard(tab) == "ec e ec e c ce c ce"
+}
+
+test "a load can be swapped for another, or put back by clicking it again" {
+  tab = open_duel(:friend)
+  click_mortar(tab, 2, 0)
+  click_mortar(tab, 6, 0)
+  expect status(tab) == "Holding 1 from G. The new tower must be taller than 1."
+  click_mortar(tab, 6, 0)
+  expect tab.count(css(".lifted")) == 0 and tab.is_enabled(css(".bump"))
+}
+
+test "nothing can be lifted while a move is being shown" {
+  tab = open_duel(:friend)
+  tab.click(css(".bump"))
+  click_mortar(tab, 1, 0)
+  click_mortar(tab, 2, 0)
+  wait(1s)
+  expect tab.count(css(".lifted")) == 0
+}
+
+test "a click on too few mortars lifts as many as it takes" {
+  tab = open_duel(:friend)
+  click_mortar(tab, 2, 1)
+  expect tab.count(css(".lifted")) == 2
+}
+
+test "a double click on Put back doesn't hit the bump that takes its place" {
+  tab = open_duel(:friend)
+  tab.press("c")
+  tab.point_at("Put back", 4.0, 20.0)
+  tab.double_click("Put back")
+  wait(1s)
+  expect drawn_sky(tab) == 5 and tab.count(css(".lifted")) == 0
+}

@@ -1,0 +1,65 @@
+import test_tabs { css, open_blank_tab, wait }
+import ../reading { drawn_yard, open_duel, point_at_mortar, status }
+
+with test_tabs
+
+test "a load can be dragged onto the next tower, and no further" {
+  tab = open_duel(:friend)
+  point_at_mortar(tab, 2, 0)
+  tab.pointer_down()
+  point_at_mortar(tab, 6, 2)
+  tab.pointer_up()
+  wait(1s)
+  expect drawn_yard(tab) == "ec e . eec c ce c ce"
+}
+
+test "a drag that comes back leaves the load in hand" {
+  tab = open_duel(:friend)
+  point_at_mortar(tab, 2, 0)
+  tab.pointer_down()
+  point_at_mortar(tab, 3, 1)
+  point_at_mortar(tab, 2, 0)
+  tab.pointer_up()
+  expect tab.count(css(".lifted")) == 2 and tab.count(css(".dragged")) == 0
+}
+
+test "Escape in the middle of a drag makes no move" {
+  tab = open_duel(:friend)
+  point_at_mortar(tab, 2, 0)
+  tab.pointer_down()
+  point_at_mortar(tab, 3, 1)
+  expect tab.count(css(".dragged")) == 2
+  tab.press("escape")
+  tab.pointer_up()
+  wait(1s)
+  expect drawn_yard(tab) == "ec e ec e c ce c ce" and tab.count(css(".lifted")) == 0
+}
+
+test "a finger's drag moves a load, unless it's interrupted" {
+  is_interrupted = each(true, false)
+  tab = open_blank_tab()
+  tab.add_touch_screen()
+  tab.visit("/")
+  tab.finger_down(css(".scene"), 471.0, 580.0)
+  tab.finger_move(css(".scene"), 389.0, 580.0)
+  if is_interrupted { tab.cancel_touch() } else { tab.finger_up() }
+  wait(100ms)
+  expect tab.count(css(".dragged")) == 0
+  expect status(tab)
+    == if is_interrupted {
+      "Holding 1 from E. The new tower must be taller than 1."
+    } else {
+      "You carried 1 from E to D, making 2."
+    }
+}
+
+test "a drag ends if the browser takes the pointer away" {
+  tab = open_duel(:friend)
+  point_at_mortar(tab, 2, 0)
+  tab.pointer_down()
+  point_at_mortar(tab, 3, 1)
+  tab.fire_event(css("#place-2"), "lostpointercapture")
+  tab.pointer_up()
+  wait(1s)
+  expect tab.count(css(".dragged")) == 0 and tab.count(css(".story li")) == 0
+}

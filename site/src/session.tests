@@ -1,0 +1,81 @@
+import test_tabs { css, open_tab, wait }
+import ./reading { drawn_sky, drawn_tally, drawn_yard, open_duel, status }
+
+with test_tabs
+
+test "a reload in the middle of a move keeps the move" {
+  tab = open_duel(:friend)
+  tab.click(css(".bump"))
+  tab.reload()
+  expect drawn_sky(tab) == 6 and tab.is_enabled(css(".bump"))
+}
+
+test "a saved duel that breaks the rules starts afresh" {
+  tab = open_duel(:friend, List.filled(7, :bump))
+  expect drawn_sky(tab) == 5 and tab.texts(css(".player h2")) == ["Clay", "Ebony"]
+}
+
+test "a move can be taken back while it's shown, weighed or answered" {
+  set_time_limit(2m)
+  delay = each(0s, 600ms, 1200ms, 1800ms, 3s, 6s)
+  tab = open_duel(:kofi)
+  for key in ["e", "left"] { tab.press(key) }
+  wait(delay)
+  tab.click("Take back")
+  wait(5s)
+  expect drawn_yard(tab) == "ec e ec e c ce c ce" and drawn_tally(tab, "ebony") == (0, 3)
+  tab.reload()
+  expect tab.count(css(".story li")) == 0
+}
+
+test "a stroke can't be taken back" {
+  tab = open_duel(:friend, [:bump])
+  tab.press("u")
+  expect drawn_sky(tab) == 6
+  tab.hover("Take back")
+  wait(1s)
+  expect tab.is_visible("The sky never comes down, so that can't be taken back")
+}
+
+test "a new game can be thought better of" {
+  tab = open_duel(:friend, [:bump])
+  tab.click("New game")
+  expect tab.is_visible("This ends the game that you're playing.")
+  tab.click("Esi")
+  tab.press("s")
+  tab.click("Cancel")
+  wait(1s)
+  expect drawn_sky(tab) == 6 and tab.texts(css(".player h2")) == ["Clay", "Ebony"]
+}
+
+test "a new game that's begun in the middle of a move starts clean" {
+  tab = open_duel(:friend)
+  tab.press("s")
+  tab.press("n")
+  tab.click("Esi")
+  tab.click(css("[name=starter][value=ebony]"))
+  tab.click("Begin")
+  expect status(tab) == "Esi is weighing it up…" and drawn_sky(tab) == 5
+  expect drawn_yard(tab) != "ec e ec e c ce c ce"
+  wait(4s)
+  expect tab.count(css(".story li")) == 1 and tab.count(css(".story .ebony")) == 1
+}
+
+test "two tabs each keep their own game, and the latest move is the one that's saved" {
+  first = open_duel(:friend)
+  second = open_tab("/")
+  first.press("s")
+  for key in ["c", "left"] { second.press(key) }
+  wait(1s)
+  expect drawn_sky(first) == 6 and drawn_sky(second) == 5
+  first.reload()
+  expect drawn_sky(first) == 5 and drawn_yard(first) == "ec eec . e c ce c ce"
+}
+
+test "the game goes on when nothing can be saved" {
+  tab = open_duel(:friend)
+  tab.set_storage_full(true)
+  tab.press("s")
+  wait(1s)
+  expect drawn_sky(tab) == 6 and tab.is_enabled(css(".bump"))
+}

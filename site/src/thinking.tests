@@ -1,0 +1,71 @@
+import test_tabs { BrowserTab, css, wait }
+import ./reading { drawn_sky, drawn_tally, drawn_yard, open_duel, status }
+import ./rules/helpers { carry }
+
+with test_tabs
+
+test "the opponent weighs its choices, says so, and makes the heavier move" {
+  // Clay has left D and F adding up to 4, so Kofi takes the point.
+  tab = open_duel(:kofi, [carry(1, 4, 3)])
+  wait(500ms)
+  expect status(tab) == "Kofi is weighing it up…" and tab.is_disabled(css(".bump"))
+  expect tab.texts(css(".heavier .plan")) == ["2 from F to D"]
+  expect tab.texts(css(".pans .plan")) == ["2 from F to D", "sky to 6"]
+  expect tab.is_visible("Kofi counted 3 strokes against your 3, and chose to build to 4.")
+  expect tab.attribute(css(".scale .beam"), "style") == "rotate: -8deg;"
+  wait(5s)
+  expect drawn_tally(tab, "ebony") == (1, 3) and drawn_yard(tab) == "ec e ec ee c c c ce"
+}
+
+test "a person can't move for the opponent" {
+  tab = open_duel(:kofi, [carry(1, 4, 3)])
+  for key in ["s", "f", "left", "w"] { tab.press(key) }
+  wait(6s)
+  expect drawn_sky(tab) == 5 and drawn_tally(tab, "ebony") == (1, 3)
+}
+
+test "a hint names a move without making it, and goes once the turn is over" {
+  tab = open_duel(:friend, [carry(2, 0, 1)])
+  tab.double_click(css(".weigh"))
+  wait(1s)
+  plan = tab.texts(css(".heavier .plan")).join("")
+  expect tab.texts(css(".weigh small")) == ["Best: {plan}"]
+  expect drawn_yard(tab) == ". eec ec e c ce c ce"
+  tab.press("s")
+  expect tab.count(css(".plan")) == 0
+}
+
+// Asks the scale for the best move, and makes it by the keyboard.
+fn follow_the_scale(tab: BrowserTab) {
+  tab.press("w")
+  wait(100ms)
+  match tab.texts(css(".heavier .plan")).join("").lower_ascii().words().list() {
+    [count, "from", from, "to", to] => {
+      tab.press(from)
+      while tab.texts(css(".load-size b")) != [count] { tab.click("Hold more") }
+      tab.press(to)
+    }
+    else => tab.press("s")
+  }
+}
+
+test "following the scale beats Kofi, and the third point ends the game" {
+  set_time_limit(2m)
+  tab = open_duel(:kofi)
+  while tab.count(css(".ending")) == 0 {
+    if tab.is_enabled(css(".weigh")) { follow_the_scale(tab) }
+    wait(8s)
+  }
+
+  (lost, strokes) = drawn_tally(tab, "ebony")
+  expect tab.texts(css(".ending h2")) == ["You win, 3 to {lost}."]
+  expect drawn_tally(tab, "clay").0 == 3
+  expect drawn_sky(tab) == 11 - strokes - drawn_tally(tab, "clay").1
+
+  yard = drawn_yard(tab)
+  for key in ["s", "a", "right", "d", "left"] { tab.press(key) }
+  wait(1s)
+  expect drawn_yard(tab) == yard
+  tab.click("Challenge Esi")
+  expect tab.texts(css(".player h2")) == ["You", "Esi"] and drawn_tally(tab, "clay") == (0, 3)
+}
