@@ -159,6 +159,7 @@ pub fn Game.built_by(self, player: Player, move: Move) -> Yard {
 // Makes a move for the player whose turn it is. This is the only way that a game changes.
 pub fn Game.after(self, move: Move) -> Game {
   require @refusal(@turn, move) is none
+  claim terminates
 
   rival = @turn.rival()
   var yard = @built_by(@turn, move), own = @tally(@turn), other = @tally(rival)

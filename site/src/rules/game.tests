@@ -27,6 +27,18 @@ test "a tower that touches the sky doesn't score, and can't be moved or added to
   expect game.refusal(:clay, carry(1, 2, 1)) == :through_the_sky
 }
 
+test "a load that wouldn't fit under the sky can move once it's higher" {
+  yard = "eec cec c e . ce c e"
+  expect game_of(yard).refusal(:clay, carry(3, 0, 1)) == :through_the_sky
+  expect game_of(yard).after(:bump).refusal(:clay, carry(3, 0, 1)) is none
+}
+
+test "a tower that's hemmed in by a wedged one can move again after a bump" {
+  game = game_of("ec eccce e e ce e . .")
+  expect game.moves(:clay) == [Move.bump]
+  expect game.after(:bump).moves(:clay).has(carry(2, 0, 1))
+}
+
 test "a bump scores a wedged tower for whoever tops it" {
   expect points(game_of(". ceeec c e c ce c e").after(:bump)) == (1, 0)
   expect points(game_of(". ceece c e c ce c e").after(:bump)) == (0, 1)

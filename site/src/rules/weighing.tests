@@ -38,6 +38,19 @@ test "a standing counts points, strokes and the towers that are topped" {
   expect standing(game, :ebony) == 200 + 60 + 6 + 8 + 6
 }
 
+test "a wedged tower is worth less to a player with no stroke to free it" {
+  yard = ". ceeeceec c e c e . ."
+  expect standing(game_of(yard, strokes: (1, 2)), :clay) == 20 + 65 + 2 * 6
+  expect standing(game_of(yard, strokes: (0, 3)), :clay) == 15 + 2 * 6
+}
+
+test "even the shortest sight counts a point that the rival's stroke would bring" {
+  // Ebony's wedged tower is the winning point, if Ebony has a stroke left to free it.
+  yard = "ceeeceee . . . c c c c"
+  expect weigh(game_of(yard, strokes: (2, 1), points: (0, 2)), 2, 0).build?.worth == -1000
+  expect weigh(game_of(yard, strokes: (3, 0), points: (0, 2)), 2, 0).build?.worth == 60 + 16 - 215
+}
+
 test "it takes a winning point" {
   game = game_of("ec . ce e c ce c cee", points: (2, 2))
   expect game.after(choose(game, each(2, 4, 8))).winner() == :clay

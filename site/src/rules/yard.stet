@@ -1,6 +1,8 @@
 // The yard is a row of towers under the sky. It knows how mortars move, but not whose turn it is.
 import json { Json }
 
+must only panic explicitly
+
 pub const place_count = 8
 pub const mortar_count = 12
 pub const first_sky = 5
