@@ -15,3 +15,7 @@
 .tools > button:not(.icon) { flex: 1; padding-inline: 8px; }
 .tools > button:not(.primary) { background: #5a281514; }
 .tools > button:not(.primary):hover { background: #5a281526; }
+
+@media (max-width: 960px) {
+  .panel { padding-inline: max(20px, 50vw - 240px); }
+}

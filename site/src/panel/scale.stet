@@ -21,7 +21,9 @@ pub view Scale() {
       <small>"The figures estimate the lead in points for {whom(found)}."</small>
     } else {
       <p class="reasoning">"Every turn is a choice between piling higher and spending a stroke."</p>
-      <small>"Press Weigh it to put your own choices in the pans."</small>
+      if not session.is_over {
+        <small>"Press Weigh it to put your own choices in the pans."</small>
+      }
     }
   </section>
 }

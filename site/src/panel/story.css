@@ -7,3 +7,8 @@ li { margin: 0 0 5px; padding-left: 8px; border-left: 4px solid var(--ebony); li
 li.clay { border-color: var(--clay); }
 li::marker { color: var(--faded-ink); font-size: 0.75rem; }
 strong { color: #8a4a00; }
+
+/* Under the yard, the list scrolls with the page. */
+@media (max-width: 960px) {
+  ol { flex: none; }
+}
