@@ -108,7 +108,6 @@ pub fn Game.moves(self, player: Player) -> List<Move> {
 
   var moves = List<Move>()
   for from in 0..place_count {
-    invariant every move in moves { @allows(player, move) }
     invariant every carry: Carry {
       if carry.from < from and @allows(player, :carry(carry)) { moves.has(:carry(carry)) }
     }
@@ -208,8 +207,6 @@ fn tumble_scored(edit yard: Yard) {
   claim has_same_mortars(yard.towers, old yard.towers)
 
   for place in 0..place_count {
-    invariant has_same_mortars(yard.towers, old yard.towers)
-
     if yard.height(place) == yard.scoring_height() { yard.tumble(place) }
   }
 }

@@ -128,6 +128,7 @@ proof fn someone_can_move(game: Game) {
   if game.clay.strokes > 0 {
     prove game.allows(:clay, :bump)
   } else if game.ebony.strokes > 0 {
+    // A player who has a stroke can always bump.
     prove game.allows(:ebony, :bump)
   } else {
     // With no strokes left, no tower is wedged or holds all the mortars. So there are two
@@ -135,7 +136,6 @@ proof fn someone_can_move(game: Game) {
     yard = game.yard
     first: Place = if yard.height(0) > 0 { 0 } else { yard.right_of(0) else 0 }
     second: Place = yard.right_of(first) else 0
-    prove yard.are_neighbors(first, second) and yard.are_neighbors(second, first)
     (from, to) = if yard.height(first) <= yard.height(second) {
       (first, second)
     } else {

@@ -129,6 +129,12 @@ pub fn Yard.tumble(edit self, place: Place) {
 
   fallen = replace(edit @towers[place], [])
   for index, mortar in fallen {
+    invariant @towers.sum(tower => tower.size) == mortar_count - fallen.size + index
+    invariant @towers[place].size <= 2
+    invariant every other in 0..place_count {
+      @towers[other] == old @towers[other] or @towers[other].size <= 2
+    }
+
     invariant every other: Mortar {
       copies(@towers, other) + fallen[index..].count(it => it == other)
         == copies(old @towers, other)
@@ -143,6 +149,9 @@ pub fn Yard.tumble(edit self, place: Place) {
 fn lowest_place(towers: [Tower], near: Place) -> Place {
   require towers.size == place_count
   claim every tower in towers { towers[result].size <= tower.size }
+
+  // There aren't enough mortars for every place to have two.
+  claim if towers.sum(tower => tower.size) <= mortar_count { towers[result].size <= 1 }
 
   var best: Place = near
   for place in 0..place_count {
