@@ -8,6 +8,7 @@ test "a click lifts a mortar with all above it, and a second click sets them dow
   tab = open_duel(:friend)
   click_mortar(tab, 2, 0)
   expect tab.count(css(".lifted")) == 2 and tab.texts(css(".preview")) == ["3", "3"]
+  expect tab.count(css(".preview .clay")) == 2 and tab.count(css(".preview .ebony")) == 2
   expect status(tab) == "Holding 2 from C. The new tower must be taller than 2."
   click_mortar(tab, 1, 0)
   wait(1s)

@@ -79,3 +79,15 @@ test "the game goes on when nothing can be saved" {
   wait(1s)
   expect drawn_sky(tab) == 6 and tab.is_enabled(css(".bump"))
 }
+
+test "a rematch keeps the players, and lets the other one move first" {
+  var finished = Duel(Setup {})
+  while finished.game.winner() is none {
+    _ = finished.play(finished.game.moves(finished.game.turn)[0])
+  }
+
+  tab = open_duel(:friend, SavedDuel.of(finished).moves)
+  tab.click("Play again")
+  expect tab.texts(css(".player.active h2")) == ["Ebony"] and tab.count(css(".ending")) == 0
+  expect drawn_sky(tab) == 5 and drawn_tally(tab, "clay") == (0, 3)
+}

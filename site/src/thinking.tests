@@ -11,8 +11,11 @@ test "the opponent weighs its choices, says so, and makes the heavier move" {
   expect status(tab) == "Kofi is weighing it up…" and tab.is_disabled(css(".bump"))
   expect tab.texts(css(".heavier .plan")) == ["2 from F to D"]
   expect tab.texts(css(".pans .plan")) == ["2 from F to D", "sky to 6"]
+  expect tab.texts(css(".pans .worth")) == ["even", "−0.40"]
   expect tab.is_visible("Kofi counted 3 strokes against your 3, and chose to build to 4.")
   expect tab.attribute(css(".scale .beam"), "style") == "rotate: -8deg;"
+  wait(700ms)
+  expect tab.count(css(".lifted")) == 2 and tab.count(css(".lifted[style*='553px']")) == 2
   wait(5s)
   expect drawn_tally(tab, "ebony") == (1, 3) and drawn_yard(tab) == "ec e ec ee c c c ce"
 }
