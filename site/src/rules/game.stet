@@ -3,6 +3,8 @@
 import json { Json }
 import ./yard { Place, Player, Yard, has_same_mortars, highest_sky, place_count }
 
+must not panic
+
 pub const points_to_win = 3
 pub const strokes_each = 3
 
@@ -108,6 +110,8 @@ pub fn Game.moves(self, player: Player) -> List<Move> {
 
   var moves = List<Move>()
   for from in 0..place_count {
+    // The list is short, so building it always comes to an end.
+    invariant moves.size <= from * 2 * highest_sky
     invariant every carry: Carry {
       if carry.from < from and @allows(player, :carry(carry)) { moves.has(:carry(carry)) }
     }
@@ -122,6 +126,7 @@ pub fn Game.moves(self, player: Player) -> List<Move> {
 }
 
 fn Game.carries(self, player: Player, from: Place, to: Place) -> List<Move> {
+  claim result.size <= highest_sky
   claim every move in result { @allows(player, move) }
   claim every carry: Carry {
     is_here = carry.from == from and carry.to == to
@@ -130,6 +135,7 @@ fn Game.carries(self, player: Player, from: Place, to: Place) -> List<Move> {
 
   var moves = List<Move>()
   for count in 1..=@yard.height(from) {
+    invariant moves.size < count
     invariant every carry: Carry {
       is_done = carry.from == from and carry.to == to and carry.count < count
       if is_done and @allows(player, :carry(carry)) { moves.has(:carry(carry)) }
@@ -143,6 +149,7 @@ fn Game.carries(self, player: Player, from: Place, to: Place) -> List<Move> {
 }
 
 // Gives the yard as it stands just after a move, before any tower has scored and tumbled.
+// allow(slow-guard): testing the move only looks along eight places.
 pub fn Game.built_by(self, player: Player, move: Move) -> Yard {
   require @refusal(player, move) is none
 
@@ -158,6 +165,7 @@ pub fn Game.built_by(self, player: Player, move: Move) -> Yard {
 // Makes a move for the player whose turn it is. This is the only way that a game changes.
 pub fn Game.after(self, move: Move) -> Game {
   require @refusal(@turn, move) is none
+  claim never panics
   claim terminates
 
   rival = @turn.rival()

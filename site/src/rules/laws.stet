@@ -2,6 +2,12 @@
 import ./game { Carry, Game, Move, towers_scored }
 import ./yard { Place, Player, Yard, has_same_mortars }
 
+// Without this, the laws below would say nothing about a move that panics or hangs.
+pub proof fn an_allowed_move_can_always_be_made(game: Game, move: Move) {
+  require game.allows(game.turn, move)
+  claim game.after(move) returns _
+}
+
 pub proof fn the_sky_rises_one_level_for_each_stroke(game: Game, move: Move) {
   require game.allows(game.turn, move)
 

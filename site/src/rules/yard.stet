@@ -1,7 +1,7 @@
 // The yard is a row of towers under the sky. It knows how mortars move, but not whose turn it is.
 import json { Json }
 
-must only panic explicitly
+must not panic
 
 pub const place_count = 8
 pub const mortar_count = 12
@@ -16,6 +16,8 @@ pub table Player | title: Str {
 pub Player is Json
 
 pub fn Player.rival(self) -> Player {
+  claim result != self
+
   if self == :clay { :ebony } else { :clay }
 }
 
