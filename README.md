@@ -34,6 +34,10 @@ The brief left these open, and they're settled here:
 
 - You must move if you can, even if only a bump is left. A player who can't move is skipped.
 - Once all six strokes are spent, no tower may be wedged, since nothing could free it.
+- A tumbling mortar may land where its tower stood, which is then bare. Between two places that are
+  as low and as near, it rolls toward the middle: right from towers A to D, and left from E to H.
+- If one stroke frees two towers, both score. Then the left one tumbles first, while the other still
+  stands.
 - If one stroke would bring both players to three, whoever struck it wins.
 - A move can be taken back, along with the opponent's reply, unless the sky has risen since.
 - A new game starts from one of six yards, each of which is the same for both players.
@@ -41,15 +45,19 @@ The brief left these open, and they're settled here:
 
 ## What's proved
 
-These hold for every game and every move, given that making the move doesn't panic. The claims are in
-site/src/rules, and laws.stet is the place to start.
+These hold for every game and every move. The claims are in site/src/rules, and laws.stet is the
+place to start.
 
 - The sky rises exactly one level for each stroke, which costs its player one stroke. Nothing else
   moves it during a game, and taking back a move never lowers it.
 - A carry keeps the order of the mortars that move and of those that stay, and touches no other
   tower. Nothing tumbles unless some tower is one short of the sky.
+- In a tumble, each mortar lands just where the rules above say, and the left tower goes first.
+- A wedged tower stays as it is until the next stroke. Then it scores, unless that stroke has just
+  won the game for whoever struck it.
 - No mortar is lost or doubled, and no tower goes through the sky.
-- A move is accepted exactly when the rules above allow it. A refused move changes nothing.
+- A move is accepted exactly when the rules above allow it, and making it never panics or hangs. A
+  refused move changes nothing.
 - Each tower that comes one short of the sky is a point for whoever tops it, up to the winning
   point, and there are no other points. A carry never scores for the rival.
 - A player has won exactly when they have three points. Only one can, and then no move is accepted.
@@ -61,7 +69,7 @@ site/src/rules, and laws.stet is the place to start.
 
 ## What's only tested
 
-- Where each mortar lands in a tumble, and that the opening yards are even.
+- That the opening yards are even.
 - What each move is worth. The search is compared with plain minimax, and examples show that it
   counts both players' strokes before it chooses a height.
 - Everything on the page: that it shows the game that the rules have, its sentences and forecasts,

@@ -46,6 +46,11 @@ pub view Help(on.close) {
           "You must move if you can, even if only a bump is left. If you can't, you're skipped."
         </li>
         <li>"Once all six strokes are spent, no tower may be wedged."</li>
+        <li>
+          "A tumbling mortar may land where its tower stood. Between two places that are as low and "
+          "as near, it rolls right from towers A to D, and left from E to H."
+        </li>
+        <li>"If one stroke frees two towers, both score, and then the left one tumbles first."</li>
         <li>"If one stroke would bring both players to three, whoever struck it wins."</li>
         <li>"A move can be taken back, unless the sky has risen since."</li>
       </ul>

@@ -1,7 +1,7 @@
 // The rules of the duel: who may move what, when a tower scores, and who wins.
 // What follows from them is proved in laws.stet.
 import json { Json }
-import ./yard { Place, Player, Yard, has_same_mortars, highest_sky, place_count }
+import ./yard { Place, Player, Tower, Yard, has_same_mortars, highest_sky, place_count, tumbled }
 
 must not panic
 
@@ -204,17 +204,35 @@ pub spec fn towers_scored(yard: Yard, player: Player) -> Int {
   yard.towers.count(tower => tower.size == yard.sky - 1 and tower[tower.size - 1].owner == player)
 }
 
+// Gives the towers once those one short of the sky, in the places before `end`, have tumbled. They
+// go from left to right, so the second still stands while the first one's mortars land.
+pub spec fn tumbled_from_the_left(yard: Yard, end: Int) -> [Tower] {
+  require 0 <= end <= place_count
+  claim result.size == place_count
+
+  if end == 0 { return yard.towers }
+  (towers, place) = (tumbled_from_the_left(yard, end - 1), end - 1)
+  if yard.towers[place].size == yard.sky - 1 { tumbled(towers, place) } else { towers }
+}
+
 fn tumble_scored(edit yard: Yard) {
+  claim yard.towers == tumbled_from_the_left(old yard, place_count)
   claim yard.sky == old yard.sky
   claim every place in 0..place_count { yard.height(place) != yard.sky - 1 }
   claim every place in 0..place_count {
     yard.height(place) <= 2 or yard.towers[place] == old yard.towers[place]
   }
 
+  claim every place in 0..place_count {
+    if (old yard).is_wedged(place) { yard.towers[place] == old yard.towers[place] }
+  }
+
   claim (old yard).towers.any(tower => tower.size == yard.sky - 1) or yard.towers == old yard.towers
   claim has_same_mortars(yard.towers, old yard.towers)
 
   for place in 0..place_count {
+    invariant yard.towers == tumbled_from_the_left(old yard, place)
+
     if yard.height(place) == yard.scoring_height() { yard.tumble(place) }
   }
 }

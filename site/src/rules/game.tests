@@ -45,6 +45,12 @@ test "a bump scores a wedged tower for whoever tops it" {
   expect points(game_of("ceeec ceeec c e . . . .").after(:bump)) == (2, 0)
 }
 
+test "when one stroke frees two towers, the left one tumbles first" {
+  // B's mortars land on B, C, A, E and H, while D still stands. Then D's land on D, D, E, C and F.
+  game = game_of(". ceeec . eccce . c e .").after(:bump)
+  expect write_yard(game.yard) == "e c ec ec ec ce e c" and points(game) == (1, 1)
+}
+
 test "if a bump would bring both to three, the one who struck wins" {
   game = game_of("ceece ceeec c e . . . .", points: (2, 2)).after(:bump)
   expect game.winner() == :clay and points(game) == (3, 2)

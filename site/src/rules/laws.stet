@@ -1,6 +1,6 @@
 // The laws that hold for every move of every game. They're proved, and none of this is ever run.
-import ./game { Carry, Game, Move, towers_scored }
-import ./yard { Place, Player, Yard, has_same_mortars }
+import ./game { Carry, Game, Move, towers_scored, tumbled_from_the_left }
+import ./yard { Place, Player, Yard, has_same_mortars, place_count }
 
 // Without this, the laws below would say nothing about a move that panics or hangs.
 pub proof fn an_allowed_move_can_always_be_made(game: Game, move: Move) {
@@ -44,6 +44,26 @@ pub proof fn nothing_tumbles_unless_a_tower_is_one_short(game: Game, move: Move)
   require every tower in built.towers { tower.size != built.sky - 1 }
 
   claim game.after(move).yard.towers == built.towers
+}
+
+pub proof fn towers_one_short_tumble_from_left_to_right(game: Game, move: Move) {
+  require game.allows(game.turn, move)
+
+  spec built = game.built_by(game.turn, move)
+  claim game.after(move).yard.towers == tumbled_from_the_left(built, place_count)
+}
+
+// No move gets at a wedged tower but a stroke, and not even a tumble lands on one.
+pub proof fn a_wedged_tower_waits_for_a_stroke(game: Game, move: Move, place: Place) {
+  require game.allows(game.turn, move)
+  require game.yard.towers[place].size == game.yard.sky
+
+  spec tower = game.yard.towers[place]
+  spec owner = tower[tower.size - 1].owner
+  spec next = game.after(move)
+  spec has_scored = next.tally(owner).points > game.tally(owner).points
+  claim if move != :bump { next.yard.towers[place] == tower }
+  claim if move == :bump { has_scored or next.winner() == game.turn }
 }
 
 pub proof fn no_mortar_is_lost_or_doubled(game: Game, move: Move) {

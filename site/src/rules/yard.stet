@@ -116,6 +116,7 @@ pub fn Yard.raise_sky(edit self) {
 
 // Knocks a tower down. From the bottom up, each of its mortars rolls to the lowest place.
 pub fn Yard.tumble(edit self, place: Place) {
+  claim @towers == tumbled(old @towers, place)
   claim @sky == old @sky
   claim has_same_mortars(@towers, old @towers)
 
@@ -131,6 +132,7 @@ pub fn Yard.tumble(edit self, place: Place) {
 
   fallen = replace(edit @towers[place], [])
   for index, mortar in fallen {
+    invariant @towers == scattered(old @towers, place, index)
     invariant @towers.sum(tower => tower.size) == mortar_count - fallen.size + index
     invariant @towers[place].size <= 2
     invariant every other in 0..place_count {
@@ -147,9 +149,56 @@ pub fn Yard.tumble(edit self, place: Place) {
   }
 }
 
+// This is a tumble as the help gives it, and the code is proved to agree with it.
+pub spec fn tumbled(towers: [Tower], place: Place) -> [Tower] {
+  require towers.size == place_count
+  claim result.size == place_count
+
+  scattered(towers, place, towers[place].size)
+}
+
+// Gives the towers once one has been knocked down, and its lowest `count` mortars have landed.
+spec fn scattered(towers: [Tower], from: Place, count: Int) -> [Tower] {
+  require towers.size == place_count and 0 <= count <= towers[from].size
+  claim result.size == place_count
+
+  var yard = if count == 0 { towers } else { scattered(towers, from, count - 1) }
+  if count == 0 {
+    yard[from] = []
+  } else {
+    to = landing_place(yard, from)
+    yard[to] = yard[to] + [towers[from][count - 1]]
+  }
+
+  yard
+}
+
+spec fn landing_place(towers: [Tower], from: Place) -> Place {
+  require towers.size == place_count
+  claim every other: Place { other == result or rolls_sooner(towers, from, result, other) }
+
+  var found: Place = 0
+  for place in 1..place_count {
+    if rolls_sooner(towers, from, place, found) { found = place }
+  }
+
+  found
+}
+
+// A mortar prefers the lower place, and then the nearer. If both are as low and as near, it rolls
+// to the right from A to D, and to the left from E to H.
+spec fn rolls_sooner(towers: [Tower], from: Place, to: Place, other: Place) -> Bool {
+  require towers.size == place_count
+
+  if towers[to].size != towers[other].size { return towers[to].size < towers[other].size }
+  if (to - from).abs() != (other - from).abs() { return (to - from).abs() < (other - from).abs() }
+  if from <= 3 { to > other } else { to < other }
+}
+
 // A tie goes to the nearest place, and then to the middle, so neither end of the yard is favored.
 fn lowest_place(towers: [Tower], near: Place) -> Place {
   require towers.size == place_count
+  claim result == landing_place(towers, near)
   claim every tower in towers { towers[result].size <= tower.size }
 
   // There aren't enough mortars for every place to have two.

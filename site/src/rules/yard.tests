@@ -25,3 +25,11 @@ test "with no bare ground left, mortars land on the lowest towers" {
   yard.tumble(3)
   expect write_yard(yard) == "ce c ee ec cc e c e"
 }
+
+test "between two places as low and as near, a mortar rolls toward the middle" {
+  var left = yard_of("ce ce . ec . cec ec c"), right = yard_of("c ec cec . ec . ce ce")
+  left.tumble(3)
+  right.tumble(4)
+  expect write_yard(left) == "ce ce . e c cec ec c"
+  expect write_yard(right) == "c ec cec c e . ce ce"
+}
