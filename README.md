@@ -64,6 +64,12 @@ place to start.
 - After each move, someone has won or the next player has a move. Nobody who can move is skipped.
 - Each move scores, or spends a stroke, or gathers the mortars into taller towers. None of those can
   go on for ever, so there are no draws.
+- A duel's game is always the one that its list of moves gives, from an opening under a sky at 5 with
+  no points and three strokes each.
+- Taking back returns to the game as it was before the last move that a person made, and drops that
+  move and the replies to it. If one of those was a stroke, or there's no such move, it does nothing.
+- A duel that's written as JSON, read back and replayed is the same duel. Saved moves that break the
+  rules give a fresh game.
 - The scale holds only moves that are allowed, has a build and a bump whenever there is one, and
   picks the heavier of the two.
 
@@ -73,7 +79,7 @@ place to start.
 - What each move is worth. The search is compared with plain minimax, and examples show that it
   counts both players' strokes before it chooses a height.
 - Everything on the page: that it shows the game that the rules have, its sentences and forecasts,
-  the pointer, touch and keys, saving, which turn is taken back, and that it fits a phone. The tests
+  the pointer, touch and keys, that it saves after each change, and that it fits a phone. The tests
   read the towers and the sky back from where they're drawn.
 
 No test listens to the sound or judges the animation.

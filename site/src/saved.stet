@@ -1,6 +1,6 @@
 // What's kept in the browser. A duel is saved as its moves, and replayed under the rules.
 import json { Json }
-import ./rules/duel { Duel, Setup }
+import ./rules/duel { Duel, Setup, game_after }
 import ./rules/game { Move }
 
 pub data SavedDuel { setup: Setup = Setup {}, moves: List<Move> = [] }
@@ -11,4 +11,14 @@ pub fn SavedDuel.of(duel: Duel) -> SavedDuel {
 }
 
 // If the moves break the rules, the same players start afresh.
-pub fn SavedDuel.resume(self) -> Duel { Duel.replay(@setup, @moves) else Duel(@setup) }
+pub fn SavedDuel.resume(self) -> Duel {
+  claim result.setup == @setup
+  claim if game_after(@setup, @moves) is none { result.turns.is_empty() }
+
+  Duel.replay(@setup, @moves) else Duel(@setup)
+}
+
+pub proof fn a_saved_duel_resumes_as_it_was(duel: Duel) {
+  claim SavedDuel.of(duel).resume() == duel
+  claim json.try_decode<SavedDuel>(json.encode(SavedDuel.of(duel))) == SavedDuel.of(duel)
+}

@@ -42,10 +42,9 @@ pub fn play_for_opponent(move: Move) {
 }
 
 fn make_move(move: Move) {
-  turn = Turn { before: @duel.game, move }
   if not @duel.play(move) { return }
   start_from_here()
-  show(turn)
+  show(@duel.turns[@duel.turns.size - 1])
 }
 
 pub fn take_back() {

@@ -1,6 +1,7 @@
 // A duel is a game together with who is playing it and how it got here.
 import json { Json }
 import ./game { Game, Move, scoring_places }
+import ./laws { the_sky_rises_one_level_for_each_stroke }
 import ./openings { Opening, new_game }
 import ./weighing { Foresight }
 import ./yard { Place, Player, Yard }
@@ -17,7 +18,7 @@ pub data Setup { opponent: Opponent = :kofi, opening: Opening = 0, starter: Play
 pub Setup is Json
 pub Opponent is Json
 
-pub data Turn { before: Game, move: Move }
+pub data Turn { before: Game, move: Move } where before.refusal(before.turn, move) is none
 
 pub fn Turn.player(self) -> Player { @before.turn }
 
@@ -29,15 +30,39 @@ pub fn Turn.scoring_places(self) -> List<Place> {
 }
 
 pub type Duel { pub readonly setup: Setup, pub readonly turns: List<Turn>, pub readonly game: Game }
+  // The game is always what the list of moves gives, and so is the game before each turn.
+  claim game_after(@setup, moves_of(@turns)) == @game
+  claim every index, turn in @turns { game_after(@setup, moves_of(@turns)[..index]) == turn.before }
+  // Nothing that's done to a duel lowers its sky, or changes who is playing.
+  claim every method {
+    @game.yard.sky >= old @game.yard.sky and @setup == old @setup
+  }
+
+pub spec fn moves_of(turns: [Turn]) -> [Move] { turns.map(turn => turn.move) }
+
+// Gives the game that some moves lead to from the opening, or none if one of them isn't allowed.
+pub spec fn game_after(setup: Setup, moves: [Move]) -> Game? {
+  last = moves.last() else return new_game(setup.opening, setup.starter)
+  game = try game_after(setup, moves[..moves.size - 1])
+  if game.allows(game.turn, last) { game.after(last) } else { none }
+}
 
 pub fn Duel.new(setup: Setup) -> Duel {
+  claim result.setup == setup and result.turns.is_empty()
+
   Duel { setup, turns: [], game: new_game(setup.opening, setup.starter) }
 }
 
 // Returns none if the rules refuse one of the moves, so saved moves don't have to be trusted.
 pub fn Duel.replay(setup: Setup, moves: [Move]) -> Duel? {
+  claim result?.game == game_after(setup, moves)
+  claim if result is some(duel) { duel.setup == setup and moves_of(duel.turns) == moves }
+
   var duel = Duel(setup)
-  for move in moves {
+  for index, move in moves {
+    invariant duel.setup == setup and moves_of(duel.turns) == moves[..index]
+
+    proof a_refused_move_spoils_the_list(setup, moves, index + 1)
     if not duel.play(move) { return none }
   }
 
@@ -52,7 +77,7 @@ pub fn Duel.is_person(self, player: Player) -> Bool {
 pub fn Duel.play(edit self, move: Move) -> Bool {
   claim result == (old @game).allows(old @game.turn, move)
   claim if result { @game == (old @game).after(move) } else { identical(self, old self) }
-  claim @game.yard.sky >= old @game.yard.sky
+  claim if result { moves_of(@turns) == moves_of(old @turns) + [move] }
 
   if @game.refusal(@game.turn, move) is not none { return false }
   @turns.push(Turn { before: @game, move })
@@ -62,15 +87,59 @@ pub fn Duel.play(edit self, move: Move) -> Bool {
 
 // Finds the last turn that a person took, unless the sky has risen since it began.
 pub fn Duel.turn_to_take_back(self) -> Size? {
+  claim every index in 0..@turns.size { (result == index) == @can_go_back_to(index) }
+  claim if result is some(index) { index < @turns.size }
+
   index = try @turns.find_last_where(turn => @is_person(turn.player()))
+  proof only_a_stroke_moves_the_sky(self, index)
   if @turns[index].before.yard.sky == @game.yard.sky { index } else { none }
+}
+
+// This is the rule in a player's words. The turn was a person's, any since were the opponent's, and
+// none of them was a stroke.
+pub spec fn Duel.can_go_back_to(self, index: Int) -> Bool {
+  require 0 <= index < @turns.size
+
+  every later in index..@turns.size {
+    is_persons = @turns[later].before.turn == :clay or @setup.opponent == :friend
+    is_persons == (later == index) and @turns[later].move != :bump
+  }
 }
 
 // Takes back a person's last move, with any replies to it. Even this can't bring the sky down.
 pub fn Duel.take_back(edit self) {
   claim @game.yard.sky == old @game.yard.sky
+  claim every index, turn in old @turns {
+    if (old self).can_go_back_to(index) { @game == turn.before and @turns == (old @turns)[..index] }
+  }
+
+  claim identical(self, old self)
+    or any index in 0..old @turns.size { (old self).can_go_back_to(index) }
 
   index = @turn_to_take_back() else return
   @game = @turns[index].before
   @turns.truncate(index)
+}
+
+proof fn a_refused_move_spoils_the_list(setup: Setup, moves: [Move], count: Int) {
+  require 0 <= count <= moves.size
+  claim if game_after(setup, moves[..count]) is none { game_after(setup, moves) is none }
+
+  if count < moves.size {
+    a_refused_move_spoils_the_list(setup, moves[..moves.size - 1], count)
+  }
+}
+
+proof fn only_a_stroke_moves_the_sky(duel: Duel, index: Int) {
+  require 0 <= index < duel.turns.size
+  decreases duel.turns.size - index
+
+  spec turn = duel.turns[index]
+  spec has_bumped = any later in index..duel.turns.size { duel.turns[later].move == :bump }
+  claim turn.before.yard.sky <= duel.game.yard.sky
+  claim (turn.before.yard.sky < duel.game.yard.sky) == has_bumped
+
+  the_sky_rises_one_level_for_each_stroke(turn.before, turn.move)
+  prove game_after(duel.setup, moves_of(duel.turns)[..index + 1]) == turn.before.after(turn.move)
+  if index + 1 < duel.turns.size { only_a_stroke_moves_the_sky(duel, index + 1) }
 }
