@@ -43,6 +43,14 @@ The brief left these open, and they're settled here:
 - A new game starts from one of six yards, each of which is the same for both players.
 - The game is saved in the browser. Each tab plays its own, and the latest move is the one saved.
 
+### How a move is weighed
+
+Each player counts 1 for a point and 0.20 for each stroke that they have left. A tower that they top
+counts 0.04, and 0.02 more for each mortar. If it's wedged it counts 0.65 instead, or 0.15 if they
+have no stroke left to free it. A move is worth its player's lead once both have played their best,
+strokes included, for as many moves as are looked at. A win outweighs any lead, and a sooner win a
+later one. If building and bumping are level the opponent builds, and chance picks among equal builds.
+
 ## What's proved
 
 These hold for every game and every move. The claims are in site/src/rules, and laws.stet is the
@@ -71,13 +79,13 @@ place to start.
 - A duel that's written as JSON, read back and replayed is the same duel. Saved moves that break the
   rules give a fresh game.
 - The scale holds only moves that are allowed, has a build and a bump whenever there is one, and
-  picks the heavier of the two.
+  picks the heavier of the two, or the build if they're level.
+- However far it looks, each side of the scale has just the worth that's given above, and no carry is
+  worth more than the one that it holds. This trusts Stet's sort to work as its authors say.
 
 ## What's only tested
 
 - That the opening yards are even.
-- What each move is worth. The search is compared with plain minimax, and examples show that it
-  counts both players' strokes before it chooses a height.
 - Everything on the page: that it shows the game that the rules have, its sentences and forecasts,
   the pointer, touch and keys, that it saves after each change, and that it fits a phone. The tests
   read the towers and the sky back from where they're drawn.

@@ -163,6 +163,7 @@ pub fn Game.built_by(self, player: Player, move: Move) -> Yard {
 }
 
 // Makes a move for the player whose turn it is. This is the only way that a game changes.
+// allow(slow-guard): testing the move only looks along eight places.
 pub fn Game.after(self, move: Move) -> Game {
   require @refusal(@turn, move) is none
   claim never panics

@@ -1,6 +1,10 @@
 // Weighs building against bumping, for the opponent's moves and for the player's hints.
+import ./best_play { assets, best_play, some_move_is_the_best, worth_of }
 import ./game { Carry, Game, Move }
+import ./laws { whoever_is_next_can_move }
 import ./yard { Player, Tower }
+
+must not panic
 
 // A position's worth is measured in hundredths of a point.
 pub const point_worth = 100
@@ -19,6 +23,7 @@ pub data Weighing { build: Choice?, bump: Choice? }
 // The heavier side wins. If they're level it builds, since the stroke can still be used later.
 pub fn Weighing.best(self) -> Choice? {
   claim result == @build or result == @bump
+  claim if @build is some(build) and @bump?.worth == build.worth { result == build }
   claim if @build is some(build) { result is some(best) and best.worth >= build.worth }
   claim if @bump is some(bump) { result is some(best) and best.worth >= bump.worth }
 
@@ -36,16 +41,36 @@ pub fn weigh(game: Game, foresight: Foresight, luck: Size) -> Weighing {
   claim (result.build is none) == (every carry: Carry { not game.allows(game.turn, :carry(carry)) })
   claim result.bump?.move == if game.allows(game.turn, :bump) { some(Move.bump) } else { none }
 
+  // Each pan has the exact worth of its move, and no carry is worth more than the one in the pan.
+  claim if result.bump is some(bump) { bump.worth == worth_of(game, :bump, foresight) }
+  claim if result.build is some(build) { build.worth == worth_of(game, build.move, foresight) }
+  claim every carry: Carry {
+    if game.allows(game.turn, :carry(carry)) {
+      result.build is some(build) and worth_of(game, :carry(carry), foresight) <= build.worth
+    }
+  }
+
   var builds = List<Choice>(), bump: Choice? = none
   moves = game.moves(game.turn)
   for index, move in moves {
     invariant every build in builds { build.move != :bump and game.allows(game.turn, build.move) }
     invariant builds.is_empty() == (every done in moves[..index] { done == :bump })
     invariant bump?.move == if moves[..index].has(:bump) { some(Move.bump) } else { none }
+    invariant if bump is some(found) { found.worth == worth_of(game, :bump, foresight) }
+    invariant every build in builds { -beyond_any_worth - 1 <= build.worth <= beyond_any_worth }
+    invariant every build in builds {
+      build.worth == worth_of(game, build.move, foresight)
+        or any other in builds { other.worth > build.worth }
+    }
+
+    invariant every done in moves[..index] {
+      done == :bump or any build in builds { worth_of(game, done, foresight) <= build.worth }
+    }
 
     // A build that's worse than an earlier one needs no exact worth.
     to_match = if move == :bump { none } else { builds.map(build => build.worth).max() }
     low = (to_match else -beyond_any_worth) - 1
+    proof whoever_is_next_can_move(game, move)
     worth = worth_ahead(game.after(move), game.turn, foresight - 1, low, beyond_any_worth)
     choice = Choice { move, worth }
     if move == :bump { bump = choice } else { builds.push(choice) }
@@ -68,6 +93,13 @@ fn heaviest(choices: [Choice], luck: Size) -> Choice? {
 // Gives what a game is worth to a player if both play their best for `depth` more moves, strokes
 // included. This is minimax with alpha-beta pruning, so it's exact only between `low` and `high`.
 fn worth_ahead(game: Game, player: Player, depth: Int, low: Int, high: Int) -> Int {
+  require 0 <= depth < 8
+  decreases depth
+  proved require game.winner() is not none or any move: Move { game.allows(game.turn, move) }
+  proved require -beyond_any_worth - 1 <= low < high <= beyond_any_worth
+  claim -beyond_any_worth - 1 <= result <= beyond_any_worth
+  claim result.clamp(low, high) == best_play(game, player, depth).clamp(low, high)
+
   if game.winner() is some(winner) {
     // Adding the depth that's left makes it hurry to win, and put off losing.
     return if winner == player { win_worth + depth } else { -win_worth - depth }
@@ -75,8 +107,20 @@ fn worth_ahead(game: Game, player: Player, depth: Int, low: Int, high: Int) -> I
 
   if depth <= 0 { return lead(game, player) }
 
+  proof some_move_is_the_best(game, player, depth)
   var floor = low, ceiling = high
-  for move in promising_first(game, depth) {
+  moves = promising_first(game, depth)
+  for index, move in moves {
+    invariant low <= floor < ceiling <= high
+    invariant if game.turn == player { ceiling == high } else { floor == low }
+    invariant floor == low or floor <= best_play(game, player, depth)
+    invariant ceiling == high or ceiling >= best_play(game, player, depth)
+    invariant every done in moves[..index] {
+      worth = best_play(game.after(done), player, depth - 1)
+      if game.turn == player { worth <= floor } else { worth >= ceiling }
+    }
+
+    proof whoever_is_next_can_move(game, move)
     worth = worth_ahead(game.after(move), player, depth - 1, floor, ceiling)
     if game.turn == player { floor = max(floor, worth) } else { ceiling = min(ceiling, worth) }
     if floor >= ceiling { break }
@@ -87,6 +131,8 @@ fn worth_ahead(game: Game, player: Player, depth: Int, low: Int, high: Int) -> I
 
 // Trying good moves first prunes more, but near the end of a search the sorting doesn't pay.
 fn promising_first(game: Game, depth: Int) -> List<Move> {
+  claim every move: Move { result.has(move) == game.allows(game.turn, move) }
+
   moves = game.moves(game.turn)
   if depth < 3 { return moves }
   ranked = moves.map(move => (lead(game.after(move), game.turn), move))
@@ -94,11 +140,15 @@ fn promising_first(game: Game, depth: Int) -> List<Move> {
 }
 
 fn lead(game: Game, player: Player) -> Int {
+  claim result == assets(game, player) - assets(game, player.rival())
+
   standing(game, player) - standing(game, player.rival())
 }
 
 // Adds up a player's points, the strokes they have left and the towers they top.
 fn standing(game: Game, player: Player) -> Int {
+  claim result == assets(game, player)
+
   tally = game.tally(player)
   towers = game.yard.towers.sum(tower => tower_worth(game, player, tower))
   tally.points * point_worth + tally.strokes * stroke_worth + towers

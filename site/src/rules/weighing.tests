@@ -10,26 +10,55 @@ fn plain_worth(game: Game, player: Player, depth: Int) -> Int {
   if game.winner() == player { return 1000 + depth }
   if game.winner() == player.rival() { return -1000 - depth }
   if depth == 0 {
-    return standing(game, player) - standing(game, player.rival())
+    return plain_standing(game, player) - plain_standing(game, player.rival())
   }
 
   worths = game.moves(game.turn).map(move => plain_worth(game.after(move), player, depth - 1))
   (if game.turn == player { worths.max() } else { worths.min() }) else panic("there's no move")
 }
 
+// Counts up a player's side as the README says to, with nothing from the search.
+fn plain_standing(game: Game, player: Player) -> Int {
+  tally = if player == :clay { game.clay } else { game.ebony }
+  var total = 100 * tally.points + 20 * tally.strokes
+  for tower in game.yard.towers {
+    if tower.is_empty() or tower[tower.size - 1].owner != player { continue }
+    total += match (tower.size == game.yard.sky, tally.strokes) {
+      (false, _) => 4 + 2 * tower.size
+      (true, 0) => 15
+      (true, _) => 65
+    }
+  }
+
+  total
+}
+
+fn expect_plain_weighing(game: Game, foresight: Foresight, luck: Size) {
+  weighing = weigh(game, foresight, luck)
+  choices = game.moves(game.turn)
+    .map(move => Choice { move, worth: plain_worth(game.after(move), game.turn, foresight - 1) })
+  builds = choices.filter(choice => choice.move != :bump)
+  expect weighing.build?.worth == builds.map(build => build.worth).max()
+  expect weighing.bump == choices.first_where(choice => choice.move == :bump)
+  if weighing.build is some(build) { expect builds.has(build) }
+}
+
 test "pruning changes neither side of the scale" (opening: Opening, picks: List<u8>, luck: u8) {
-  game = game_after_picks(opening, picks)
-  weighing = weigh(game, 4, luck)
-  (bumps, builds) = (
-    game.moves(game.turn).filter(move => move == :bump),
-    game.moves(game.turn).filter(move => move != :bump),
-  )
-  expect weighing.build.map(build => plain_worth(game.after(build.move), game.turn, 3))
-    == weighing.build?.worth
-  expect weighing.build?.worth
-    == builds.map(move => plain_worth(game.after(move), game.turn, 3)).max()
-  expect weighing.bump?.worth
-    == bumps.map(move => plain_worth(game.after(move), game.turn, 3)).max()
+  for foresight in 1..=4 {
+    expect_plain_weighing(game_after_picks(opening, picks), foresight, luck)
+  }
+}
+
+test "nor does it in the deeper searches, up to Aberewa's" {
+  set_time_limit(2m)
+  game = game_of("cec e ec e . cc eec .", strokes: each((2, 0), (1, 1), (0, 2)), points: (2, 1))
+  expect_plain_weighing(game, each(5..=8), 0)
+}
+
+test "luck picks among the best builds, and only among them" {
+  game = game_of("ce e ec c e ce c ec")
+  chosen = List.filled_by(12, luck => weigh(game, 2, luck).build).filter_map(build => build?.move)
+  expect Set.of(chosen) == Set.of([carry(2, 2, 1), carry(1, 3, 4)])
 }
 
 test "a standing counts points, strokes and the towers that are topped" {
