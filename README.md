@@ -82,6 +82,8 @@ place to start.
   picks the heavier of the two, or the build if they're level.
 - However far it looks, each side of the scale has just the worth that's given above, and no carry is
   worth more than the one that it holds. This trusts Stet's sort to work as its authors say.
+- Within the moves that it looks at, the scale never misses a sure win, and never picks a move that's
+  sure to lose if another isn't. That counts every stroke that either player has left.
 
 ## What's only tested
 

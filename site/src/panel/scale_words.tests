@@ -19,6 +19,11 @@ test "worth is shown in points" {
   expect shown == ["wins", "+1.36", "even", "−0.04", "loses"]
 }
 
+test "only a forced result is called a win or a loss" {
+  shown = [999, 1000, -999, -1000].map(amount => worth(Choice { move: :bump, worth: amount }))
+  expect shown == ["+9.99", "wins", "−9.99", "loses"]
+}
+
 test "the reasoning counts each player's strokes" {
   game = game_of("ec e ec e c ce c ce", strokes: (1, 3))
   expect reasoning(Duel(Setup {}), game, carry(1, 4, 5))

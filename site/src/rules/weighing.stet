@@ -34,6 +34,8 @@ pub fn Weighing.best(self) -> Choice? {
 
 // Weighs the moves of the player whose turn it is. `luck` picks among builds of equal worth.
 pub fn weigh(game: Game, foresight: Foresight, luck: Size) -> Weighing {
+  claim never panics except ["deep recursion"]  // It goes at most eight calls deep.
+  claim terminates
   claim if result.build is some(build) {
     build.move != :bump and game.allows(game.turn, build.move)
   }
