@@ -88,6 +88,8 @@ place to start.
 ## What's only tested
 
 - That the opening yards are even.
+- That the page has Kofi, Esi and Aberewa look 2, 4 and 8 moves ahead and play what they found, and
+  that a hint looks 8. The tests use games in which each depth puts different figures on the scale.
 - Everything on the page: that it shows the game that the rules have, its sentences and forecasts,
   the pointer, touch and keys, that it saves after each change, and that it fits a phone. The tests
   read the towers and the sky back from where they're drawn.

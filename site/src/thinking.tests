@@ -1,5 +1,7 @@
 import test_tabs { BrowserTab, css, wait }
 import ./reading { drawn_sky, drawn_tally, drawn_yard, open_duel, status }
+import ./rules/duel { Opponent }
+import ./rules/game { Move }
 import ./rules/helpers { carry }
 
 with test_tabs
@@ -18,6 +20,45 @@ test "the opponent weighs its choices, says so, and makes the heavier move" {
   expect tab.count(css(".lifted")) == 2 and tab.count(css(".lifted[style*='553px']")) == 2
   wait(5s)
   expect drawn_tally(tab, "ebony") == (1, 3) and drawn_yard(tab) == "ec e ec ee c c c ce"
+}
+
+// In the next two tests, each foresight from 1 to 8 puts a different pair of figures on the scale.
+// They come from a separate minimax, which was written from the README and has no pruning.
+test "Kofi, Esi and Aberewa look 2, 4 and 8 moves ahead, and make the move that they found" {
+  (opponent, worths, plans) = each(
+    (Opponent.kofi, "−0.12 −1.16", Set.of(["1 from A to C", "1 from C to A"])),
+    (Opponent.esi, "+0.04 −0.36", Set.of(["3 from C to D"])),
+    (Opponent.aberewa, "+0.48 −0.28", Set.of(["2 from H to F"])),
+  )
+  moves: List<Move> = [
+    carry(1, 6, 5), carry(1, 3, 2), carry(1, 4, 5), carry(1, 1, 0), carry(1, 6, 5),
+  ]
+  tab = open_duel(opponent, moves)
+  wait(500ms)
+  plan = tab.texts(css(".heavier .plan")).join("")
+  expect tab.texts(css(".pans .worth")).join(" ") == worths and plans.has(plan)
+  wait(600ms)
+  expect status(tab).starts_with("{opponent.title} carried {plan}, ")
+}
+
+test "a hint looks 8 moves ahead, whoever the opponent is" {
+  opponent = each(Opponent.kofi, :esi, :aberewa, :friend)
+  tab = open_duel(opponent, [carry(1, 6, 7), :bump, :bump, carry(1, 1, 2)])
+  tab.press("w")
+  wait(100ms)
+  expect tab.texts(css(".pans .worth")) == ["+0.48", "−1.28"]
+  expect tab.texts(css(".weigh small")) == ["Best: 3 from H to F"]
+}
+
+test "the opponent spends a stroke when the bump is the heavier" {
+  // Kofi's own tower is wedged on F.
+  tab = open_duel(:kofi, [carry(1, 6, 5), carry(2, 7, 5), carry(1, 4, 3)])
+  wait(500ms)
+  expect tab.texts(css(".pans .worth")) == ["−0.37", "+0.52"]
+  expect tab.texts(css(".heavier .plan")) == ["sky to 6"]
+  wait(4s)
+  expect drawn_sky(tab) == 6 and drawn_tally(tab, "ebony") == (1, 2)
+  expect drawn_tally(tab, "clay") == (0, 3)
 }
 
 test "a person can't move for the opponent" {
