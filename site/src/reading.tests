@@ -4,12 +4,13 @@ import json
 import test_tabs { BrowserTab, css, open_blank_tab }
 import ./rules/duel { Opponent, Setup }
 import ./rules/game { Move }
+import ./rules/yard { Player }
 import ./saved { SavedDuel }
 
-// Opens the page on a duel that began from "ec e ec e c ce c ce", with Clay moving first.
-pub fn open_duel(opponent: Opponent, moves: List<Move> = []) -> BrowserTab {
+// Opens the page on a duel that began from "ec e ec e c ce c ce".
+pub fn open_duel(opponent: Opponent, moves: List<Move> = [], starter: Player = :clay) -> BrowserTab {
   tab = open_blank_tab()
-  tab.store(:local, "duel", json.encode(SavedDuel { setup: Setup { opponent }, moves }))
+  tab.store(:local, "duel", json.encode(SavedDuel { setup: Setup { opponent, starter }, moves }))
   tab.set_frame_rate(4)
   tab.visit("/")
   tab

@@ -1,11 +1,13 @@
 // The opponent's turns and the person's hints, both of which end up on the scale.
+import ./rules/duel { Setup }
 import ./rules/game { Game }
 import ./rules/weighing { Foresight, Weighing, weigh }
 import ./session
 
 const hint_foresight = 8
 
-pub data Verdict { game: Game, weighing: Weighing }
+// The setup says who did the weighing, since the same game can come up again with other players.
+pub data Verdict { setup: Setup, game: Game, weighing: Weighing }
 
 var latest: Verdict? = none
 
@@ -16,7 +18,7 @@ pub live is_hint = @verdict is some(verdict) and session.duel.is_person(verdict.
 fn is_recent(found: Verdict) -> Bool {
   duel = session.duel
   was_last = duel.turns.last()?.before == found.game and not duel.is_person(found.game.turn)
-  was_last or duel.game == found.game
+  found.setup == duel.setup and (was_last or duel.game == found.game)
 }
 
 task take_opponents_turn {
@@ -42,6 +44,6 @@ pub action ask_for_hint() {
 
 fn put_on_scale(foresight: Foresight, luck: Size = 0) -> Weighing {
   weighing = weigh(session.duel.game, foresight, luck)
-  @latest = Verdict { game: session.duel.game, weighing }
+  @latest = Verdict { setup: session.duel.setup, game: session.duel.game, weighing }
   weighing
 }

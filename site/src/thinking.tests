@@ -50,6 +50,25 @@ test "a hint looks 8 moves ahead, whoever the opponent is" {
   expect tab.texts(css(".weigh small")) == ["Best: 3 from H to F"]
 }
 
+test "Kofi's weighing isn't passed off as a hint in a later game from the same yard" {
+  set_time_limit(2m)
+  tab = open_duel(:kofi, starter: :ebony)
+  wait(500ms)
+  expect tab.texts(css(".pans .worth")) == ["−0.04", "−0.32"]
+  loop {
+    tab.press("n")
+    tab.click("A friend")
+    tab.click(css("[name=starter][value=ebony]"))
+    tab.click("Begin")
+    if drawn_yard(tab) == "ec e ec e c ce c ce" { break }
+  }
+
+  expect tab.count(css(".pans .worth")) == 0
+  tab.press("w")
+  wait(100ms)
+  expect tab.texts(css(".pans .worth")) == ["+0.16", "−1.20"]
+}
+
 test "the opponent spends a stroke when the bump is the heavier" {
   // Kofi's own tower is wedged on F.
   tab = open_duel(:kofi, [carry(1, 6, 5), carry(2, 7, 5), carry(1, 4, 3)])
