@@ -84,6 +84,14 @@ place to start.
   worth more than the one that it holds. This trusts Stet's sort to work as its authors say.
 - Within the moves that it looks at, the scale never misses a sure win, and never picks a move that's
   sure to lose if another isn't. That counts every stroke that either player has left.
+- No index, sum or precondition in the page's own code can fail.
+
+## What's checked as it runs
+
+Seven things that the page takes for granted are tested each time, and panic if they're false.
+`stet check -v` lists them. Three are that the help's pictures follow the rules, and the others are
+about the page's state, such as that a wedged tower is never held. The build checks that each
+opening is a game.
 
 ## What's only tested
 

@@ -6,6 +6,8 @@ import ./scene/scene { Scene }
 import ./scoreboard { Scoreboard }
 import ./session
 
+must only panic explicitly
+
 view Page() {
   <main class="light page" on.keydown={keys.press(event)}>
     <h1 class="sr-only">"The Sky Moves Up"</h1>

@@ -1,10 +1,11 @@
 // The mortars that a person has picked up, and hasn't yet set down.
 import ./rules/game { Carry, Refusal }
-import ./rules/yard { Place }
+import ./rules/yard { Height, Place }
 import ./session
 
-pub data Load { from: Place, count: Int }
+pub data Load { from: Place, count: Height }
 pub type Side = left | right
+pub type Step = Int where -1 <= it <= 1
 
 pub var held: Load? = none
 
@@ -46,7 +47,7 @@ pub fn lift(place: Place, level: Int?) {
   }
 }
 
-fn fewest_to_carry(from: Place) -> Int? {
+fn fewest_to_carry(from: Place) -> Height? {
   moves = session.duel.game.moves(session.duel.game.turn)
   moves
     .filter_map(move => if move is :carry(carry) and carry.from == from {
@@ -57,10 +58,10 @@ fn fewest_to_carry(from: Place) -> Int? {
     .min()
 }
 
-pub fn change_count(step: Int) {
+pub fn change_count(step: Step) {
   load = @held else return
-  count = (load.count + step).clamp(1, session.duel.game.yard.height(load.from))
-  @held = Load { ..load, count }
+  count = load.count + step
+  if 1 <= count <= session.duel.game.yard.height(load.from) { @held = Load { ..load, count } }
   @complaint = none
 }
 

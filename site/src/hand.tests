@@ -30,6 +30,14 @@ test "the buttons split a tower, and say why a load can't go" {
   expect tab.texts(css(".preview.scores")) == ["4"]
 }
 
+test "the keys can't hold more mortars than the tower has, or none" {
+  tab = open_duel(:friend)
+  for key in ["c", "up", "up"] { tab.press(key) }
+  expect tab.texts(css(".load-size b")) == ["2"]
+  for key in ["down", "down"] { tab.press(key) }
+  expect tab.texts(css(".load-size b")) == ["1"] and tab.count(css(".lifted")) == 1
+}
+
 test "a wedged tower can't be lifted" {
   tab = open_duel(:friend, [carry(2, 0, 1), carry(1, 3, 4), carry(3, 1, 2), carry(1, 4, 5)])
   expect tab.attribute(css(".wedge"), "transform") == "translate(307 374)"

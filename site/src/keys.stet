@@ -1,6 +1,6 @@
 // The keyboard's commands.
 import widgets/shortcuts { Command }
-import ./hand { Side }
+import ./hand { Side, Step }
 import ./panel/panel { Popup }
 import ./rules/yard { Place, place_count }
 import ./session
@@ -9,7 +9,7 @@ import ./words
 
 pub type Action =
   | tap(Place)
-  | hold(step: Int)
+  | hold(step: Step)
   | set_down(Side)
   | put_back
   | bump

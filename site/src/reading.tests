@@ -8,7 +8,11 @@ import ./rules/yard { Player }
 import ./saved { SavedDuel }
 
 // Opens the page on a duel that began from "ec e ec e c ce c ce".
-pub fn open_duel(opponent: Opponent, moves: List<Move> = [], starter: Player = :clay) -> BrowserTab {
+pub fn open_duel(
+  opponent: Opponent,
+  moves: List<Move> = [],
+  starter: Player = :clay,
+) -> BrowserTab {
   tab = open_blank_tab()
   tab.store(:local, "duel", json.encode(SavedDuel { setup: Setup { opponent, starter }, moves }))
   tab.set_frame_rate(4)

@@ -44,7 +44,7 @@ pub fn play_for_opponent(move: Move) {
 fn make_move(move: Move) {
   if not @duel.play(move) { return }
   start_from_here()
-  show(@duel.turns[@duel.turns.size - 1])
+  show(@duel.turns.last() else panic("a move that was made is in the list"))
 }
 
 pub fn take_back() {

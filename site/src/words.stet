@@ -52,6 +52,8 @@ pub fn forecast(setup: Setup, game: Game, move: Move) -> Text {
 }
 
 fn effect_of(game: Game, move: Move, ahead: Outlook, rival: Str) -> Text {
+  proved require game.allows(game.turn, move)
+
   if ahead.gained > 0 and ahead.given > 0 { return "Scores for both" }
   if ahead.gained > 0 {
     return if ahead.gained == 1 { "Scores" } else { "Scores twice" }

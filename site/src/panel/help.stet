@@ -65,15 +65,20 @@ pub view Help(on.close) {
 
 fn carry(count: Int) -> Move { :carry(Carry { from: 0, to: 1, count }) }
 
+fn built_by_clay(yard: Yard, move: Move) -> Yard {
+  game = Game.of(yard, :clay, Tally {}, Tally {}) else panic("a lesson has no game")
+  if game.refusal(:clay, move) is not none { panic("a lesson's move isn't allowed") }
+  game.built_by(:clay, move)
+}
+
 view Lesson(title: Str, yard: Str, move: Move, children: view()) {
   before = read_yard(yard, first_sky) else panic("a lesson has no yard")
-  game = Game.of(before, :clay, Tally {}, Tally {}) else panic("a lesson has no game")
 
   <section class="lesson">
     <svg viewBox="0 -320 470 334" aria-hidden="true">
       <Sketch yard={before} x={0}/>
       <path class="arrow" d="M214-130h40m-14-14l14 14l-14 14"/>
-      <Sketch yard={game.built_by(:clay, move)} x={270}/>
+      <Sketch yard={built_by_clay(before, move)} x={270}/>
     </svg>
     <div><h3>{title}</h3><p>children()</p></div>
   </section>

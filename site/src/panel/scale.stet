@@ -4,7 +4,7 @@ import ../scene/mortar { MortarShape }
 import ../session
 import ../thinking { Verdict }
 import ../words
-import ./scale_words
+import ./scale_words { Tilt }
 
 pub view Scale() {
   verdict = thinking.verdict
@@ -63,7 +63,7 @@ view Balance(verdict: Verdict?) {
 }
 
 // A pan turns back by the beam's tilt, so that it always hangs straight down.
-view Pan(x: Int, tilt: Int, children: view()) {
+view Pan(x: Int, tilt: Tilt, children: view()) {
   <g transform="translate({x} 0)">
     <g class="pan" style.rotate="{-tilt}deg">
       <path class="cords" d="M-38 62L0 0L38 62"/>

@@ -7,8 +7,10 @@ import ../words { letter }
 const steepest_tilt = 14
 const slightest_tilt = 4
 
+pub type Tilt = Int where -steepest_tilt <= it <= steepest_tilt
+
 // Gives the beam's angle in degrees, clockwise. Building is on the left and bumping on the right.
-pub fn tilt(weighing: Weighing) -> Int {
+pub fn tilt(weighing: Weighing) -> Tilt {
   build = weighing.build else return steepest_tilt
   bump = weighing.bump else return -steepest_tilt
   if bump.worth == build.worth { return 0 }
@@ -32,6 +34,7 @@ pub fn plan(game: Game, move: Move) -> Text {
 }
 
 pub fn reasoning(duel: Duel, game: Game, best: Move) -> Text {
+  if game.refusal(game.turn, best) is not none { panic("the scale holds only allowed moves") }
   own = game.tally(game.turn).strokes.with_noun("stroke", "strokes")
   other = game.tally(game.turn.rival()).strokes
   choice = match best {

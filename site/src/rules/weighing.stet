@@ -15,7 +15,9 @@ const beyond_any_worth = 10_000
 // This is the number of moves that are looked at, counting both players'.
 pub type Foresight = Int where 1 <= it <= 8
 
-pub data Choice { move: Move, worth: Int }
+pub type Worth = Int where -beyond_any_worth - 1 <= it <= beyond_any_worth
+
+pub data Choice { move: Move, worth: Worth }
 
 // Each side of the scale has the best move of its kind, or none if there's no such move.
 pub data Weighing { build: Choice?, bump: Choice? }
@@ -59,7 +61,6 @@ pub fn weigh(game: Game, foresight: Foresight, luck: Size) -> Weighing {
     invariant builds.is_empty() == (every done in moves[..index] { done == :bump })
     invariant bump?.move == if moves[..index].has(:bump) { some(Move.bump) } else { none }
     invariant if bump is some(found) { found.worth == worth_of(game, :bump, foresight) }
-    invariant every build in builds { -beyond_any_worth - 1 <= build.worth <= beyond_any_worth }
     invariant every build in builds {
       build.worth == worth_of(game, build.move, foresight)
         or any other in builds { other.worth > build.worth }
@@ -94,12 +95,11 @@ fn heaviest(choices: [Choice], luck: Size) -> Choice? {
 
 // Gives what a game is worth to a player if both play their best for `depth` more moves, strokes
 // included. This is minimax with alpha-beta pruning, so it's exact only between `low` and `high`.
-fn worth_ahead(game: Game, player: Player, depth: Int, low: Int, high: Int) -> Int {
+fn worth_ahead(game: Game, player: Player, depth: Int, low: Int, high: Int) -> Worth {
   require 0 <= depth < 8
   decreases depth
   proved require game.winner() is not none or any move: Move { game.allows(game.turn, move) }
   proved require -beyond_any_worth - 1 <= low < high <= beyond_any_worth
-  claim -beyond_any_worth - 1 <= result <= beyond_any_worth
   claim result.clamp(low, high) == best_play(game, player, depth).clamp(low, high)
 
   if game.winner() is some(winner) {

@@ -27,6 +27,7 @@ pub data Mortar { key id: Int, owner: Player }
 // A tower lists its mortars from the ground up.
 pub type Tower = List<Mortar>
 pub type Place = Int where 0 <= it < place_count
+pub type Height = Int where 0 <= it <= highest_sky
 pub type Sky = Int where first_sky <= it <= highest_sky
 
 pub type Yard { pub readonly towers: List<Tower>, pub readonly sky: Sky }

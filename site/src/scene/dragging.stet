@@ -2,17 +2,19 @@
 import ../hand { Load, Side }
 import ../rules/yard { Place }
 import ../session
-import ./geometry { level_height, place_width }
+import ./geometry { level_height, place_width, width }
 
 // A press has to move this many pixels sideways to become a drag.
 const slack = 8.0
+
+pub type Distance = Int where -width <= it <= width
 
 data Press { pointer: Int, place: Place, level: Int?, x: F64, y: F64 }
 
 var press: Press? = none
 
 // This is how far the load has been dragged, in the picture's units.
-pub var offset: (Int, Int)? = none
+pub var offset: (Distance, Distance)? = none
 
 // The browser follows a drag with a click, which mustn't count as a tap.
 var has_dragged = false
@@ -39,13 +41,14 @@ pub fn follow(event: PointerEvent) {
   )
 }
 
-fn reach(side: Side) -> Int {
+fn reach(side: Side) -> Distance {
   carry = hand.carry_to(side) else return 0
   (carry.to - carry.from) * place_width
 }
 
-fn headroom(load: Load) -> Int {
+fn headroom(load: Load) -> Distance {
   yard = session.duel.game.yard
+  if yard.is_wedged(load.from) { panic("a wedged tower is never held") }
   (yard.scoring_height() - yard.height(load.from)) * level_height
 }
 

@@ -1,5 +1,6 @@
 import test_tabs { css, open_blank_tab, wait }
 import ../reading { drawn_yard, open_duel, point_at_mortar, status }
+import ../rules/helpers { carry }
 
 with test_tabs
 
@@ -62,4 +63,14 @@ test "a drag ends if the browser takes the pointer away" {
   tab.pointer_up()
   wait(1s)
   expect tab.count(css(".dragged")) == 0 and tab.count(css(".story li")) == 0
+}
+
+test "a wedged tower can't be dragged" {
+  tab = open_duel(:friend, [carry(2, 0, 1), carry(1, 3, 4), carry(3, 1, 2), carry(1, 4, 5)])
+  point_at_mortar(tab, 2, 4)
+  tab.pointer_down()
+  point_at_mortar(tab, 4, 1)
+  tab.pointer_up()
+  expect status(tab) == "That tower is wedged until the sky rises."
+  expect drawn_yard(tab) == ". . eceec . c cee c ce"
 }

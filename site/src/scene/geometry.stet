@@ -1,5 +1,5 @@
 // Where things are in the picture, in the units of its viewBox.
-import ../rules/yard { Mortar, Place, Yard, place_count }
+import ../rules/yard { Height, Mortar, Place, Yard, place_count }
 
 pub const width = 860
 pub const height = 660
@@ -15,10 +15,10 @@ pub const overhang = 2000
 pub fn middle_of(place: Place) -> Int { yard_left + place * place_width + place_width / 2 }
 
 // Gives the y of the top of a tower that's this many mortars high.
-pub fn top_of(level: Int) -> Int { ground - level * level_height }
+pub fn top_of(level: Height) -> Int { ground - level * level_height }
 
 // `level` counts the mortars that are under this one.
-pub data Spot { mortar: Mortar, place: Place, level: Int }
+pub data Spot { mortar: Mortar, place: Place, level: Height }
 
 // The order is always the same, because an element that's moved in the page loses its transition.
 pub fn spots(yard: Yard) -> List<Spot> {

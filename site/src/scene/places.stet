@@ -67,14 +67,15 @@ fn level_under(event: PointerEvent) -> Int? {
 
 pub view Previews() {
   for side in Side.all {
-    if hand.carry_to(side) is some(carry) and hand.refusal(carry) is none {
-      <Preview carry={carry}/>
-    }
+    if hand.carry_to(side) is some(carry) { <Preview carry={carry}/> }
   }
 }
 
 view Preview(carry: Carry) {
   game = session.duel.game
+
+  if game.refusal(game.turn, :carry(carry)) is not none { return }
+
   built = game.built_by(game.turn, :carry(carry))
   height = built.height(carry.to)
 
