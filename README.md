@@ -69,9 +69,10 @@ place to start.
 - Each tower that comes one short of the sky is a point for whoever tops it, up to the winning
   point, and there are no other points. A carry never scores for the rival.
 - A player has won exactly when they have three points. Only one can, and then no move is accepted.
-- After each move, someone has won or the next player has a move. Nobody who can move is skipped.
+- At every point in a duel, someone has won or the player whose turn it is has a move. Nobody who can
+  move is skipped.
 - Each move scores, or spends a stroke, or gathers the mortars into taller towers. None of those can
-  go on for ever, so there are no draws.
+  go on for ever: a bound on the moves that are left falls with each move. So there are no draws.
 - A duel's game is always the one that its list of moves gives, from an opening under a sky at 5 with
   no points and three strokes each.
 - Taking back returns to the game as it was before the last move that a person made, and drops that

@@ -1,7 +1,7 @@
 // A duel is a game together with who is playing it and how it got here.
 import json { Json }
 import ./game { Game, Move, scoring_places }
-import ./laws { the_sky_rises_one_level_for_each_stroke }
+import ./laws { the_sky_rises_one_level_for_each_stroke, whoever_is_next_can_move }
 import ./openings { Opening, new_game }
 import ./weighing { Foresight }
 import ./yard { Place, Player, Yard }
@@ -33,6 +33,8 @@ pub type Duel { pub readonly setup: Setup, pub readonly turns: List<Turn>, pub r
   // The game is always what the list of moves gives, and so is the game before each turn.
   claim game_after(@setup, moves_of(@turns)) == @game
   claim every index, turn in @turns { game_after(@setup, moves_of(@turns)[..index]) == turn.before }
+  // It's never stuck, even at the start or after a move is taken back.
+  claim @game.winner() is not none or any move: Move { @game.allows(@game.turn, move) }
   // Nothing that's done to a duel lowers its sky, or changes who is playing.
   claim every method {
     @game.yard.sky >= old @game.yard.sky and @setup == old @setup
@@ -50,6 +52,7 @@ pub spec fn game_after(setup: Setup, moves: [Move]) -> Game? {
 pub fn Duel.new(setup: Setup) -> Duel {
   claim result.setup == setup and result.turns.is_empty()
 
+  prove new_game(setup.opening, setup.starter).allows(setup.starter, :bump)
   Duel { setup, turns: [], game: new_game(setup.opening, setup.starter) }
 }
 
@@ -80,6 +83,7 @@ pub fn Duel.play(edit self, move: Move) -> Bool {
   claim if result { moves_of(@turns) == moves_of(old @turns) + [move] }
 
   if @game.refusal(@game.turn, move) is not none { return false }
+  proof whoever_is_next_can_move(@game, move)
   @turns.push(Turn { before: @game, move })
   @game = @game.after(move)
   true

@@ -138,12 +138,33 @@ pub proof fn every_move_uses_something_up(game: Game, move: Move) {
   }
 }
 
+// This makes that exact. No game lasts longer than its `most_moves_left`.
+pub proof fn every_game_ends(game: Game, move: Move) {
+  require game.allows(game.turn, move)
+  claim 0 <= most_moves_left(game.after(move)) < most_moves_left(game)
+
+  every_move_uses_something_up(game, move)
+  the_sky_rises_one_level_for_each_stroke(game, move)
+}
+
+spec fn most_moves_left(game: Game) -> Int {
+  unspent = 6 - game.clay.points - game.ebony.points + game.clay.strokes + game.ebony.strokes
+  145 * unspent + 144 - gathering(game.yard)
+}
+
 proof fn a_carry_gathers(game: Game, carry: Carry) {
   require game.allows(game.turn, :carry(carry))
   claim gathering(game.built_by(game.turn, :carry(carry))) > gathering(game.yard)
 }
 
-spec fn gathering(yard: Yard) -> Int { yard.towers.sum(tower => tower.size * tower.size) }
+spec fn gathering(yard: Yard) -> Int {
+  claim 0 <= result <= 144
+
+  prove every tower in yard.towers { tower.size * tower.size <= 12 * tower.size }
+  prove yard.towers.sum(tower => 12 * tower.size) == 144
+
+  yard.towers.sum(tower => tower.size * tower.size)
+}
 
 proof fn someone_can_move(game: Game) {
   require game.winner() is none
