@@ -79,6 +79,8 @@ place to start.
   move and the replies to it. If one of those was a stroke, or there's no such move, it does nothing.
 - A duel that's written as JSON, read back and replayed is the same duel. Saved moves that break the
   rules give a fresh game.
+- The rules find just the places where a player has a chance to score, and warn about a move exactly
+  when the rival could then score at once. Putting that into words is only tested.
 - The scale holds only moves that are allowed, has a build and a bump whenever there is one, and
   picks the heavier of the two, or the build if they're level.
 - However far it looks, each side of the scale has just the worth that's given above, and no carry is

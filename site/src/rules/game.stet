@@ -190,6 +190,7 @@ pub fn Game.after(self, move: Move) -> Game {
 // Lists the towers that a player tops, and that stand exactly one short of the sky.
 pub fn scoring_places(yard: Yard, player: Player) -> List<Place> {
   claim result.size == towers_scored(yard, player)
+  claim every place: Place { result.has(place) == scores_at(yard, player, place) }
 
   var places = List<Place>()
   for place in 0..place_count {
@@ -199,6 +200,11 @@ pub fn scoring_places(yard: Yard, player: Player) -> List<Place> {
   }
 
   places
+}
+
+pub spec fn scores_at(yard: Yard, player: Player, place: Place) -> Bool {
+  tower = yard.towers[place]
+  tower.size == yard.sky - 1 and tower[tower.size - 1].owner == player
 }
 
 pub spec fn towers_scored(yard: Yard, player: Player) -> Int {
