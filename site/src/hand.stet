@@ -9,6 +9,13 @@ pub type Step = Int where -1 <= it <= 1
 
 pub var held: Load? = none
 
+// Whatever is held is the top of a tower that the person may move, and it's their turn.
+tested claim if @held is some(load) {
+  yard = session.duel.game.yard
+  can_lift = yard.top(load.from) == session.duel.game.turn and not yard.is_wedged(load.from)
+  session.is_persons_turn and can_lift and 1 <= load.count <= yard.height(load.from)
+}
+
 // This is why the last thing that the person tried didn't work.
 pub var complaint: Refusal? = none
 

@@ -68,4 +68,12 @@ pub fn click_mortar(tab: BrowserTab, place: Int, level: Int) {
   tab.pointer_up()
 }
 
+// Makes a move by the keyboard.
+pub fn key_in(tab: BrowserTab, move: Move) {
+  :carry(carry) = move else return tab.press("s")
+  tab.press("abcdefgh"[carry.from..carry.from + 1])
+  while tab.texts(css(".load-size b")) != ["{carry.count}"] { tab.press("up") }
+  tab.press(if carry.to < carry.from { "left" } else { "right" })
+}
+
 pub fn status(tab: BrowserTab) -> Text { tab.texts(css(".controls [role=status]")).join("") }

@@ -1,5 +1,9 @@
-import test_tabs { css, open_tab, wait }
-import ./reading { drawn_sky, drawn_tally, drawn_yard, open_duel, status }
+import random
+import test_tabs { BrowserTab, css, open_tab, wait }
+import ./reading { drawn_sky, drawn_tally, drawn_yard, key_in, open_duel, status }
+import ./rules/game { Game }
+import ./rules/notation { write_yard }
+import ./rules/openings { new_game }
 
 with test_tabs
 
@@ -90,4 +94,38 @@ test "a rematch keeps the players, and lets the other one move first" {
   tab.click("Play again")
   expect tab.texts(css(".player.active h2")) == ["Ebony"] and tab.count(css(".ending")) == 0
   expect drawn_sky(tab) == 5 and drawn_tally(tab, "clay") == (0, 3)
+}
+
+fn expect_drawn(tab: BrowserTab, game: Game) {
+  expect drawn_yard(tab) == write_yard(game.yard) and drawn_sky(tab) == game.yard.sky
+  expect drawn_tally(tab, "clay") == (game.clay.points, game.clay.strokes)
+  expect drawn_tally(tab, "ebony") == (game.ebony.points, game.ebony.strokes)
+  expect tab.texts(css(".player.active h2")) == [(game.winner() else game.turn).title]
+}
+
+test "the page follows a plain list of games to the end, through take-backs and reloads" {
+  set_time_limit(2m)
+  tab = open_duel(:friend, starter: :ebony)
+  var rng = random.new(1), game = new_game(0, :ebony), step = 0
+
+  // These are the games since the last stroke, which are all that can be gone back to.
+  var earlier = List<Game>()
+  while game.winner() is none {
+    step += 1
+    if step % 4 == 0 {
+      tab.press("u")
+      game = earlier.pop() else game
+    } else {
+      moves = game.moves(game.turn)
+      move = moves[rng.below(moves.size)]
+      key_in(tab, move)
+      if move == :bump { earlier.clear() } else { earlier.push(game) }
+      game = game.after(move)
+    }
+
+    if step % 3 == 0 { tab.reload() } else { wait(3s) }
+    expect_drawn(tab, game)
+  }
+
+  expect tab.count(css(".ending")) == 1
 }
