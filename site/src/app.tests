@@ -50,6 +50,17 @@ test "a tower one short of the sky stands, scores and then tumbles" {
   expect drawn_yard(tab) == "e e ec c ce ce c ce" and drawn_tally(tab, "ebony") == (0, 3)
 }
 
+test "a stroke that frees the rival's tower is shown as the rival's point, and told afterward" {
+  tab = open_duel(:friend, [carry(1, 6, 5), carry(2, 7, 5), carry(1, 4, 3), carry(1, 1, 0)])
+  tab.click(css(".bump"))
+  wait(1s)
+  expect status(tab) == "Ebony scored on F!" and tab.count(css(".story li")) == 4
+  expect tab.count(css(".prize")) == 1 and tab.count(css(".scored")) == 5
+  wait(2s)
+  expect drawn_tally(tab, "ebony") == (1, 3) and drawn_tally(tab, "clay") == (0, 2)
+  expect tab.count(css(".story li")) == 5
+}
+
 test "the tale lists each move and each point, newest first" {
   tab = open_duel(:friend, [carry(2, 0, 1), carry(1, 3, 4), carry(3, 1, 2), carry(1, 4, 5), :bump])
   expect tab.texts(css(".story li")) == [

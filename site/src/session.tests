@@ -65,6 +65,23 @@ test "a new game that's begun in the middle of a move starts clean" {
   expect tab.count(css(".story li")) == 1 and tab.count(css(".story .ebony")) == 1
 }
 
+test "each new game is saved at once, and starts from a different yard than the last" {
+  set_time_limit(2m)
+  tab = open_duel(:friend)
+  var yards = Set<Text>(), last = drawn_yard(tab)
+  for _ in 0..8 {
+    tab.press("n")
+    tab.click("Begin")
+    yard = drawn_yard(tab)
+    expect yard != last
+    yards.add(yard)
+    last = yard
+  }
+
+  tab.reload()
+  expect drawn_yard(tab) == last and last != "ec e ec e c ce c ce" and yards.size > 2
+}
+
 test "two tabs each keep their own game, and the latest move is the one that's saved" {
   first = open_duel(:friend)
   second = open_tab("/")
@@ -82,6 +99,28 @@ test "the game goes on when nothing can be saved" {
   tab.press("s")
   wait(1s)
   expect drawn_sky(tab) == 6 and tab.is_enabled(css(".bump"))
+}
+
+// Plays at random until a game comes up that this player wins.
+fn moves_won_by(player: Player) -> List<Move> {
+  var rng = random.new(1), played = Duel(Setup {})
+  while played.game.winner() != player {
+    if played.game.winner() is not none { played = Duel(Setup {}) }
+    moves = played.game.moves(played.game.turn)
+    _ = played.play(moves[rng.below(moves.size)])
+  }
+
+  SavedDuel.of(played).moves
+}
+
+test "the next opponent is offered only after a win, and only if there is one" {
+  (opponent, winner, offered) = each(
+    (Opponent.esi, Player.clay, "Play again, Challenge Aberewa"),
+    (Opponent.esi, Player.ebony, "Play again"),
+    (Opponent.aberewa, Player.clay, "Play again"),
+  )
+  tab = open_duel(opponent, moves_won_by(winner))
+  expect tab.texts(css(".choices button")).join(", ") == offered
 }
 
 test "a rematch keeps the players, and lets the other one move first" {

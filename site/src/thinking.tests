@@ -22,18 +22,19 @@ test "the opponent weighs its choices, says so, and makes the heavier move" {
   expect drawn_tally(tab, "ebony") == (1, 3) and drawn_yard(tab) == "ec e ec ee c c c ce"
 }
 
-// In the next two tests, each foresight from 1 to 8 puts a different pair of figures on the scale.
-// They come from a separate minimax, which was written from the README and has no pruning.
+// After these moves, each foresight from 1 to 8 puts a different pair of figures on the scale. The
+// figures in this file come from a separate minimax, which follows the README and has no pruning.
+fn telling_moves() -> List<Move> {
+  [carry(1, 6, 5), carry(1, 3, 2), carry(1, 4, 5), carry(1, 1, 0), carry(1, 6, 5)]
+}
+
 test "Kofi, Esi and Aberewa look 2, 4 and 8 moves ahead, and make the move that they found" {
   (opponent, worths, plans) = each(
     (Opponent.kofi, "−0.12 −1.16", Set.of(["1 from A to C", "1 from C to A"])),
     (Opponent.esi, "+0.04 −0.36", Set.of(["3 from C to D"])),
     (Opponent.aberewa, "+0.48 −0.28", Set.of(["2 from H to F"])),
   )
-  moves: List<Move> = [
-    carry(1, 6, 5), carry(1, 3, 2), carry(1, 4, 5), carry(1, 1, 0), carry(1, 6, 5),
-  ]
-  tab = open_duel(opponent, moves)
+  tab = open_duel(opponent, telling_moves())
   wait(500ms)
   plan = tab.texts(css(".heavier .plan")).join("")
   expect tab.texts(css(".pans .worth")).join(" ") == worths and plans.has(plan)
@@ -41,7 +42,28 @@ test "Kofi, Esi and Aberewa look 2, 4 and 8 moves ahead, and make the move that 
   expect status(tab).starts_with("{opponent.title} carried {plan}, ")
 }
 
+test "chance picks among builds of equal worth" {
+  tab = open_duel(:kofi, telling_moves())
+  var plans = Set<Text>()
+  for _ in 0..8 {
+    wait(500ms)
+    plans.add(tab.texts(css(".heavier .plan")).join(""))
+    tab.reload()
+  }
+
+  expect plans == Set.of(["1 from A to C", "1 from C to A"])
+}
+
+test "the scale says whose lead it shows, and why a pan is empty" {
+  tab = open_duel(:friend, List.filled(6, :bump))
+  tab.press("w")
+  wait(100ms)
+  expect tab.texts(css(".pans .plan")).last() == "no strokes left"
+  expect tab.texts(css(".scale small")) == ["The figures estimate the lead in points for Clay."]
+}
+
 test "a hint looks 8 moves ahead, whoever the opponent is" {
+  // Here too, no other foresight gives these figures.
   opponent = each(Opponent.kofi, :esi, :aberewa, :friend)
   tab = open_duel(opponent, [carry(1, 6, 7), :bump, :bump, carry(1, 1, 2)])
   tab.press("w")

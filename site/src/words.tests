@@ -44,6 +44,12 @@ test "advice names a chance, a threat or a forced stroke" {
     == "There's nothing to carry, so bump the sky."
 }
 
+test "advice offers a bump only to a player who has a stroke" {
+  yard = "ec e ec e c ce c ce"
+  expect advice(with_kofi, game_of(yard, strokes: (3, 0))).ends_with("on top, or bump the sky.")
+  expect advice(with_kofi, game_of(yard, strokes: (0, 3))).ends_with("on top.")
+}
+
 test "a tower is read from the top down" {
   yard = game_of(". ceece c e c ce c e").yard
   expect tower(yard, 0) == "A: bare ground"
