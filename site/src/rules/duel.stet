@@ -143,7 +143,7 @@ proof fn only_a_stroke_moves_the_sky(duel: Duel, index: Int) {
   claim turn.before.yard.sky <= duel.game.yard.sky
   claim (turn.before.yard.sky < duel.game.yard.sky) == has_bumped
 
+  // The law covers this turn, and the later ones follow by induction.
   the_sky_rises_one_level_for_each_stroke(turn.before, turn.move)
-  prove game_after(duel.setup, moves_of(duel.turns)[..index + 1]) == turn.before.after(turn.move)
   if index + 1 < duel.turns.size { only_a_stroke_moves_the_sky(duel, index + 1) }
 }

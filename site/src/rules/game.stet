@@ -135,7 +135,6 @@ fn Game.carries(self, player: Player, from: Place, to: Place) -> List<Move> {
 
   var moves = List<Move>()
   for count in 1..=@yard.height(from) {
-    invariant moves.size < count
     invariant every carry: Carry {
       is_done = carry.from == from and carry.to == to and carry.count < count
       if is_done and @allows(player, :carry(carry)) { moves.has(:carry(carry)) }

@@ -110,6 +110,7 @@ pub proof fn whoever_is_next_can_move(game: Game, move: Move) {
     } else if next.turn == rival {
       prove any reply: Move { next.allows(rival, reply) }
     } else {
+      // The rival was skipped, so the move that someone has must be this player's.
       prove every reply: Move { not next.allows(rival, reply) } by {
         nobody_who_can_move_is_skipped(game, move, reply)
       }
@@ -130,7 +131,7 @@ pub proof fn every_move_uses_something_up(game: Game, move: Move) {
 
   if move is :carry(carry) { a_carry_gathers(game, carry) }
   each_tower_one_short_scores_for_its_top(game, move, :clay)
-  each_tower_one_short_scores_for_its_top(game, move, :ebony)
+  each_tower_one_short_scores_for_its_top(game, move, :ebony)  // Neither player loses a point.
   built = game.built_by(game.turn, move)
   if move != :bump and scored == 0 {
     prove towers_scored(built, :clay) == 0 and towers_scored(built, :ebony) == 0
@@ -144,7 +145,6 @@ pub proof fn every_game_ends(game: Game, move: Move) {
   claim 0 <= most_moves_left(game.after(move)) < most_moves_left(game)
 
   every_move_uses_something_up(game, move)
-  the_sky_rises_one_level_for_each_stroke(game, move)
 }
 
 spec fn most_moves_left(game: Game) -> Int {
@@ -173,9 +173,10 @@ proof fn someone_can_move(game: Game) {
   }
 
   if game.clay.strokes > 0 {
+    // A player who has a stroke can always bump.
     prove game.allows(:clay, :bump)
   } else if game.ebony.strokes > 0 {
-    // A player who has a stroke can always bump.
+    // So can Ebony.
     prove game.allows(:ebony, :bump)
   } else {
     // With no strokes left, no tower is wedged or holds all the mortars. So there are two

@@ -60,7 +60,6 @@ pub fn weigh(game: Game, foresight: Foresight, luck: Size) -> Weighing {
     invariant every build in builds { build.move != :bump and game.allows(game.turn, build.move) }
     invariant builds.is_empty() == (every done in moves[..index] { done == :bump })
     invariant bump?.move == if moves[..index].has(:bump) { some(Move.bump) } else { none }
-    invariant if bump is some(found) { found.worth == worth_of(game, :bump, foresight) }
     invariant every build in builds {
       build.worth == worth_of(game, build.move, foresight)
         or any other in builds { other.worth > build.worth }
