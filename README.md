@@ -37,7 +37,7 @@ The brief left these open, and they're settled here:
 - A tumbling mortar may land where its tower stood, which is then bare. Between two places that are
   as low and as near, it rolls toward the middle: right from towers A to D, and left from E to H.
 - If one stroke frees two towers, both score. Then the left one tumbles first, while the other still
-  stands.
+  stands. This is the one rule that treats the two ends of the yard differently.
 - If one stroke would bring both players to three, whoever struck it wins.
 - A move can be taken back, along with the opponent's reply, unless the sky has risen since.
 - A new game starts from one of six yards, each of which is the same for both players.
@@ -53,8 +53,10 @@ later one. If building and bumping are level the opponent builds, and chance pic
 
 ## What's proved
 
-These hold for every game and every move. The claims are in site/src/rules, and laws.stet is the
-place to start.
+These hold for every game and every move. The claims are in site/src/rules and site/src/saved.stet,
+and laws.stet is the place to start. No claim says what the page draws, or what it passes to the rules.
+
+**The game**
 
 - The sky rises exactly one level for each stroke, which costs its player one stroke. Nothing else
   moves it during a game, and taking back a move never lowers it.
@@ -71,23 +73,32 @@ place to start.
 - A player has won exactly when they have three points. Only one can, and then no move is accepted.
 - At every point in a duel, someone has won or the player whose turn it is has a move. Nobody who can
   move is skipped.
-- Each move scores, or spends a stroke, or gathers the mortars into taller towers. None of those can
-  go on for ever: a bound on the moves that are left falls with each move. So there are no draws.
+- Each move scores, or spends a stroke, or gathers the mortars into taller towers, so a bound on the
+  moves that are left falls with each one. There are no draws.
+- The rules find just the places where a player has a chance to score, and warn about a move exactly
+  when the rival could then score at once. Putting that into words is only tested.
+
+**Taking back and saving**
+
 - A duel's game is always the one that its list of moves gives, from an opening under a sky at 5 with
   no points and three strokes each.
 - Taking back returns to the game as it was before the last move that a person made, and drops that
   move and the replies to it. If one of those was a stroke, or there's no such move, it does nothing.
 - A duel that's written as JSON, read back and replayed is the same duel. Saved moves that break the
-  rules give a fresh game.
-- The rules find just the places where a player has a chance to score, and warn about a move exactly
-  when the rival could then score at once. Putting that into words is only tested.
-- The scale holds only moves that are allowed, has a build and a bump whenever there is one, and
-  picks the heavier of the two, or the build if they're level.
-- However far it looks, each side of the scale has just the worth that's given above, and no carry is
-  worth more than the one that it holds. This trusts Stet's sort to work as its authors say.
-- Within the moves that it looks at, the scale never misses a sure win, and never picks a move that's
-  sure to lose if another isn't. That counts every stroke that either player has left.
-- No index, sum or precondition in the page's own code can fail.
+  rules give a fresh game. Keeping that JSON in the browser is only tested.
+
+**The scale,** for the opponent's moves and for hints, at any depth from 1 to 8. These proofs trust
+Stet's sort to work as its authors say, and the stack to have room for a search of that depth.
+
+- It always finishes. It holds only moves that are allowed, has a build and a bump whenever there is
+  one, and picks the heavier of the two, or the build if they're level.
+- Each side has just the worth that's given above, and no carry is worth more than the one that it
+  holds. That worth is stated in best_play.stet, which shares only the game's rules with the search.
+- Within the moves that it looks at, it never misses a sure win, and never picks a move that's sure
+  to lose if another isn't. That counts every stroke that either player has left.
+
+**Panics.** No index, sum or precondition in the page's own code can fail, apart from the count of
+mortars in a written yard, which would have to overflow 64 bits. That doesn't cover Stet's libraries.
 
 ## What's checked as it runs
 
@@ -98,12 +109,15 @@ opening is a game.
 
 ## What's only tested
 
-- That the opening yards are even.
+- That the six opening yards differ, that each is its own mirror image with the colors swapped, and
+  that a new game doesn't start from the last one's.
 - That the page has Kofi, Esi and Aberewa look 2, 4 and 8 moves ahead and play what they found, and
   that a hint looks 8. The tests use games in which each depth puts different figures on the scale.
-- Everything on the page: that it shows the game that the rules have, its sentences and forecasts,
-  the pointer, touch and keys, that it saves after each change, and that it fits a phone. The tests
-  read the towers and the sky back from where they're drawn.
+- That chance picks among equal builds.
+- That whatever is held may be moved. This is looked at after each event in the page's tests.
+- Everything else on the page: that it shows the game that the rules have, its sentences and
+  forecasts, the pointer, touch and keys, that it saves after each change, and that it fits a phone.
+  The tests read the towers and the sky back from where they're drawn, once through a whole game.
 
 No test listens to the sound or judges the animation.
 
@@ -111,7 +125,7 @@ No test listens to the sound or judges the animation.
 
 | In site/src | What it has |
 |-|-|
-| rules/ | The yard, the game, its laws, the duel's history and the weighing. It has no vars or views. |
+| rules/ | The yard, the game, the duel's history, the weighing and their laws. It has no vars or views. |
 | session, hand, thinking | The duel in play, the mortars that are held, and the opponent's turns. |
 | scene/ | The SVG picture, and dragging. |
 | controls, scoreboard, ending, panel/ | The HTML around it. |
