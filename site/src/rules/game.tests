@@ -51,6 +51,12 @@ test "when one stroke frees two towers, the left one tumbles first" {
   expect write_yard(game.yard) == "e c ec ec ec ce e c" and points(game) == (1, 1)
 }
 
+test "a winning bump still scores the rival's tower that it frees" {
+  had = each(0, 1)
+  game = game_of("ceece ceeec c e . . . .", points: (2, had)).after(:bump)
+  expect game.winner() == :clay and points(game) == (3, had + 1)
+}
+
 test "if a bump would bring both to three, the one who struck wins" {
   game = game_of("ceece ceeec c e . . . .", points: (2, 2)).after(:bump)
   expect game.winner() == :clay and points(game) == (3, 2)
