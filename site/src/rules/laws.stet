@@ -62,8 +62,9 @@ pub proof fn a_wedged_tower_waits_for_a_stroke(game: Game, move: Move, place: Pl
   spec owner = tower[tower.size - 1].owner
   spec next = game.after(move)
   spec has_scored = next.tally(owner).points > game.tally(owner).points
+  spec is_beaten_to_it = game.tally(owner).points == 2 and next.winner() == owner.rival()
   claim if move != :bump { next.yard.towers[place] == tower }
-  claim if move == :bump { has_scored or next.winner() == game.turn }
+  claim if move == :bump { has_scored or is_beaten_to_it }
 }
 
 pub proof fn no_mortar_is_lost_or_doubled(game: Game, move: Move) {
@@ -71,15 +72,20 @@ pub proof fn no_mortar_is_lost_or_doubled(game: Game, move: Move) {
   claim has_same_mortars(game.after(move).yard.towers, game.yard.towers)
 }
 
-// The one exception is a rival's tower that's freed by the stroke that wins the game.
+// The one exception is a stroke that would bring both players to three. The rival then stops at
+// two.
 pub proof fn each_tower_one_short_scores_for_its_top(game: Game, move: Move, player: Player) {
   require game.allows(game.turn, move)
 
-  spec next = game.after(move)
-  spec had = game.tally(player).points
-  spec due = min(had + towers_scored(game.built_by(game.turn, move), player), 3)
-  spec is_too_late = player != game.turn and next.winner() == game.turn
-  claim next.tally(player).points == if is_too_late { had } else { due }
+  spec due = points_due(game, move, player)
+  spec loses_a_tie = player != game.turn and due == 3 and points_due(game, move, game.turn) == 3
+  claim game.after(move).tally(player).points == if loses_a_tie { 2 } else { due }
+}
+
+spec fn points_due(game: Game, move: Move, player: Player) -> Int {
+  require game.allows(game.turn, move)
+
+  min(game.tally(player).points + towers_scored(game.built_by(game.turn, move), player), 3)
 }
 
 pub proof fn a_carry_never_scores_for_the_rival(game: Game, carry: Carry) {
