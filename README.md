@@ -38,7 +38,7 @@ The brief left these open, and they're settled here:
   as low and as near, it rolls toward the middle: right from towers A to D, and left from E to H.
 - If one stroke frees two towers, both score. Then the left one tumbles first, while the other still
   stands. This is the one rule that treats the two ends of the yard differently.
-- If one stroke would bring both players to three, whoever struck it wins.
+- If one stroke would bring both players to three, whoever struck it wins, 3 to 2.
 - A move can be taken back, along with the opponent's reply, unless the sky has risen since.
 - A new game starts from one of six yards, each of which is the same for both players.
 - The game is saved in the browser. Each tab plays its own, and the latest move is the one saved.
@@ -63,13 +63,13 @@ and laws.stet is the place to start. No claim says what the page draws, or what 
 - A carry keeps the order of the mortars that move and of those that stay, and touches no other
   tower. Nothing tumbles unless some tower is one short of the sky.
 - In a tumble, each mortar lands just where the rules above say, and the left tower goes first.
-- A wedged tower stays as it is until the next stroke. Then it scores, unless that stroke has just
-  won the game for whoever struck it.
+- A wedged tower stays as it is until the next stroke. Then it scores, unless its owner has two
+  points and the rival wins by that stroke.
 - No mortar is lost or doubled, and no tower goes through the sky.
 - A move is accepted exactly when the rules above allow it, and making it never panics or hangs. A
   refused move changes nothing.
-- Each tower that comes one short of the sky is a point for whoever tops it, up to the winning
-  point, and there are no other points. A carry never scores for the rival.
+- Each tower that comes one short of the sky is a point for whoever tops it, up to three, and
+  there are no other points. The one exception is the 3 to 2 above. A carry never scores for the rival.
 - A player has won exactly when they have three points. Only one can, and then no move is accepted.
 - At every point in a duel, someone has won or the player whose turn it is has a move. Nobody who can
   move is skipped.

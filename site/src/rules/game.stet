@@ -172,11 +172,10 @@ pub fn Game.after(self, move: Move) -> Game {
   var yard = @built_by(@turn, move), own = @tally(@turn), other = @tally(rival)
   if move == :bump { own.strokes -= 1 }
 
-  // One stroke can free towers of both players. The mover's count first, so only one can win.
+  // One stroke can free towers of both players. Both score, but only the mover can win a tie.
   own.points = min(own.points + scoring_places(yard, @turn).size, points_to_win)
-  if own.points < points_to_win {
-    other.points = min(other.points + scoring_places(yard, rival).size, points_to_win)
-  }
+  most_for_rival = if own.points == points_to_win { points_to_win - 1 } else { points_to_win }
+  other.points = min(other.points + scoring_places(yard, rival).size, most_for_rival)
 
   tumble_scored(edit yard)
   (clay, ebony) = if @turn == :clay { (own, other) } else { (other, own) }
