@@ -82,15 +82,15 @@ test "each new game is saved at once, and starts from a different yard than the 
   expect drawn_yard(tab) == last and last != "ec e ec e c ce c ce" and yards.size > 2
 }
 
-test "two tabs each keep their own game, and the latest move is the one that's saved" {
+test "a move in a tab that was left open doesn't undo what was played in another" {
   first = open_duel(:friend)
   second = open_tab("/")
   first.press("s")
+  wait(1s)
   for key in ["c", "left"] { second.press(key) }
   wait(1s)
-  expect drawn_sky(first) == 6 and drawn_sky(second) == 5
   first.reload()
-  expect drawn_sky(first) == 5 and drawn_yard(first) == "ec eec . e c ce c ce"
+  expect drawn_sky(first) == 6 and drawn_sky(second) == 6
 }
 
 test "the game goes on when nothing can be saved" {
