@@ -41,7 +41,9 @@ The brief left these open, and they're settled here:
 - If one stroke would bring both players to three, whoever struck it wins, 3 to 2.
 - A move can be taken back, along with the opponent's reply, unless the sky has risen since.
 - A new game starts from one of six yards, each of which is the same for both players.
-- The game is saved in the browser. Each tab plays its own, and the latest move is the one saved.
+- The game is saved in the browser, and every tab shows that one game. A tab that has missed some
+  moves catches up when it's next used, and doesn't make the move that was asked for. The opponent
+  replies in the tab where you moved, or after ten seconds in another.
 
 ### How a move is weighed
 
@@ -114,6 +116,8 @@ opening is a game.
 - That the page has Kofi, Esi and Aberewa look 2, 4 and 8 moves ahead and play what they found, and
   that a hint looks 8. The tests use games in which each depth puts different figures on the scale.
 - That chance picks among equal builds.
+- That tabs follow one another, and that none saves over moves that it hasn't seen. A browser has no
+  lock on what's saved, so of two moves in the same few milliseconds, one may be lost.
 - That whatever is held may be moved. This is looked at after each event in the page's tests.
 - Everything else on the page: that it shows the game that the rules have, its sentences and
   forecasts, the pointer, touch and keys, that it saves after each change, and that it fits a phone.

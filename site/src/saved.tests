@@ -35,6 +35,7 @@ test "whichever tab each step is taken in, both show the one duel that's saved" 
   first = open_duel(:friend)
   first.click("Turn sound off")  // Without sound, this doesn't need Chromium.
   second = open_tab("/")
+  second.set_frame_rate(4)
   var model = Duel(Setup { opponent: :friend })
   for step in steps {
     tab = if step.is_in_first { first } else { second }
@@ -83,4 +84,58 @@ test "a tab that slept through some moves catches up, and doesn't save over them
   wait(3s)
   expect stored(tab) == newer
   expect_shown(tab, newer.resume())
+}
+
+test "a tab keeps its duel if what's saved is erased or spoiled" {
+  illegal = json.encode(SavedDuel { moves: List.filled(7, :bump) })
+  tab = open_duel(:friend, [:bump])
+  tab.store(:local, "duel", each(none, some("spoiled"), some(illegal)), is_heard: each(true, false))
+  tab.press("s")
+  wait(1s)
+  expect stored(tab) == SavedDuel { setup: Setup { opponent: :friend }, moves: [:bump, :bump] }
+}
+
+test "a load that's held is put back when another tab moves" {
+  first = open_duel(:friend)
+  second = open_tab("/")
+  second.press("c")
+  expect second.count(css(".lifted")) == 2
+  first.press("s")
+  wait(1s)
+  expect second.count(css(".lifted")) == 0
+}
+
+test "the opponent replies once, in the tab that's being played, or in another if that's closed" {
+  is_closed = each(false, true)
+  playing = open_duel(:kofi)
+  watching = open_tab("/")
+  key_in(playing, carry(1, 4, 3))
+  if is_closed { playing.close() }
+  wait(20s)
+  expect stored(watching).moves == [carry(1, 4, 3), carry(2, 5, 3)]
+  expect_shown(watching, stored(watching).resume())
+  expect (if is_closed { watching } else { playing }).count(css(".reasoning", showing: "Kofi")) == 1
+  expect watching.count(css(".worth")) == if is_closed { 2 } else { 0 }
+}
+
+test "two tabs that reply for the opponent at the same moment agree on one move" {
+  // Kofi has two builds of equal worth here.
+  moves: List<Move> = [
+    carry(1, 6, 5), carry(1, 3, 2), carry(1, 4, 5), carry(1, 1, 0), carry(1, 6, 5),
+  ]
+  first = open_duel(:kofi, moves)
+  second = open_tab("/")
+  for _ in 0..6 {
+    first.store(:local, "duel", json.encode(SavedDuel { moves }), is_heard: false)
+    for tab in [first, second] { tab.reload() }
+    wait(5s)
+    duel = stored(first).resume()
+    expect duel.turns.size == 6
+    for tab in [first, second] {
+      expect_shown(tab, duel)
+      for plan in tab.texts(css(".heavier .plan")) {
+        expect tab.has_text(css(".story li:first-child"), "Kofi carried {plan}")
+      }
+    }
+  }
 }

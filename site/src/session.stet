@@ -12,9 +12,12 @@ import ./sound
 pub type Beat = winding_up | landing | scoring | tumbling
 pub data Showing { turn: Turn, beat: Beat }
 
-live saved = storage.slot("duel", SavedDuel {})
+live saved = storage.slot("duel", SavedDuel {}, on.outside_change: follow_other_tab())
 
 pub var duel = @saved.value.resume()
+
+// Whether the latest change to the duel was made in another tab.
+pub var is_following = false
 pub var showing: Showing? = none
 
 // The score and the turn change only when the picture has caught up.
@@ -42,27 +45,47 @@ pub fn play_for_opponent(move: Move) {
 }
 
 fn make_move(move: Move) {
-  if not @duel.play(move) { return }
-  start_from_here()
-  show(@duel.turns.last() else panic("a move that was made is in the list"))
+  var next = @duel
+  if next.play(move) and change_to(next) {
+    show(@duel.turns.last() else panic("a move that was made is in the list"))
+  }
 }
 
 pub fn take_back() {
   if @duel.turn_to_take_back() is none { return }
-  @duel.take_back()
-  start_from_here()
+  var earlier = @duel
+  earlier.take_back()
+  _ = change_to(earlier)
 }
 
 // Starts a new duel, always in a different yard from the last one.
 pub fn begin(opponent: Opponent, starter: Player) {
   opening = (@duel.setup.opening + 1 + Random.below(opening_count - 1)) % opening_count
-  @duel = Duel(Setup { opponent, opening, starter })
-  start_from_here()
+  _ = change_to(Duel(Setup { opponent, opening, starter }))
 }
 
-// Saves the duel after a change, and drops whatever was going on before it.
-fn start_from_here() {
-  @saved.set(SavedDuel.of(@duel))
+// Makes a change and saves it. A tab that was frozen may have missed another tab's moves, and then
+// it catches up instead, and returns false.
+fn change_to(take next: Duel) -> Bool {
+  before = @duel
+  @saved.read_again()
+  if @duel != before { return false }
+  @saved.set(SavedDuel.of(next))
+  start_from(next, is_following: false)
+  true
+}
+
+// If what's saved has been erased or can't be played, the duel in this tab is all that's left.
+fn follow_other_tab() {
+  found = @saved.found else return
+  newer = Duel.replay(found.setup, found.moves) else return
+  if newer != @duel { start_from(newer, is_following: true) }
+}
+
+// Takes up a duel, and drops whatever was going on before it.
+fn start_from(take next: Duel, is_following: Bool) {
+  @duel = next
+  @is_following = is_following
   show.stop()
   @showing = none
   hand.put_back()

@@ -99,6 +99,15 @@ test "the game goes on when nothing can be saved" {
   tab.press("s")
   wait(1s)
   expect drawn_sky(tab) == 6 and tab.is_enabled(css(".bump"))
+  tab.press("s")
+  wait(1s)
+  tab.hide()
+  tab.show()
+  expect drawn_sky(tab) == 7
+  tab.set_storage_full(false)
+  tab.press("s")
+  tab.reload()
+  expect drawn_sky(tab) == 8
 }
 
 // Plays at random until a game comes up that this player wins.

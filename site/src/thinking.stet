@@ -17,8 +17,13 @@ pub live is_hint = @verdict is some(verdict) and session.duel.is_person(verdict.
 
 fn is_recent(found: Verdict) -> Bool {
   duel = session.duel
-  was_last = duel.turns.last()?.before == found.game and not duel.is_person(found.game.turn)
-  found.setup == duel.setup and (was_last or duel.game == found.game)
+  if found.setup != duel.setup { return false }
+  if found.game == duel.game { return true }
+
+  // Another tab may have replied first, with a different build of the same worth.
+  last = duel.turns.last() else return false
+  was_made = last.before == found.game and found.weighing.best()?.move == last.move
+  was_made and not duel.is_person(last.player())
 }
 
 task take_opponents_turn {
@@ -26,7 +31,9 @@ task take_opponents_turn {
   restart on session.duel
 
   foresight = session.duel.setup.opponent.foresight else return
-  await sleep(250ms)
+
+  // The reply is left to the tab where the person is playing, unless that one has been closed.
+  await sleep(if session.is_following { 10s } else { 250ms })
   weighing = put_on_scale(foresight, luck: Random.below(1000))
 
   // This gives the scale time to tip before the move is made.
