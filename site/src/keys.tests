@@ -25,3 +25,12 @@ test "a key that's held down bumps only once" {
   wait(1s)
   expect drawn_sky(tab) == 6
 }
+
+test "a tower's letter that's pressed for too long still lifts it" {
+  tab = open_duel(:friend)
+  tab.key_down("c")
+  wait(500ms)
+  tab.key_repeat("c")
+  tab.key_up("c")
+  expect status(tab) == "Holding 2 from C. The new tower must be taller than 2."
+}
