@@ -1,5 +1,6 @@
-import test_tabs { wait }
+import test_tabs { css, wait }
 import ./reading { drawn_sky, drawn_yard, open_duel, status }
+import ./rules/helpers { carry }
 
 with test_tabs
 
@@ -33,4 +34,33 @@ test "a tower's letter that's pressed for too long still lifts it" {
   tab.key_repeat("c")
   tab.key_up("c")
   expect status(tab) == "Holding 2 from C. The new tower must be taller than 2."
+}
+
+test "a key that's held down does just what one press does, whatever is in hand" {
+  set_time_limit(2m)
+  key = each("a", "b", "c", "d", "e", "left", "right", "escape", "s", "w", "u", "enter", "space")
+  is_holding = each(false, true)
+  tab = open_duel(:friend, [carry(1, 6, 5), carry(1, 1, 0)])
+  tab.click("Turn sound off")  // Without sound, this doesn't need Chromium.
+  if is_holding { tab.press("c") }
+  tab.focus(css("#place-4"))
+  tab.key_down(key)
+  wait(3s)
+  after_one = tab.screen()
+  for _ in 0..2 {
+    tab.key_repeat(key)
+    wait(3s)
+    expect tab.screen() == after_one
+  }
+}
+
+test "Up and Down do repeat, to run through a tall tower" {
+  tab = open_duel(:friend, [carry(2, 0, 1), carry(1, 3, 4)])
+  tab.press("b")
+  for (key, count) in [("down", "1"), ("up", "3"), ("down", "1")] {
+    tab.key_down(key)
+    tab.key_repeat(key)
+    tab.key_up(key)
+    expect tab.texts(css(".load-size b")) == [count]
+  }
 }
