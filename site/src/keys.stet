@@ -36,13 +36,13 @@ const game_commands: List<Command<Action>> = [
 var listener = shortcuts.Listener()
 
 pub fn press(event: KeyEvent) {
-  // A key that's held down would otherwise go on to spend the next turn's stroke too.
-  if event.repeat and hand.held is none { return }
-
   // With nothing held, the arrows are left to scroll the page.
   var commands = place_commands() + game_commands
   if hand.held is not none { commands.extend(holding_commands) }
-  if @listener.press(event, commands) is some(chosen) { run(chosen) }
+  chosen = @listener.press(event, commands) else return
+
+  // A key that's held down would otherwise put back what it lifted, or spend a second stroke.
+  if not event.repeat or chosen is :hold(_) { run(chosen) }
 }
 
 fn place_commands() -> List<Command<Action>> {

@@ -46,8 +46,8 @@ view Column(place: Place) {
       on.pointercancel={dragging.cancel()}
       on.lostpointercapture={dragging.cancel()}
       on.click={dragging.click(place, level_under(event))}
-      on.keydown.enter.prevent={hand.tap(place, none)}
-      on.keydown.space.prevent={hand.tap(place, none)}
+      on.keydown.enter.prevent={if not event.repeat { hand.tap(place, none) }}
+      on.keydown.space.prevent={if not event.repeat { hand.tap(place, none) }}
     />
   </g>
 }
