@@ -1,5 +1,5 @@
 import test_tabs { css, open_blank_tab, wait }
-import ../reading { drawn_yard, open_duel, point_at_mortar, status }
+import ../reading { click_mortar, drawn_yard, open_duel, point_at_mortar, status }
 import ../rules/helpers { carry }
 
 with test_tabs
@@ -73,4 +73,14 @@ test "a wedged tower can't be dragged" {
   tab.pointer_up()
   expect status(tab) == "That tower is wedged until the sky rises."
   expect drawn_yard(tab) == ". . eceec . c cee c ce"
+}
+
+test "a raised load that's dragged by the rim of its lowest mortar stays whole" {
+  tab = open_duel(:friend, [carry(1, 6, 5), carry(1, 1, 0)])
+  click_mortar(tab, 2, 0)
+  tab.point_at(css(".scene"), 307.0, 546.0)
+  tab.pointer_down()
+  point_at_mortar(tab, 0, 3)
+  tab.pointer_up()
+  expect status(tab) == "Clay carried 2 from C to A, wedging it."
 }
