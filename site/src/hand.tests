@@ -1,5 +1,5 @@
 import test_tabs { css, wait }
-import ./reading { click_mortar, drawn_sky, drawn_yard, open_duel, status }
+import ./reading { click_mortar, drawn_sky, drawn_yard, open_duel, shift, status }
 import ./rules/helpers { carry }
 
 with test_tabs
@@ -91,4 +91,27 @@ test "a double click on Put back doesn't hit the bump that takes its place" {
   tab.double_click("Put back")
   wait(1s)
   expect drawn_sky(tab) == 5 and tab.count(css(".lifted")) == 0
+}
+
+test "a click anywhere on a mortar means that mortar, wherever it's drawn and at any size" {
+  set_time_limit(2m)
+  (width, height) = each((1280, 800), (360, 640))
+  tab = open_duel(:friend, [carry(2, 0, 1), carry(1, 3, 2)])
+  tab.resize(width, height)
+  for held in 0..=3 {
+    // Tower B has the page's third, first and second mortars, from the ground up.
+    for level, nth in [3, 1, 2] {
+      for above_foot in [4, 42] {
+        tab.press("escape")
+        if held > 0 { click_mortar(tab, 1, 3 - held) }
+        foot = shift(tab, ".mortar:nth-child({nth}) .rise")
+        tab.point_at(css(".scene"), 225.0, F64(foot - above_foot))
+        tab.pointer_down()
+        tab.pointer_up()
+
+        // A click on the lowest mortar of a load puts it back.
+        expect tab.count(css(".lifted")) == if 3 - level == held { 0 } else { 3 - level }
+      }
+    }
+  }
 }
