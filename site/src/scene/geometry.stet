@@ -9,6 +9,9 @@ pub const level_height = 46
 pub const yard_left = (width - place_count * place_width) / 2
 pub const yard_right = width - yard_left
 
+// A load that's in hand is drawn this far above its tower.
+pub const lift_height = 18
+
 // The scenery runs this far past the viewBox, so that it fills a window of any shape.
 pub const overhang = 2000
 

@@ -5,7 +5,7 @@ import ../rules/yard { Place, place_count }
 import ../session
 import ../words
 import ./dragging
-import ./geometry { ground, level_height, middle_of, place_width, top_of }
+import ./geometry { ground, level_height, lift_height, middle_of, place_width, top_of }
 import ./mortar { MortarShape }
 
 // A column reaches this far into the ground, to take in its letter.
@@ -40,12 +40,12 @@ view Column(place: Place) {
       tabindex="0"
       aria-label={words.tower(yard, place)}
       aria-pressed={hand.held?.from == place}
-      on.pointerdown={dragging.begin(event, place, level_under(event))}
+      on.pointerdown={dragging.begin(event, place, level_under(event, place))}
       on.pointermove={dragging.follow(event)}
       on.pointerup={dragging.finish(event)}
       on.pointercancel={dragging.cancel()}
       on.lostpointercapture={dragging.cancel()}
-      on.click={dragging.click(place, level_under(event))}
+      on.click={dragging.click(place, level_under(event, place))}
       on.keydown.enter.prevent={if not event.repeat { hand.tap(place, none) }}
       on.keydown.space.prevent={if not event.repeat { hand.tap(place, none) }}
     />
@@ -58,12 +58,20 @@ fn shows_height(place: Place) -> Bool {
   session.showing is none and hand.held is none and 0 < yard.height(place) < yard.sky
 }
 
-// Counts the levels between the ground and the pointer. It's negative for the letter.
-fn level_under(event: PointerEvent) -> Int? {
+// Counts the mortars under the one that's drawn at the pointer. It's negative for the letter.
+fn level_under(event: PointerEvent, place: Place) -> Int? {
   if event.width <= 0.0 { return none }
   above_ground = (event.height - event.y) * F64(place_width) / event.width - F64(footing)
-  (above_ground / F64(level_height)).floor().to_int()
+  level = try level_at(above_ground)
+  load = hand.held else return level
+  kept = session.duel.game.yard.height(load.from) - load.count
+  if load.from != place or level < kept { return level }
+
+  // The gap under a raised load counts as its lowest mortar, which was there a moment ago.
+  max(kept, try level_at(above_ground - F64(lift_height)))
 }
+
+fn level_at(above_ground: F64) -> Int? { (above_ground / F64(level_height)).floor().to_int() }
 
 pub view Previews() {
   for side in Side.all {

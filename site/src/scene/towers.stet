@@ -3,10 +3,8 @@ import ../hand { Load }
 import ../rules/yard { place_count }
 import ../session
 import ./dragging
-import ./geometry { Spot, middle_of, spots, top_of }
+import ./geometry { Spot, lift_height, middle_of, spots, top_of }
 import ./mortar { MortarShape, StarShape }
-
-const lift_height = 18
 
 live lifted: Load? = match session.showing {
   some(showing) if showing.beat == :winding_up and showing.turn.move is :carry(carry) => Load {
