@@ -96,6 +96,18 @@ test "the yard and its buttons fit the window" {
   }
 }
 
+test "on a phone that's held sideways, the edge of Put back doesn't set the load down" {
+  tab = open_duel(:friend)
+  tab.resize(640, 360)
+  tab.press("c")
+  button = tab.bounding_box("Put back")
+  tab.point_at(css("html"), button.x + button.width - 2.0, button.y + 20.0)
+  tab.pointer_down()
+  tab.pointer_up()
+  wait(1s)
+  expect drawn_yard(tab) == "ec e ec e c ce c ce"
+}
+
 test "sound stays off after a reload" {
   tab = open_tab("/")
   tab.click("Turn sound off")
