@@ -96,6 +96,27 @@ test "the yard and its buttons fit the window" {
   }
 }
 
+test "no button, score or sentence covers another, at any size and under any sky" {
+  set_time_limit(2m)
+  tab = open_duel(:friend, List.filled(each(0..=6), :bump))
+  tab.set_reduced_motion(true)
+  tab.press(tab.texts(css(".own .letter"))[1].lower_ascii())
+
+  // These include both sides of each width and height at which the layout changes.
+  var crowded = List<(Int, Int)>()
+  for width in [320, 620, 621, 667, 844, 960, 961, 1024, 1280, 1920] {
+    for height in [360, 500, 501, 650, 1024] {
+      tab.resize(width, height)
+      boxes = tab.bounding_boxes(css(".choice, .player, .sky-label, .controls [role=status]"))
+      if boxes.any(box => boxes.count(other => other.overlaps(box)) > 1) {
+        crowded.push((width, height))
+      }
+    }
+  }
+
+  expect crowded == []
+}
+
 test "on a phone that's held sideways, the edge of Put back doesn't set the load down" {
   tab = open_duel(:friend)
   tab.resize(640, 360)
