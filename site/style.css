@@ -26,7 +26,10 @@ body { margin: 0; background: var(--night); }
 .stage { display: grid; grid-template: "picture" minmax(0, 1fr) "controls" auto / minmax(0, 1fr); min-height: 0; overflow: hidden; }
 .stage > * { position: relative; }
 .scoreboard { grid-area: picture; align-self: start; z-index: 1; }
-.picture { grid-area: picture; padding-top: 16px; }
+.picture { grid-area: picture; padding-top: 16px; transition: padding-top 700ms; }
+
+/* The picture draws back from a high sky, whose label would otherwise go behind the scoreboard. */
+.picture.high-sky { padding-top: 56px; }
 
 dialog { background: var(--paper); color: var(--ebony); }
 dialog h2 { font: 700 1.5rem/1.2 var(--font-heading); }
@@ -46,7 +49,7 @@ dialog h2 { font: 700 1.5rem/1.2 var(--font-heading); }
   :root { --label-scale: 1.4; }
   .stage { grid-template: "scores" auto "picture" auto "controls" auto / minmax(0, 1fr); max-height: none; }
   .scoreboard { grid-area: scores; }
-  .picture { margin-inline: -3%; padding-top: 0; }
+  .picture, .picture.high-sky { margin-inline: -3%; padding-top: 0; }
 }
 
 @media (prefers-reduced-motion: reduce) {

@@ -29,7 +29,7 @@
 .set-down { flex: 0 1 250px; justify-content: start; padding-inline: 12px; text-align: left; }
 .to-right { flex-direction: row-reverse; justify-content: flex-start; text-align: right; }
 
-.load-size { display: flex; align-items: center; justify-content: center; gap: 8px; }
+.load-size { display: flex; flex: none; align-items: center; justify-content: center; gap: 8px; }
 .load-size b { min-width: 1.4ch; font: 700 1.5rem var(--font-heading); text-align: center; }
 .load-size .choice { min-width: 44px; height: 44px; padding: 0 12px; }
 
