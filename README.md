@@ -116,6 +116,8 @@ opening is a game.
 - That the page has Kofi, Esi and Aberewa look 2, 4 and 8 moves ahead and play what they found, and
   that a hint looks 8. The tests use games in which each depth puts different figures on the scale.
 - That chance picks among equal builds.
+- That the search runs in a worker, so the page goes on taking input. If the worker's script can't be
+  loaded, the page searches by itself and waits, which has only been tried by hand.
 - That tabs follow one another, and that none saves over moves that it hasn't seen. A browser has no
   lock on what's saved, so of two moves in the same few milliseconds, one may be lost.
 - That whatever is held may be moved. This is looked at after each event in the page's tests.

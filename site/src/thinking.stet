@@ -1,4 +1,5 @@
 // The opponent's turns and the person's hints, both of which end up on the scale.
+import worker
 import ./rules/duel { Setup }
 import ./rules/game { Game }
 import ./rules/weighing { Foresight, Weighing, weigh }
@@ -34,7 +35,7 @@ task take_opponents_turn {
 
   // The reply is left to the tab where the person is playing, unless that one has been closed.
   await sleep(if session.is_following { 10s } else { 250ms })
-  weighing = put_on_scale(foresight, luck: Random.below(1000))
+  weighing = await put_on_scale(foresight, luck: Random.below(1000))
 
   // This gives the scale time to tip before the move is made.
   await sleep(750ms)
@@ -44,13 +45,22 @@ task take_opponents_turn {
 pub action ask_for_hint() {
   skip if running
 
-  // Weighing takes a moment, so the page first shows that it has begun.
-  await sleep(50ms)
-  if session.is_persons_turn and not @is_hint { _ = put_on_scale(hint_foresight, luck: 0) }
+  if session.is_persons_turn and not @is_hint { _ = await put_on_scale(hint_foresight, luck: 0) }
+}
+
+// A search for a turn that's over would keep the next hint waiting.
+task drop_stale_hint {
+  restart on session.duel
+
+  ask_for_hint.stop()
 }
 
 fn put_on_scale(foresight: Foresight, luck: Size = 0) -> Weighing {
-  weighing = weigh(session.duel.game, foresight, luck)
-  @latest = Verdict { setup: session.duel.setup, game: session.duel.game, weighing }
+  (setup, game) = (session.duel.setup, session.duel.game)
+
+  // Late in a game a search can take seconds, so it's done here only if a worker can't be loaded.
+  found = await worker.run(() => weigh(game, foresight, luck))
+  weighing = found else weigh(game, foresight, luck)
+  @latest = Verdict { setup, game, weighing }
   weighing
 }

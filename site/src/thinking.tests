@@ -133,6 +133,13 @@ test "the page goes on taking input while Aberewa searches" {
   expect tab.count(css(".story li")) == if takes_back { 0 } else { 2 }
 }
 
+test "a hint's search ends with its turn, so the next hint isn't kept waiting" {
+  tab = open_duel(:friend, [carry(1, 6, 7), :bump, :bump, carry(1, 1, 2), carry(3, 7, 5)])
+  for key in ["w", "u", "w"] { tab.press(key) }
+  wait(100ms)
+  expect tab.texts(css(".pans .worth")) == ["+0.48", "−1.28"]
+}
+
 // Asks the scale for the best move, and makes it by the keyboard.
 fn follow_the_scale(tab: BrowserTab) {
   tab.press("w")
