@@ -16,6 +16,15 @@ same for you.
 
 The page is written in Stet, whose pages are experimental. It has only been tried in Chromium.
 
+## Questions for the owner
+
+- **Should the left tower go first when one stroke frees two?** It does, which changes where the
+  mortars land but not that stroke's points. The striker's tower could go first instead, though two
+  of one color would still need a rule, and some saved games would no longer replay.
+- **Should S bump the sky while a load is in hand?** It does, though the Bump button and its forecast
+  are hidden then. S lies between the keys for towers A and D, and a stroke can't be taken back. It
+  could do nothing until the load is put back.
+
 ## The rules
 
 Twelve mortars stand in a row of eight places, under a sky at level 5. A tower belongs to whoever's
@@ -71,7 +80,8 @@ and laws.stet is the place to start. No claim says what the page draws, or what 
 - A move is accepted exactly when the rules above allow it, and making it never panics or hangs. A
   refused move changes nothing.
 - Each tower that comes one short of the sky is a point for whoever tops it, up to three, and
-  there are no other points. The one exception is the 3 to 2 above. A carry never scores for the rival.
+  there are no other points. The one exception is the stroke that wins 3 to 2, as above. A carry
+  never scores for the rival.
 - A player has won exactly when they have three points. Only one can, and then no move is accepted.
 - At every point in a duel, someone has won or the player whose turn it is has a move. Nobody who can
   move is skipped.
@@ -122,10 +132,13 @@ opening is a game.
   lock on what's saved, so of two moves in the same few milliseconds, one may be lost.
 - That whatever is held may be moved. This is looked at after each event in the page's tests.
 - Everything else on the page: that it shows the game that the rules have, its sentences and
-  forecasts, the pointer, touch and keys, that it saves after each change, and that it fits a phone.
+  forecasts, the pointer, touch and keys, that it saves after each change, that it fits an upright
+  phone, and that no button covers another. A phone that's held sideways may have to scroll a little.
   The tests read the towers and the sky back from where they're drawn, once through a whole game.
 
-No test listens to the sound or judges the animation.
+No test listens to the sound or judges the animation. A browser with no audio plays in silence, but
+one that threw an error on starting its audio would stop the game until the sound was turned off and
+the page reloaded.
 
 ## The code
 

@@ -8,6 +8,7 @@ import ./session
 
 must only panic explicitly
 
+// From this level up, style.css makes room for the sky's label under the scoreboard.
 const first_high_sky = 10
 
 view Page() {

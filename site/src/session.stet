@@ -15,10 +15,10 @@ pub data Showing { turn: Turn, beat: Beat }
 live saved = storage.slot("duel", SavedDuel {}, on.outside_change: follow_other_tab())
 
 pub var duel = @saved.value.resume()
+pub var showing: Showing? = none
 
 // Whether the latest change to the duel was made in another tab.
 pub var is_following = false
-pub var showing: Showing? = none
 
 // The score and the turn change only when the picture has caught up.
 pub live shown_game = match @showing {

@@ -58,7 +58,7 @@ task drop_stale_hint {
 fn put_on_scale(foresight: Foresight, luck: Size = 0) -> Weighing {
   (setup, game) = (session.duel.setup, session.duel.game)
 
-  // Late in a game a search can take seconds, so it's done here only if a worker can't be loaded.
+  // A search can take seconds, so the page does it itself only if a worker can't be loaded.
   found = await worker.run(() => weigh(game, foresight, luck))
   weighing = found else weigh(game, foresight, luck)
   @latest = Verdict { setup, game, weighing }
