@@ -1,5 +1,5 @@
 import test_tabs { css, wait }
-import ./reading { drawn_sky, drawn_yard, open_duel, status }
+import ./reading { drawn_sky, drawn_tally, drawn_yard, open_duel, status }
 import ./rules/helpers { carry }
 
 with test_tabs
@@ -63,4 +63,17 @@ test "Up and Down do repeat, to run through a tall tower" {
     tab.key_up(key)
     expect tab.texts(css(".load-size b")) == [count]
   }
+}
+
+test "S makes no move while a load is held, and bumps once it's put back" {
+  tab = open_duel(:friend)
+  for key in ["a", "s"] { tab.press(key) }
+  wait(1s)
+  expect drawn_sky(tab) == 5 and drawn_tally(tab, "clay") == (0, 3)
+  expect tab.count(css(".lifted")) == 2 and tab.attribute(css("#place-0"), "aria-pressed") == "true"
+  expect status(tab) == "Put the load back before you bump the sky."
+  for key in ["escape", "s"] { tab.press(key) }
+  wait(1s)
+  expect drawn_sky(tab) == 6 and drawn_tally(tab, "clay") == (0, 2)
+  expect status(tab).starts_with("Ebony's turn.")
 }

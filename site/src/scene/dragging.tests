@@ -1,5 +1,5 @@
 import test_tabs { css, open_blank_tab, wait }
-import ../reading { click_mortar, drawn_yard, open_duel, point_at_mortar, status }
+import ../reading { click_mortar, drawn_sky, drawn_yard, open_duel, point_at_mortar, status }
 import ../rules/helpers { carry }
 
 with test_tabs
@@ -34,6 +34,19 @@ test "Escape in the middle of a drag makes no move" {
   tab.pointer_up()
   wait(1s)
   expect drawn_yard(tab) == "ec e ec e c ce c ce" and tab.count(css(".lifted")) == 0
+}
+
+test "S in the middle of a drag makes no move, and the drag goes on" {
+  tab = open_duel(:friend)
+  point_at_mortar(tab, 2, 0)
+  tab.pointer_down()
+  tab.point_at(css(".scene"), 335.0, 560.0)
+  tab.press("s")
+  expect status(tab) == "Put the load back before you bump the sky."
+  point_at_mortar(tab, 3, 1)
+  tab.pointer_up()
+  wait(1s)
+  expect drawn_yard(tab) == "ec e . eec c ce c ce" and drawn_sky(tab) == 5
 }
 
 test "a finger's drag moves a load, unless it's interrupted" {
