@@ -37,6 +37,9 @@ pub live is_persons_turn = @is_waiting_for_move and @duel.is_person(@duel.game.t
 
 // Makes a person's move. It does nothing if it isn't their turn, or the rules refuse the move.
 pub fn play(move: Move) {
+  // A stroke can't be taken back, so no key, button or gesture may spend one from under a load.
+  proved require move != :bump or hand.held is none
+
   if @is_persons_turn { make_move(move) }
 }
 
