@@ -16,15 +16,6 @@ same for you.
 
 The page is written in Stet, whose pages are experimental. It has only been tried in Chromium.
 
-## Questions for the owner
-
-- **Should the left tower go first when one stroke frees two?** It does, which changes where the
-  mortars land but not that stroke's points. The striker's tower could go first instead, though two
-  of one color would still need a rule, and some saved games would no longer replay.
-- **Should S bump the sky while a load is in hand?** It does, though the Bump button and its forecast
-  are hidden then. S lies between the keys for towers A and D, and a stroke can't be taken back. It
-  could do nothing until the load is put back.
-
 ## The rules
 
 Twelve mortars stand in a row of eight places, under a sky at level 5. A tower belongs to whoever's
@@ -48,6 +39,7 @@ The brief left these open, and they're settled here:
 - If one stroke frees two towers, both score. Then the left one tumbles first, while the other still
   stands. This is the one rule that treats the two ends of the yard differently.
 - If one stroke would bring both players to three, whoever struck it wins, 3 to 2.
+- You can't bump the sky while you hold a load. S then only tells you to put it back.
 - A move can be taken back, along with the opponent's reply, unless the sky has risen since.
 - A new game starts from one of six yards, each of which is the same for both players.
 - The game is saved in the browser, and every tab shows that one game. A tab that has missed some
@@ -65,7 +57,9 @@ later one. If building and bumping are level the opponent builds, and chance pic
 ## What's proved
 
 These hold for every game and every move. The claims are in site/src/rules and site/src/saved.stet,
-and laws.stet is the place to start. No claim says what the page draws, or what it passes to the rules.
+and laws.stet is the place to start. No claim says what the page draws. Only one, in session.stet,
+says what it passes to the rules: no key, button or gesture spends a person's stroke while a load is
+held in that tab.
 
 **The game**
 
@@ -130,7 +124,8 @@ opening is a game.
   loaded, the page searches by itself and waits, which has only been tried by hand.
 - That tabs follow one another, and that none saves over moves that it hasn't seen. A browser has no
   lock on what's saved, so of two moves in the same few milliseconds, one may be lost.
-- That whatever is held may be moved. This is looked at after each event in the page's tests.
+- That a load is held only on a person's own turn, so never when the opponent bumps, and comes from a
+  tower of theirs that isn't wedged. This is looked at after each event in the page's tests.
 - Everything else on the page: that it shows the game that the rules have, its sentences and
   forecasts, the pointer, touch and keys, that it saves after each change, that it fits an upright
   phone, and that no button covers another. A phone that's held sideways may have to scroll a little.

@@ -15,7 +15,12 @@ live status = match session.showing {
 }
 
 fn between_moves() -> Text {
-  if hand.complaint is some(reason) { return "{words.refusal(reason)}." }
+  match hand.complaint {
+    some(:refused(reason)) => return "{words.refusal(reason)}."
+    some(:still_holding) => return "Put the load back before you bump the sky."
+    none => {}
+  }
+
   load = hand.held else return words.situation(session.duel)
   height = session.duel.game.yard.height(load.from)
   "Holding {load.count} from {words.letter(load.from)}. The new tower must be taller than {height}."
@@ -43,7 +48,7 @@ view BumpButton() {
   game = session.shown_game
   can_bump = session.is_persons_turn and game.refusal(game.turn, :bump) is none
 
-  <button class="choice leading bump" disabled={not can_bump} on.click={session.play(:bump)}>
+  <button class="choice leading bump" disabled={not can_bump} on.click={hand.bump()}>
     <Icon name={icons.arrow_up_to_line}/>
     <span>
       "Bump the sky"

@@ -6,6 +6,7 @@ import ./session
 pub data Load { from: Place, count: Height }
 pub type Side = left | right
 pub type Step = Int where -1 <= it <= 1
+pub type Complaint = refused(Refusal) | still_holding
 
 pub var held: Load? = none
 
@@ -17,7 +18,7 @@ tested claim if @held is some(load) {
 }
 
 // This is why the last thing that the person tried didn't work.
-pub var complaint: Refusal? = none
+pub var complaint: Complaint? = none
 
 pub fn put_back() {
   @held = none
@@ -45,9 +46,9 @@ pub fn lift(place: Place, level: Int?) {
   put_back()
   if height == 0 { return }
   if game.yard.top(place) != game.turn {
-    @complaint = :not_on_top
+    @complaint = :refused(:not_on_top)
   } else if game.yard.is_wedged(place) {
-    @complaint = :wedged
+    @complaint = :refused(:wedged)
   } else {
     pointed_at = if level is some(under) and 0 <= under < height { height - under } else { 1 }
     @held = Load { from: place, count: max(pointed_at, fewest_to_carry(place) else 1) }
@@ -74,8 +75,14 @@ pub fn change_count(step: Step) {
 
 pub fn set_down(side: Side) {
   carry = carry_to(side) else return
-  @complaint = refusal(carry)
-  if @complaint is none { session.play(:carry(carry)) }
+  match refusal(carry) {
+    some(reason) => @complaint = :refused(reason)
+    none => session.play(:carry(carry))
+  }
+}
+
+pub fn bump() {
+  if @held is none { session.play(:bump) } else { @complaint = :still_holding }
 }
 
 // A tap sets the load down if it can, and otherwise picks up from the tower that was tapped.
@@ -97,6 +104,6 @@ pub fn tap(place: Place, level: Int?) {
   } else if is_own {
     lift(place, level)
   } else {
-    @complaint = :not_next
+    @complaint = :refused(:not_next)
   }
 }

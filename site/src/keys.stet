@@ -58,7 +58,7 @@ fn run(chosen: Action) {
     :hold(step) => hand.change_count(step)
     :set_down(side) => hand.set_down(side)
     :put_back => hand.put_back()
-    :bump => session.play(:bump)
+    :bump => hand.bump()
     :weigh => thinking.ask_for_hint()
     :take_back => session.take_back()
     :open(popup) => panel.open(popup)
