@@ -4,10 +4,10 @@ A stacking duel under a low sky that either player can bump higher. It comes fro
 the woman whose pestle knocked the sky until it drew away, and of the mortars that were piled up to
 reach it. Play Kofi, Esi or Aberewa, who look 2, 4 and 8 moves ahead, or a friend at the same screen.
 
-    stet run --watch    # serves the page at http://127.0.0.1:8080
-    stet test           # needs Chromium for the page tests
+    stet run --watch     # serves the page at http://127.0.0.1:8080
+    stet test --scripts  # needs Chromium for the page tests, and for the scripts in test/
     stet prove
-    stet release        # writes the site to site/dist
+    stet release         # writes the site to site/dist
 
 Click a mortar to lift it with all that are above it, and click the next tower to set them down. You
 can also drag them, or use the keys that **How to play** lists. Each button says what its move would
@@ -122,6 +122,8 @@ opening is a game.
 - That chance picks among equal builds.
 - That the search runs in a worker, so the page goes on taking input. If the worker's script can't be
   loaded, the page searches by itself and waits, which has only been tried by hand.
+- That a failure of sound never stops or changes a game, which goes on in silence. A script has each
+  part of the browser's audio that the page uses throw in turn.
 - That tabs follow one another, and that none saves over moves that it hasn't seen. A browser has no
   lock on what's saved, so of two moves in the same few milliseconds, one may be lost.
 - That a load is held only on a person's own turn, so never when the opponent bumps, and comes from a
@@ -131,9 +133,7 @@ opening is a game.
   phone, and that no button covers another. A phone that's held sideways may have to scroll a little.
   The tests read the towers and the sky back from where they're drawn, once through a whole game.
 
-No test listens to the sound or judges the animation. A browser with no audio plays in silence, but
-one that threw an error on starting its audio would stop the game until the sound was turned off and
-the page reloaded.
+No test listens to the sound or judges the animation.
 
 ## The code
 

@@ -1,6 +1,7 @@
 // The knock of wood, the thump of the sky and the chime of a point, all made on the spot.
 import browser
 import storage
+import tasks
 
 live muted = storage.slot("muted", false)
 pub live is_muted = @muted.value
@@ -32,9 +33,23 @@ fn wood(pitch: F64, delay: F64 = 0.0) {
   tone(pitch, falls_to: pitch * 0.7, seconds: 0.12, volume: 0.3, delay: delay)
 }
 
-fn tone(pitch: F64, falls_to: F64, seconds: F64, volume: F64, delay: F64 = 0.0) {
-  if @is_muted or not window.navigator.user_activation.has_been_active { return }
-  if @audio is none and window.supports("AudioContext") { @audio = AudioContext() }
+// Any use of the browser's audio may throw, which is a panic. Only the note is lost by that.
+action tone(pitch: F64, falls_to: F64, seconds: F64, volume: F64, delay: F64 = 0.0) {
+  overlap if running
+
+  if @is_muted { return }
+
+  // These are kept apart, or a note's panic would undo the start, and each note would start again.
+  await tasks.isolated(() => start_audio()) catch _ { return }
+  await tasks.isolated(() => play(pitch, falls_to, seconds, volume, delay)) catch _ {}
+}
+
+fn start_audio() {
+  if @audio is not none or not window.navigator.user_activation.has_been_active { return }
+  if window.supports("AudioContext") { @audio = AudioContext() }
+}
+
+fn play(pitch: F64, falls_to: F64, seconds: F64, volume: F64, delay: F64) {
   context = @audio else return
   start = context.current_time + delay
 
