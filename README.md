@@ -117,6 +117,8 @@ opening is a game.
 
 - That the six opening yards differ, that each is its own mirror image with the colors swapped, and
   that a new game doesn't start from the last one's.
+- That each saved number still means the yard that it always has, and each saved name the same player
+  or move, so that a game that's saved today reopens as it was left.
 - That the page has Kofi, Esi and Aberewa look 2, 4 and 8 moves ahead and play what they found, and
   that a hint looks 8. The tests use games in which each depth puts different figures on the scale.
 - That chance picks among equal builds.

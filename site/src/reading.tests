@@ -13,8 +13,12 @@ pub fn open_duel(
   moves: List<Move> = [],
   starter: Player = :clay,
 ) -> BrowserTab {
+  open_saved(json.encode(SavedDuel { setup: Setup { opponent, starter }, moves }))
+}
+
+pub fn open_saved(text: Str) -> BrowserTab {
   tab = open_blank_tab()
-  tab.store(:local, "duel", json.encode(SavedDuel { setup: Setup { opponent, starter }, moves }))
+  tab.store(:local, "duel", text)
   tab.set_frame_rate(4)
   tab.visit("/")
   tab

@@ -1,7 +1,9 @@
-// There's one duel in a browser, however many tabs show it.
+// There's one duel in a browser, however many tabs show it, and it reopens as it was left.
 import test_tabs { BrowserTab, css, open_tab, wait }
-import ./reading { key_in, open_duel }
+import ./reading { drawn_sky, drawn_tally, drawn_yard, key_in, open_duel, open_saved }
 import ./rules/helpers { carry }
+import ./rules/notation { write_yard }
+import ./rules/openings { opening_count }
 import ./words
 
 with test_tabs
@@ -138,4 +140,41 @@ test "two tabs that reply for the opponent at the same moment agree on one move"
       }
     }
   }
+}
+
+// People's browsers hold these numbers and names, so they can be added to but never changed.
+const saved_yards: List<Text> = [
+  "ec e ec e c ce c ce",
+  "ec e ce c e ec c ce",
+  "ce c ec e c ce e ec",
+  "ce e ec c e ce c ec",
+  "ec c ce e c ec e ce",
+  "ce c ce c e ec e ec",
+]
+
+test "each saved number and name means the yard and the players that it always has" {
+  expect saved_yards.size == opening_count
+  opponent = each("kofi", "esi", "aberewa", "friend")
+  starter = each("clay", "ebony")
+  for number, yard in saved_yards {
+    setup = "\"opponent\":\"{opponent}\",\"opening\":{number},\"starter\":\"{starter}\""
+    duel = json.decode<SavedDuel>("\{\"setup\":\{{setup}},\"moves\":[]}").resume()
+    expect write_yard(duel.game.yard) == yard
+    expect duel.setup.opponent.name == opponent and duel.game.turn.name == starter
+  }
+}
+
+test "a game that was saved in another yard reopens as it was left" {
+  tab = open_saved(
+    `{"setup":{"opponent":"friend","opening":4,"starter":"clay"},`
+      + `"moves":[{"carry":{"count":2,"from":0,"to":1}}]}`
+  )
+  expect drawn_yard(tab) == ". cec ce e c ec e ce"
+  expect tab.texts(css(".player.active h2")) == ["Ebony"]
+}
+
+test "a saved stroke is still spent when the game reopens" {
+  tab = open_saved(`{"setup":{"opponent":"esi","opening":5,"starter":"ebony"},"moves":["bump"]}`)
+  expect drawn_yard(tab) == "ce c ce c e ec e ec" and drawn_sky(tab) == 6
+  expect drawn_tally(tab, "ebony") == (0, 2) and drawn_tally(tab, "clay") == (0, 3)
 }

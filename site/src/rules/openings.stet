@@ -3,6 +3,7 @@ import ./game { Game, Tally }
 import ./notation { read_yard, write_yard }
 import ./yard { Player, first_sky }
 
+// A saved game names its yard by its position here, so these can't be changed or reordered.
 const yards: List<Text> = [
   "ec e ec e c ce c ce",
   "ec e ce c e ec c ce",
