@@ -123,7 +123,7 @@ opening is a game.
   that a hint looks 8. The tests use games in which each depth puts different figures on the scale.
 - That chance picks among equal builds.
 - That the search runs in a worker, so the page goes on taking input. If the worker's script can't be
-  loaded, the page searches by itself and waits, which has only been tried by hand.
+  loaded, the page searches just as far by itself, and waits. A script checks each depth that way.
 - That a failure of sound never stops or changes a game, which goes on in silence. A script has each
   part of the browser's audio that the page uses throw in turn.
 - That tabs follow one another, and that none saves over moves that it hasn't seen. A browser has no

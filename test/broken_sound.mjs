@@ -2,7 +2,7 @@
 // A failure of sound never stops or changes a game.
 import assert from "node:assert/strict";
 import { test } from "node:test";
-import { inChromium } from "./support/chromium.mjs";
+import { carry, inChromium } from "./support/chromium.mjs";
 
 const setup = { opponent: "kofi", opening: 0, starter: "clay" };
 
@@ -43,7 +43,7 @@ function watchAudio(broken) {
 
 // Clay wedges a tower, and Ebony's stroke scores it. That has a knock, a thump, a chime and a clatter.
 async function playEverySound(openTab, script) {
-  const moves = [{ carry: { count: 2, from: 0, to: 1 } }, { carry: { count: 1, from: 3, to: 4 } }];
+  const moves = [carry(2, 0, 1), carry(1, 3, 4)];
   const tab = await openTab({ saved: { setup: { ...setup, opponent: "friend" }, moves }, script });
   await tab.waitForTurnAfter(2);
   for (const key of ["b", "ArrowUp", "c"]) await tab.press(key);

@@ -11,6 +11,8 @@ const mediaTypes = { ".html": "text/html", ".js": "text/javascript", ".svg": "im
 const longestWaitMs = 60_000;
 const longestRunMs = 300_000;
 
+export const carry = (count, from, to) => ({ carry: { count, from, to } });
+
 // Calls `steps` with a function that opens a tab. Paths for which `isMissing` holds aren't served.
 export async function inChromium(steps, { isMissing = () => false } = {}) {
   const server = await serve(isMissing);
@@ -84,14 +86,14 @@ async function openTab(send, url, { saved, script = "" }) {
     async press(key) {
       for (const type of ["keyDown", "keyUp"]) await call("Input.dispatchKeyEvent", { type, key });
     },
-    // Waits until the tale has this many moves, and it's a person's turn.
-    async waitForTurnAfter(moves) {
+    async waitFor(selector, count) {
       for (const end = Date.now() + longestWaitMs; Date.now() < end; await sleep(100)) {
-        const told = await tab.texts(".story li");
-        if (told.length === moves && (await tab.texts(".weigh:enabled")).length === 1) return;
+        if ((await tab.texts(selector)).length === count) return;
       }
       throw new Error(`The game is stuck at "${await tab.texts(".controls [role=status]")}"`);
     },
+    // Waits until it's a person's turn, and the tale has this many moves.
+    waitForTurnAfter: moves => tab.waitFor(".page:has(.weigh:enabled) .story li", moves),
     close: () => send("Target.disposeBrowserContext", { browserContextId }),
   };
 
