@@ -1,4 +1,4 @@
-import test_tabs { css, open_blank_tab, open_tab, wait }
+import test_tabs { BoundingBox, BrowserTab, css, open_blank_tab, open_tab, wait }
 import ./reading {
   click_mortar, drawn_scoring_line, drawn_sky, drawn_tally, drawn_yard, open_duel, status,
 }
@@ -127,6 +127,27 @@ test "on a phone that's held sideways, the edge of Put back doesn't set the load
   tab.pointer_up()
   wait(1s)
   expect drawn_yard(tab) == "ec e ec e c ce c ce"
+}
+
+fn is_inside(inner: BoundingBox, outer: BoundingBox) -> Bool {
+  fits_across = outer.x <= inner.x and inner.x + inner.width <= outer.x + outer.width
+  fits_across and outer.y <= inner.y and inner.y + inner.height <= outer.y + outer.height
+}
+
+fn expect_in_window(tab: BrowserTab, selector: Str, width: Int, height: Int) {
+  window = BoundingBox { x: 0.0, y: 0.0, width: F64(width), height: F64(height) }
+  expect tab.bounding_boxes(css(selector)).filter(box => not is_inside(box, window)) == []
+}
+
+test "on a phone that's held sideways, a turn's buttons and forecasts are in the window" {
+  (width, height) = each((800, 360), (667, 375))
+  tab = open_duel(:friend)
+  tab.resize(width, height)
+  expect tab.texts(css(".choice")) == ["Bump the sky Lifts it to 6", "Weigh it"]
+  expect_in_window(tab, ".choice, .choice small", width, height)
+  tab.press("e")
+  expect tab.count(css(".choice")) == 5 and tab.count(css(".choice small")) == 2
+  expect_in_window(tab, ".choice, .choice small", width, height)
 }
 
 test "sound stays off after a reload" {
