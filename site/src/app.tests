@@ -1,8 +1,12 @@
+import random
 import test_tabs { BoundingBox, BrowserTab, css, open_blank_tab, open_tab, wait }
 import ./reading {
   click_mortar, drawn_scoring_line, drawn_sky, drawn_tally, drawn_yard, open_duel, status,
 }
+import ./rules/duel { Duel, Setup }
 import ./rules/helpers { carry }
+import ./saved { SavedDuel }
+import ./words
 
 with test_tabs
 
@@ -148,6 +152,63 @@ test "on a phone that's held sideways, a turn's buttons and forecasts are in the
   tab.press("e")
   expect tab.count(css(".choice")) == 5 and tab.count(css(".choice small")) == 2
   expect_in_window(tab, ".choice, .choice small", width, height)
+}
+
+// Plays at random against the opponent with the longest name. Of the person's turns under this sky,
+// it gives the one for which `wordiness` is greatest.
+fn wordiest_turn(sky: Int, wordiness: fn(Duel) -> Int) -> Duel {
+  var rng = random.new(1), turns = List<Duel>()
+  while turns.size < 200 {
+    var played = Duel(Setup { opponent: :aberewa })
+    while played.game.winner() is none {
+      if played.game.turn == :clay and played.game.yard.sky == sky { turns.push(played) }
+      moves = played.game.moves(played.game.turn)
+      _ = played.play(moves[rng.below(moves.size)])
+    }
+  }
+
+  turns.max_by(wordiness) else panic("there are no turns")
+}
+
+fn longest_forecast(played: Duel) -> Int {
+  sizes = played.game.moves(:clay).map(move => words.forecast(played.setup, played.game, move).size)
+  sizes.max() else panic("there are no moves")
+}
+
+fn expect_whole_turn_shows_sideways(tab: BrowserTab) {
+  for (width, height) in [(800, 360), (667, 375), (640, 320), (844, 390), (932, 430)] {
+    tab.resize(width, height)
+    expect_in_window(tab, ".player, .sky-label, .place, .controls *", width, height)
+    buttons = tab.bounding_boxes(css(".choice"))
+    for label in tab.bounding_boxes(css(".choice span")) {
+      expect buttons.any(button => is_inside(label, button))
+    }
+
+    covers = tab.bounding_boxes(css(".player, .controls [role=status]"))
+    for part in tab.bounding_boxes(css(".sky-label, .mortar, .letter")) {
+      expect not covers.any(cover => cover.overlaps(part))
+    }
+  }
+}
+
+test "a sideways phone shows the whole turn under every sky, even with the longest sentences" {
+  set_time_limit(2m)
+  sky = each(5..=11)
+  played = if each(true, false) {
+    wordiest_turn(sky, longest_forecast)
+  } else {
+    wordiest_turn(sky, found => words.situation(found).size)
+  }
+
+  tab = open_duel(:aberewa, SavedDuel.of(played).moves)
+  tab.set_reduced_motion(true)
+  expect drawn_sky(tab) == sky
+  expect_whole_turn_shows_sideways(tab)
+  for place in 0..8 {
+    if played.game.yard.top(place) != :clay { continue }
+    for key in ["escape", words.letter(place).lower_ascii()] { tab.press(key) }
+    expect_whole_turn_shows_sideways(tab)
+  }
 }
 
 test "sound stays off after a reload" {
