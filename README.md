@@ -130,10 +130,13 @@ opening is a game.
   lock on what's saved, so of two moves in the same few milliseconds, one may be lost.
 - That a load is held only on a person's own turn, so never when the opponent bumps, and comes from a
   tower of theirs that isn't wedged. This is looked at after each event in the page's tests.
+- That a phone that's held sideways shows the scores, the yard, the status line and the turn's buttons
+  without scrolling, under every sky. That's tried at five sizes, from 640x320 to 932x430. A window
+  that's 620 wide or less has the upright layout, and scrolls if it's short.
 - Everything else on the page: that it shows the game that the rules have, its sentences and
   forecasts, the pointer, touch and keys, that it saves after each change, that it fits an upright
-  phone, and that no button covers another. A phone that's held sideways may have to scroll a little.
-  The tests read the towers and the sky back from where they're drawn, once through a whole game.
+  phone, and that no button covers another. The tests read the towers and the sky back from where
+  they're drawn, once through a whole game.
 
 No test listens to the sound or judges the animation.
 

@@ -20,7 +20,7 @@
 
 body { margin: 0; background: var(--night); }
 
-.page { display: grid; grid-template: minmax(0, 1fr) / minmax(0, 1fr) 340px; height: 100dvh; min-height: 560px; }
+.page { display: grid; grid-template: minmax(0, 1fr) / minmax(0, 1fr) 340px; height: 100dvh; min-height: 320px; }
 
 /* The scoreboard hangs in front of the top of the picture, where there's always sky. */
 .stage { display: grid; grid-template: "picture" minmax(0, 1fr) "controls" auto / minmax(0, 1fr); min-height: 0; overflow: hidden; }
@@ -37,11 +37,12 @@ dialog h2 { font: 700 1.5rem/1.2 var(--font-heading); }
 /* In a narrow window the panel goes under the yard. */
 @media (max-width: 960px) {
   .page { grid-template: auto auto / minmax(0, 1fr); height: auto; min-height: 100dvh; }
-  .stage { max-height: max(100dvh, 400px); }
+  .stage { max-height: max(100dvh, 320px); }
 }
 
 @media (max-height: 500px) {
   :root { --label-scale: 1.4; }
+  .picture.high-sky { padding-top: 46px; }
 }
 
 /* On a phone the scoreboard gets a row of its own, and the picture spills a little at each side. */

@@ -33,6 +33,14 @@
 .load-size b { min-width: 1.4ch; font: 700 1.5rem var(--font-heading); text-align: center; }
 .load-size .choice { min-width: 44px; height: 44px; padding: 0 12px; }
 
+/* On a phone that's held sideways, the strip leaves all the height that it can to the yard. */
+@media (max-height: 500px) and (min-width: 621px) {
+  .controls { gap: 4px; padding: 0 10px 6px; }
+  [role="status"] { font-size: 1rem; }
+  .choices { min-height: 54px; }
+  .choice { padding-block: 2px; line-height: 1.2; }
+}
+
 /* The strip keeps one height whatever it holds, so that the page doesn't jump under a finger. */
 @media (max-width: 620px) {
   .controls { gap: 6px; padding: 0 10px 12px; }

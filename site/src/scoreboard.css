@@ -27,6 +27,11 @@ h2 { grid-area: name; margin: 0; font-size: 1.15rem; line-height: 1.2; }
 
 @keyframes win-point { from { scale: 2.6; rotate: -90deg; } }
 
+@media (max-height: 500px) {
+  .scoreboard { padding: 6px 10px 0; }
+  .player { padding-block: 3px; }
+}
+
 @media (max-width: 620px) {
   .scoreboard { padding: 10px 10px 0; }
   .player { flex: 1; grid-template: "token name name" auto "strokes strokes points" auto / auto 1fr auto; gap: 2px 6px; padding: 6px 9px; }
