@@ -14,7 +14,7 @@ test "the first screen shows the opening yard under a low sky" {
   tab = open_tab("/")
   expect drawn_yard(tab) == "ec e ec e c ce c ce"
   expect drawn_sky(tab) == 5 and drawn_scoring_line(tab) == 4
-  expect tab.texts(css(".own .letter")) == ["A", "C", "E", "G"]
+  expect tab.texts(css(".lit .letter")) == ["A", "C", "E", "G"]
   expect tab.is_visible("The sky stands at 5, so a tower of 4 scores")
 }
 

@@ -55,6 +55,10 @@ pub fn lift(place: Place, level: Int?) {
   }
 }
 
+pub fn can_carry_from(place: Place) -> Bool {
+  session.is_persons_turn and fewest_to_carry(place) is not none
+}
+
 fn fewest_to_carry(from: Place) -> Height? {
   moves = session.duel.game.moves(session.duel.game.turn)
   moves

@@ -7,9 +7,9 @@ text { text-anchor: middle; dominant-baseline: middle; font: 700 calc(18px * var
 .height { fill: #74340a; font-size: calc(16px * var(--label-scale)); font-weight: 400; }
 .letter { fill: #f3cfa6; }
 .badge-disc { fill: transparent; r: calc(16px * var(--label-scale)); transition: fill 200ms; }
-.own .badge-disc { fill: #f3cfa6; }
-.own .letter { fill: var(--earth); }
-.own:hover .badge-disc { fill: var(--gold); }
+.lit .badge-disc { fill: #f3cfa6; }
+.lit .letter { fill: var(--earth); }
+.lit:hover .badge-disc { fill: var(--gold); }
 
 .beam { fill: #fff; fill-opacity: 0.5; stroke: #9a4d0b; stroke-width: 1.5; stroke-dasharray: 5 5; }
 .scores .beam { fill: var(--gold); stroke-dasharray: none; }

@@ -20,7 +20,12 @@ view Column(place: Place) {
   yard = session.shown_yard
   can_lift = session.is_persons_turn and yard.top(place) == game.turn and not yard.is_wedged(place)
 
-  <g class="place" class.own={can_lift} transform="translate({middle_of(place)} 0)">
+  <g
+    class="place"
+    class.own={can_lift}
+    class.lit={hand.can_carry_from(place)}
+    transform="translate({middle_of(place)} 0)"
+  >
     <circle class="badge-disc" cy={ground + 31} r="16"/>
     <text class="letter" y={ground + 32}>{words.letter(place)}</text>
     if shows_height(place) {
