@@ -14,7 +14,8 @@ can also drag them, or use the keys that **How to play** lists. Each button says
 do. The scale shows how the opponent weighed building against bumping, and **Weigh it** does the
 same for you.
 
-A tower's letter is lit only when it's a person's turn, and they have an allowed carry from it.
+A tower's letter is lit only when it's a person's turn, and they have an allowed carry from it. While
+a load is held the towers keep their heights, except its own, and any whose preview has the new one.
 
 The page is written in Stet, whose pages are experimental. It has only been tried in Chromium.
 

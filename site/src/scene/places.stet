@@ -57,10 +57,16 @@ view Column(place: Place) {
   </g>
 }
 
-// The number would be in the way of a load that's moving, and a wedged tower has no room for it.
+// The number would be in the way of a load or its preview, and a wedged tower has no room for it.
 fn shows_height(place: Place) -> Bool {
   yard = session.shown_yard
-  session.showing is none and hand.held is none and 0 < yard.height(place) < yard.sky
+  is_covered = hand.held?.from == place or has_preview(place)
+  session.showing is none and not is_covered and 0 < yard.height(place) < yard.sky
+}
+
+fn has_preview(place: Place) -> Bool {
+  carries = Side.all.filter_map(side => hand.carry_to(side))
+  carries.any(carry => carry.to == place and hand.refusal(carry) is none)
 }
 
 // Counts the mortars under the one that's drawn at the pointer. It's negative for the letter.

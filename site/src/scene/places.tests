@@ -27,3 +27,30 @@ test "no letter is lit while a move is shown, or on the opponent's turn" {
   wait(1s)
   expect status(tab) == "Kofi is weighing it up…" and lit_letters(tab) == ""
 }
+
+// Gives the number over each place from A to H, with a dash where there's none.
+fn heights(tab: BrowserTab) -> Text {
+  numbers = List.filled_by(8, place => tab.texts(css(".place:has(#place-{place}) .height")))
+  numbers.map(found => if found.is_empty() { "-" } else { found.join("") }).join(" ")
+}
+
+test "heights stay while a load is held, except under it and where a preview has the new one" {
+  tab = open_duel(:friend)
+  tab.press("a")
+  expect heights(tab) == "- - 2 1 1 2 1 2" and tab.texts(css(".preview")) == ["3"]
+  tab.press("c")
+  expect heights(tab) == "2 - - - 1 2 1 2" and tab.texts(css(".preview")) == ["3", "3"]
+
+  // One mortar is too few to go either way.
+  tab.press("down")
+  expect heights(tab) == "2 1 - 1 1 2 1 2" and tab.count(css(".preview")) == 0
+  tab.press("escape")
+  expect heights(tab) == "2 1 2 1 1 2 1 2"
+}
+
+test "a wedged tower and bare ground have no number, whether or not a load is held" {
+  tab = open_duel(:friend, [carry(2, 0, 1), carry(1, 3, 2), carry(2, 1, 2)])
+  expect heights(tab) == "- 1 - - 1 2 1 2"
+  tab.press("b")
+  expect heights(tab) == "- - - - 1 2 1 2" and tab.texts(css(".wedge")) == ["wedged"]
+}
