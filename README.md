@@ -35,7 +35,8 @@ first to score three times wins.
 
 The brief left these open, and they're settled here:
 
-- You must move if you can, even if only a bump is left. A player who can't move is skipped.
+- You must move if you can, even if only a bump is left. A player who can't move is skipped, and the
+  tale says so at the end of the entry for the move before.
 - Once all six strokes are spent, no tower may be wedged, since nothing could free it.
 - A tumbling mortar may land where its tower stood, which is then bare. Between two places that are
   as low and as near, it rolls toward the middle: right from towers A to D, and left from E to H.
@@ -81,7 +82,8 @@ held in that tab.
   never scores for the rival.
 - A player has won exactly when they have three points. Only one can, and then no move is accepted.
 - At every point in a duel, someone has won or the player whose turn it is has a move. Nobody who can
-  move is skipped.
+  move is skipped. A turn counts as a skip exactly when the game goes on and the rival has no move.
+  Telling that in the tale is only tested.
 - Each move scores, or spends a stroke, or gathers the mortars into taller towers, so a bound on the
   moves that are left falls with each one. There are no draws.
 - The rules find just the places where a player has a chance to score, and warn about a move exactly

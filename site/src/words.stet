@@ -96,6 +96,11 @@ pub fn scorers(setup: Setup, turn: Turn) -> Text? {
   if sentences.is_empty() { none } else { sentences.join(" ") }
 }
 
+// Says who was skipped after a turn, or gives none if nobody was.
+pub fn skipped(setup: Setup, turn: Turn) -> Text? {
+  if turn.skips_rival() { "{name(setup, turn.player().rival())} couldn't move." } else { none }
+}
+
 // Says how things stand between moves.
 pub fn situation(duel: Duel) -> Text {
   (setup, game) = (duel.setup, duel.game)

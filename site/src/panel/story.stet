@@ -23,6 +23,7 @@ pub view Story() {
           <li class={turn.player().name}>
             {words.deed(duel.setup, turn)}
             if words.scorers(duel.setup, turn) is some(news) { " " <strong>{news}</strong> }
+            if words.skipped(duel.setup, turn) is some(reason) { " {reason}" }
           </li>
         }
       </ol>

@@ -1,7 +1,7 @@
 // A duel is a game together with who is playing it and how it got here.
 import json { Json }
 import ./game { Game, Move, scoring_places }
-import ./laws { the_sky_rises_one_level_for_each_stroke, whoever_is_next_can_move }
+import ./laws { nobody_who_can_move_is_skipped, the_sky_rises_one_level_for_each_stroke, whoever_is_next_can_move }
 import ./openings { Opening, new_game }
 import ./weighing { Foresight }
 import ./yard { Place, Player, Yard }
@@ -27,6 +27,20 @@ pub fn Turn.built(self) -> Yard { @before.built_by(@player(), @move) }
 pub fn Turn.scoring_places(self) -> List<Place> {
   yard = @built()
   Player.all.flat_map(player => scoring_places(yard, player)).sorted()
+}
+
+// Whether the rival had no move after this turn, so that its player went again.
+pub fn Turn.skips_rival(self) -> Bool {
+  spec next = @before.after(@move)
+  spec can_reply = any reply: Move { next.allows(@player().rival(), reply) }
+  claim result == (next.winner() is none and not can_reply)
+
+  proof whoever_is_next_can_move(@before, @move)
+  prove every reply: Move {
+    if next.allows(@player().rival(), reply) { next.turn != @player() }
+  } by { nobody_who_can_move_is_skipped(@before, @move, reply) }
+
+  @before.after(@move).turn == @player()
 }
 
 pub type Duel { pub readonly setup: Setup, pub readonly turns: List<Turn>, pub readonly game: Game }
