@@ -9,22 +9,24 @@ svg { width: 100%; max-width: 280px; justify-self: center; }
 .load { transition: opacity 300ms; }
 .missing { opacity: 0.15; }
 
-.pans { display: grid; grid-template-columns: 1fr 1fr; gap: 14px; margin: 0 0 4px; }
+/* However wide the panel is, each label stays under its pan. */
+.pans { display: grid; grid-template-columns: 1fr 1fr; gap: 14px; width: 100%; max-width: 306px; margin: 0 auto 4px; }
 
 .pans > div {
   display: flex;
   flex-wrap: wrap;
-  align-content: center;
+  align-content: start;
+  align-items: baseline;
   justify-content: center;
   gap: 0 6px;
   min-height: 52px;
+  padding-top: 3px;
   border-radius: var(--radius);
-  background: #5a28150d;
   transition: background 300ms;
 }
 
 .pans > .heavier { background: #f9dc94; }
-dt { color: inherit; font-size: 1rem; font-weight: 700; }
+dt { color: inherit; font: italic 1.05rem/1.4 var(--font-heading); }
 dd { margin: 0; }
 .plan { width: 100%; font-size: 0.85rem; text-align: center; }
 
