@@ -18,6 +18,12 @@ test "the first screen shows the opening yard under a low sky" {
   expect tab.is_visible("The sky stands at 5, so a tower of 4 scores")
 }
 
+test "Bump is as quiet as Weigh it, since it can't be undone" {
+  tab = open_tab("/")
+  expect tab.texts(css(".choice.quiet:enabled")) == ["Bump the sky Lifts it to 6", "Weigh it"]
+  expect tab.count(css(".leading")) == 0
+}
+
 test "a bump raises the sky one level, and costs its player one stroke" {
   tab = open_duel(:friend)
   expect tab.texts(css(".bump small")) == ["Lifts it to 6"]

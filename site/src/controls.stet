@@ -48,7 +48,7 @@ view BumpButton() {
   game = session.shown_game
   can_bump = session.is_persons_turn and game.refusal(game.turn, :bump) is none
 
-  <button class="choice leading bump" disabled={not can_bump} on.click={hand.bump()}>
+  <button class="choice quiet bump" disabled={not can_bump} on.click={hand.bump()}>
     <Icon name={icons.arrow_up_to_line}/>
     <span>
       "Bump the sky"
