@@ -143,7 +143,8 @@ opening is a game.
   phone, and that no button covers another. The tests read the towers and the sky back from where
   they're drawn, once through a whole game.
 
-No test listens to the sound or judges the animation.
+No test listens to the sound or judges the animation. Bump should be no louder than Weigh it, and the
+scale's Build and Bump should look like labels. How those look has only been judged by eye.
 
 ## The code
 

@@ -15,15 +15,14 @@
 .choice:hover:enabled { background: #fff; }
 .choice:focus-visible { outline: 3px solid #fff; outline-offset: 2px; }
 .leading { background: var(--gold); }
-.bump { flex: 0 1 310px; }
-.weigh { flex: 0 1 190px; }
+.bump, .weigh { flex: 0 1 310px; }
 .leading:hover:enabled { background: #ffcd5c; }
 .choice:disabled { background: #ffffff14; color: #e2c4aa; opacity: 1; box-shadow: none; }
 
 [role="status"] { margin: 0; font: 1.2rem/1.3 var(--font-heading); text-align: center; }
 .choice small { display: block; color: inherit; font-size: 0.78rem; font-weight: 400; line-height: 1.2; }
 
-.quiet { background: #ffffff1f; color: inherit; font-weight: 500; }
+.quiet { background: #ffffff1f; box-shadow: inset 0 0 0 1px #e2c4aa; color: inherit; font-weight: 500; }
 .quiet:hover:enabled { background: #ffffff38; }
 
 .set-down { flex: 0 1 250px; justify-content: start; padding-inline: 12px; text-align: left; }
@@ -47,8 +46,7 @@
   [role="status"] { display: grid; align-items: center; min-height: 2.6em; font-size: 1.05rem; }
   .choices { flex-wrap: wrap; align-content: start; gap: 8px; min-height: 116px; }
   .choice { min-height: 44px; padding-inline: 10px; }
-  .bump { flex-basis: 100%; height: 64px; }
-  .weigh { flex-basis: 100%; padding-block: 0; }
+  .bump, .weigh { flex-basis: 100%; height: 54px; padding-block: 0; }
   .set-down { flex: 1 1 40%; height: 64px; }
   .load-size { order: 1; width: 100%; }
 }
