@@ -217,6 +217,19 @@ test "a sideways phone shows the whole turn under every sky, even with the longe
   }
 }
 
+test "on a sideways phone, the winner's banner leaves the towers and the scores showing" {
+  var played = wordiest_turn(each(5, 11), longest_forecast)
+  while played.game.winner() is none { _ = played.play(played.game.moves(played.game.turn)[0]) }
+  tab = open_duel(:aberewa, SavedDuel.of(played).moves)
+  tab.set_reduced_motion(true)
+  for (width, height) in [(800, 360), (667, 375)] {
+    tab.resize(width, height)
+    expect_in_window(tab, ".ending, .controls *", width, height)
+    banner = tab.bounding_box(css(".ending"))
+    expect not tab.bounding_boxes(css(".mortar, .player")).any(part => part.overlaps(banner))
+  }
+}
+
 test "sound stays off after a reload" {
   tab = open_tab("/")
   tab.click("Turn sound off")

@@ -22,9 +22,14 @@ p { margin: 0; font: italic 1.05rem/1.35 var(--font-heading); }
 @keyframes descend { from { opacity: 0; translate: 0 -24px; } }
 @keyframes arrive { from { scale: 0; rotate: -180deg; } 70% { scale: 1.35; } }
 
-@media (max-width: 620px) {
+@media (max-width: 620px), (max-height: 500px) {
   .ending { margin-top: 12px; padding: 8px 18px 12px; }
   h2 { font-size: 1.5rem; }
   p { font-size: 0.95rem; }
   .stars svg { width: 28px; }
+}
+
+/* On a phone that's held sideways, it fits between the scores and the towers. */
+@media (max-height: 500px) and (min-width: 621px) {
+  .ending { max-width: 86%; margin-top: 60px; }
 }
