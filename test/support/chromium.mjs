@@ -92,8 +92,11 @@ async function openTab(send, url, { saved, script = "" }) {
       }
       throw new Error(`The game is stuck at "${await tab.texts(".controls [role=status]")}"`);
     },
-    // Waits until it's a person's turn, and the tale has this many moves.
-    waitForTurnAfter: moves => tab.waitFor(".page:has(.weigh:enabled) .story li", moves),
+    // Waits until the tale has this many moves, and it's a person's turn.
+    async waitForTurnAfter(moves) {
+      await tab.waitFor(".story li", moves);
+      await tab.waitFor(".weigh:enabled", 1);
+    },
     close: () => send("Target.disposeBrowserContext", { browserContextId }),
   };
 
