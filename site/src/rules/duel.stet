@@ -1,7 +1,9 @@
 // A duel is a game together with who is playing it and how it got here.
 import json { Json }
 import ./game { Game, Move, scoring_places }
-import ./laws { nobody_who_can_move_is_skipped, the_sky_rises_one_level_for_each_stroke, whoever_is_next_can_move }
+import ./laws {
+  nobody_who_can_move_is_skipped, the_sky_rises_one_level_for_each_stroke, whoever_is_next_can_move,
+}
 import ./openings { Opening, new_game }
 import ./weighing { Foresight }
 import ./yard { Place, Player, Yard }
@@ -38,7 +40,9 @@ pub fn Turn.skips_rival(self) -> Bool {
   proof whoever_is_next_can_move(@before, @move)
   prove every reply: Move {
     if next.allows(@player().rival(), reply) { next.turn != @player() }
-  } by { nobody_who_can_move_is_skipped(@before, @move, reply) }
+  } by {
+    nobody_who_can_move_is_skipped(@before, @move, reply)
+  }
 
   @before.after(@move).turn == @player()
 }
