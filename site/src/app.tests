@@ -5,6 +5,7 @@ import ./reading {
 }
 import ./rules/duel { Duel, Setup }
 import ./rules/helpers { carry }
+import ./rules/yard { Sky }
 import ./saved { SavedDuel }
 import ./words
 
@@ -162,7 +163,7 @@ test "on a phone that's held sideways, a turn's buttons and forecasts are in the
 
 // Plays at random against the opponent with the longest name. Of the person's turns under this sky,
 // it gives the one for which `wordiness` is greatest.
-fn wordiest_turn(sky: Int, wordiness: fn(Duel) -> Int) -> Duel {
+fn wordiest_turn(sky: Sky, wordiness: fn(Duel) -> Int) -> Duel {
   var rng = random.new(1), turns = List<Duel>()
   while turns.size < 200 {
     var played = Duel(Setup { opponent: :aberewa })
