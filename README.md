@@ -44,7 +44,8 @@ The brief left these open, and they're settled here:
   stands. This is the one rule that treats the two ends of the yard differently.
 - If one stroke would bring both players to three, whoever struck it wins, 3 to 2.
 - You can't bump the sky while you hold a load. S then only tells you to put it back.
-- A move can be taken back, along with the opponent's reply, unless the sky has risen since.
+- A move can be taken back, along with the opponent's reply, unless the sky has risen since, or it
+  was made before a second try began.
 - A new game starts from one of six yards, each of which is the same for both players.
 - The game is saved in the browser, and every tab shows that one game. A tab that has missed some
   moves catches up when it's next used, and doesn't make the move that was asked for. The opponent
@@ -57,6 +58,32 @@ counts 0.04, and 0.02 more for each mortar. If it's wedged it counts 0.65 instea
 have no stroke left to free it. A move is worth its player's lead once both have played their best,
 strokes included, for as many moves as are looked at. A win outweighs any lead, and a sooner win a
 later one. If building and bumping are level the opponent builds, and chance picks among equal builds.
+
+### Looking back
+
+Once someone has won, **Look back** (L) steps through the game, and an entry of the tale goes straight
+to its move. Each step shows how things stood before that move, and points the move out. Nothing can be
+lifted, bumped or taken back meanwhile, and nothing is saved. Done, a reload, a new game or a change
+in another tab ends it.
+
+Each move that a person made is weighed as Weigh it would have, 8 moves ahead, and compared with the
+best. It gets the first mark that fits, so a slower win or a quicker loss has none.
+
+1. **Gave the game away:** it loses, and the best doesn't.
+2. **Missed a sure win:** the best wins, and it doesn't.
+3. **Slip:** neither wins or loses, and it's worth at least 0.50 less.
+
+At a person's move, **Try from here** replaces the finished game with a new one from that position. It
+has the same players and keeps the earlier moves, which can't be taken back. Its sky may be lower than
+the finished game's, but never comes down from there.
+
+The ticket left these open, and they're settled here:
+
+- Moves are weighed in order, so Next mark never passes over a mark that's yet to arrive. It doesn't
+  go round from the last mark to the first.
+- Next mark and Try from here have no keys of their own, and are reached by Tab. L does nothing while
+  you're already looking back.
+- The tale of a try from a try shows only where the latest one began.
 
 ## What's proved
 
