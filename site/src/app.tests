@@ -1,10 +1,11 @@
 import random
 import test_tabs { BoundingBox, BrowserTab, css, open_blank_tab, open_tab, wait }
 import ./reading {
-  click_mortar, drawn_scoring_line, drawn_sky, drawn_tally, drawn_yard, open_duel, status,
+  click_mortar, drawn_scoring_line, drawn_sky, drawn_tally, drawn_yard, open_duel, open_played,
+  status,
 }
 import ./rules/duel { Duel, Setup }
-import ./rules/helpers { carry }
+import ./rules/helpers { carry, game_f, game_k }
 import ./rules/yard { Sky }
 import ./saved { SavedDuel }
 import ./words
@@ -229,6 +230,14 @@ test "on a sideways phone, the winner's banner leaves the towers and the scores 
     banner = tab.bounding_box(css(".ending"))
     expect not tab.bounding_boxes(css(".mortar, .player")).any(part => part.overlaps(banner))
   }
+}
+
+test "the title makes way for the winner's banner, and is back for the next game" {
+  tab = open_played(each(game_k(), game_f()))
+  expect tab.is_visible(css(".ending")) and not tab.is_visible(css(".title .name"))
+  tab.click("Play again")
+  wait(1s)
+  expect tab.is_visible(css(".title .name"))
 }
 
 test "sound stays off after a reload" {

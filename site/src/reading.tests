@@ -2,7 +2,7 @@
 // drawn.
 import json
 import test_tabs { BrowserTab, css, open_blank_tab }
-import ./rules/duel { Opponent, Setup }
+import ./rules/duel { Duel, Opponent, Setup }
 import ./rules/game { Move }
 import ./rules/yard { Player }
 import ./saved { SavedDuel }
@@ -15,6 +15,8 @@ pub fn open_duel(
 ) -> BrowserTab {
   open_saved(json.encode(SavedDuel { setup: Setup { opponent, starter }, moves }))
 }
+
+pub fn open_played(duel: Duel) -> BrowserTab { open_saved(json.encode(SavedDuel.of(duel))) }
 
 pub fn open_saved(text: Str) -> BrowserTab {
   tab = open_blank_tab()

@@ -1,3 +1,4 @@
+import ./duel { Duel, Opponent, Setup }
 import ./game { Carry, Game, Move, Points, Strokes, Tally }
 import ./notation { read_yard }
 import ./openings { Opening, new_game }
@@ -28,4 +29,27 @@ pub fn game_after_picks(opening: Opening, picks: [u8]) -> Game {
   }
 
   game
+}
+
+// Reads moves such as "2 FG, bump", where the first carries 2 from F to G.
+pub fn moves_in(text: Str) -> List<Move> { text.split(',').list().map(read_move) }
+
+fn read_move(text: Str) -> Move {
+  [count, places] = text.words().list() else return :bump
+  carry(count.to_int() else panic("not a count"), Int(places[0] - 'A'), Int(places[1] - 'A'))
+}
+
+pub fn duel_from(opponent: Opponent, opening: Opening, moves: Str) -> Duel {
+  Duel.replay(Setup { opponent, opening }, moves_in(moves)) else panic("a move was refused")
+}
+
+// These are three finished games. Kofi wins K, and F and G are between friends.
+pub fn game_k() -> Duel { duel_from(:kofi, 3, "1 GF, 1 EF, 1 GF, 1 EF, 1 GF, 1 EF") }
+
+pub fn game_f() -> Duel {
+  duel_from(:friend, 5, "2 FG, 1 EG, 2 HG, 2 GF, 1 DE, bump, 3 EC, 2 CD, 1 ED")
+}
+
+pub fn game_g() -> Duel {
+  duel_from(:friend, 0, "2 AB, 1 DC, 2 BC, 2 HG, bump, 2 FG, 1 FG, 2 HG, 1 ED, 1 HG, 1 DF, 2 GF")
 }

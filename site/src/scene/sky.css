@@ -10,8 +10,8 @@
 text { text-anchor: middle; font-family: var(--font-heading); font-style: italic; }
 .sky-label { fill: #fff3d6; font-size: calc(22px * var(--label-scale)); }
 
-.title { transition: opacity 600ms; }
-.title.gone { opacity: 0; }
+.title { transition: opacity 600ms, visibility 600ms; }
+.title.gone { opacity: 0; visibility: hidden; }
 .name { fill: var(--gold); font-size: 64px; font-style: normal; font-weight: 700; }
 .motto { fill: #dfe4ff; font-size: calc(21px * min(var(--label-scale), 1.3)); }
 

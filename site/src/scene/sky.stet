@@ -6,7 +6,7 @@ import ./mortar { StarShape }
 // Any higher, and the title would slide behind the scoreboard.
 const last_sky_with_title = 6
 
-pub view SkyCloth(sky: Sky) {
+pub view SkyCloth(sky: Sky, has_banner: Bool) {
   across = width + 2 * overhang
 
   <g class="sky" style.translate="0 {top_of(sky)}px">
@@ -26,7 +26,7 @@ pub view SkyCloth(sky: Sky) {
     <Cloud x={-190} y={-170}/>
     <Cloud x={1090} y={-190}/>
     <rect x={-overhang} y="-18" width={across} height="18" fill="url(#sky-hem)"/>
-    <g class="title" class.gone={sky > last_sky_with_title} aria-hidden="true">
+    <g class="title" class.gone={has_banner or sky > last_sky_with_title} aria-hidden="true">
       // This patch of plain cloth keeps the stamps away from the letters.
       <rect x="150" y="-255" width="560" height="125" fill="url(#sky-dye)"/>
       <text class="name" x={width / 2} y="-190">"The Sky Moves Up"</text>
