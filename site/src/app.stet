@@ -14,10 +14,10 @@ const first_high_sky = 10
 view Page() {
   <main class="light page" on.keydown={keys.press(event)}>
     <h1 class="sr-only">"The Sky Moves Up"</h1>
-    <div class="stage">
+    <div id="stage" class="stage">
       <Scoreboard/>
       <div class="picture" class.high-sky={session.shown_yard.sky >= first_high_sky}><Scene/></div>
-      if session.is_over { <Banner/> }
+      if session.has_banner { <Banner/> }
       <Controls/>
     </div>
     <Panel/>

@@ -1,6 +1,7 @@
 // The strip of earth under the yard, which says what's happening and has the buttons for a turn.
 import icons { Icon }
 import ./hand { Load, Side }
+import ./looking_back
 import ./panel/scale_words
 import ./rules/duel { Opponent }
 import ./session
@@ -15,14 +16,19 @@ live status = match session.showing {
 }
 
 fn between_moves() -> Text {
+  duel = session.duel
+  if looking_back.index is some(index) and looking_back.turn is some(turn) {
+    return "Move {index + 1} of {duel.turns.size}. {words.entry(duel.setup, turn)}"
+  }
+
   match hand.complaint {
     some(:refused(reason)) => return "{words.refusal(reason)}."
     some(:still_holding) => return "Put the load back before you bump the sky."
     none => {}
   }
 
-  load = hand.held else return words.situation(session.duel)
-  height = session.duel.game.yard.height(load.from)
+  load = hand.held else return words.situation(duel)
+  height = duel.game.yard.height(load.from)
   "Holding {load.count} from {words.letter(load.from)}. The new tower must be taller than {height}."
 }
 
@@ -30,7 +36,9 @@ pub view Controls() {
   <div class="controls">
     <p role="status">{@status}</p>
     <div class="choices">
-      if session.is_over {
+      if looking_back.is_open {
+        <LookBackButtons/>
+      } else if session.is_over {
         <Rematch/>
       } else if hand.held is some(load) {
         <SetDownButton side={:left}/>
@@ -133,6 +141,10 @@ view Rematch() {
     <Icon name={icons.rotate_cw}/>
     "Play again"
   </button>
+  <button id="look-back" class="choice" on.click={looking_back.open_at(0)}>
+    <Icon name={icons.history}/>
+    "Look back"
+  </button>
   if session.duel.game.winner() == :clay and harder_than(setup.opponent) is some(next) {
     <button class="choice" on.click={session.begin(next, :clay)}>"Challenge {next.title}"</button>
   }
@@ -142,4 +154,25 @@ table harder_than(opponent: Opponent) -> Opponent? {
   :kofi => :esi
   :esi  => :aberewa
   else  => none
+}
+
+view LookBackButtons() {
+  <button
+    class="choice"
+    disabled={looking_back.previous is none}
+    on.click={looking_back.go_to(looking_back.previous)}
+  >
+    <Icon name={icons.chevron_left}/>
+    "Previous"
+  </button>
+  <button
+    class="choice"
+    autofocus
+    disabled={looking_back.next is none}
+    on.click={looking_back.go_to(looking_back.next)}
+  >
+    "Next"
+    <Icon name={icons.chevron_right}/>
+  </button>
+  <button class="choice quiet" on.click={looking_back.done()}>"Done"</button>
 }

@@ -1,6 +1,7 @@
 // The keyboard's commands.
 import widgets/shortcuts { Command }
 import ./hand { Side, Step }
+import ./looking_back
 import ./panel/panel { Popup }
 import ./rules/yard { Place, place_count }
 import ./session
@@ -15,6 +16,10 @@ pub type Action =
   | bump
   | weigh
   | take_back
+  | look_back
+  | previous_move
+  | next_move
+  | done_looking
   | open(Popup)
 
 const holding_commands: List<Command<Action>> = [
@@ -25,20 +30,28 @@ const holding_commands: List<Command<Action>> = [
   Command { id: :put_back, label: "Put back", keys: "escape" },
 ]
 
+const looking_commands: List<Command<Action>> = [
+  Command { id: :previous_move, label: "Looking back: previous move", keys: "left" },
+  Command { id: :next_move, label: "Looking back: next move", keys: "right" },
+  Command { id: :done_looking, label: "Looking back: done", keys: "escape" },
+]
+
 const game_commands: List<Command<Action>> = [
   Command { id: :bump, label: "Bump the sky", keys: "s" },
   Command { id: :weigh, label: "Weigh it", keys: "w" },
   Command { id: :take_back, label: "Take back", keys: "u" },
   Command { id: :open(:new_game), label: "New game", keys: "n" },
   Command { id: :open(:help), label: "How to play", keys: "?" },
+  Command { id: :look_back, label: "Look back", keys: "l" },
 ]
 
 var listener = shortcuts.Listener()
 
 pub fn press(event: KeyEvent) {
-  // With nothing held, the arrows are left to scroll the page.
+  // With nothing to carry or step through, the arrows are left to scroll the page.
   var commands = place_commands() + game_commands
   if hand.held is not none { commands.extend(holding_commands) }
+  if looking_back.is_open { commands.extend(looking_commands) }
   chosen = @listener.press(event, commands) else return
 
   // A key that's held down would otherwise put back what it lifted, or spend a second stroke.
@@ -61,10 +74,14 @@ fn run(chosen: Action) {
     :bump => hand.bump()
     :weigh => thinking.ask_for_hint()
     :take_back => session.take_back()
+    :look_back => if not looking_back.is_open { looking_back.open_at(0) }
+    :previous_move => looking_back.go_to(looking_back.previous)
+    :next_move => looking_back.go_to(looking_back.next)
+    :done_looking => looking_back.done()
     :open(popup) => panel.open(popup)
   }
 }
 
 pub view KeySheet() {
-  <shortcuts.Sheet commands={holding_commands + game_commands}/>
+  <shortcuts.Sheet commands={holding_commands + game_commands + looking_commands}/>
 }

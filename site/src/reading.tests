@@ -3,7 +3,8 @@
 import json
 import test_tabs { BrowserTab, css, open_blank_tab }
 import ./rules/duel { Duel, Opponent, Setup }
-import ./rules/game { Move }
+import ./rules/game { Game, Move }
+import ./rules/notation { write_yard }
 import ./rules/yard { Player }
 import ./saved { SavedDuel }
 
@@ -62,6 +63,14 @@ fn write_tower(mortars: List<(Int, Text)>) -> Text {
 pub fn drawn_sky(tab: BrowserTab) -> Int { (604 - shift(tab, ".sky")) / 46 }
 
 pub fn drawn_scoring_line(tab: BrowserTab) -> Int { (604 - shift(tab, ".scoring-line")) / 46 }
+
+// The game has to be between friends.
+pub fn expect_drawn(tab: BrowserTab, game: Game) {
+  expect drawn_yard(tab) == write_yard(game.yard) and drawn_sky(tab) == game.yard.sky
+  expect drawn_tally(tab, "clay") == (game.clay.points, game.clay.strokes)
+  expect drawn_tally(tab, "ebony") == (game.ebony.points, game.ebony.strokes)
+  expect tab.texts(css(".player.active h2")) == [(game.winner() else game.turn).title]
+}
 
 // Moves the pointer to the mortar that has `level` others under it.
 pub fn point_at_mortar(tab: BrowserTab, place: Int, level: Int) {

@@ -2,6 +2,7 @@
 // and the picture then catches up with it, one beat at a time.
 import storage
 import ./hand
+import ./looking_back
 import ./rules/duel { Duel, Opponent, Setup, Turn }
 import ./rules/game { Move }
 import ./rules/openings { opening_count }
@@ -23,7 +24,7 @@ pub var is_following = false
 // The score and the turn change only when the picture has caught up.
 pub live shown_game = match @showing {
   some(Showing { turn, beat: :winding_up | :landing }) => turn.before
-  else => @duel.game
+  else => looking_back.turn?.before else @duel.game
 }
 
 pub live shown_yard = match @showing {
@@ -32,8 +33,10 @@ pub live shown_yard = match @showing {
 }
 
 pub live is_over = @showing is none and @duel.game.winner() is not none
+pub live has_banner = @is_over and not looking_back.is_open
 pub live is_waiting_for_move = @showing is none and @duel.game.winner() is none
 pub live is_persons_turn = @is_waiting_for_move and @duel.is_person(@duel.game.turn)
+pub live can_take_back = not looking_back.is_open and @duel.turn_to_take_back() is not none
 
 // Makes a person's move. It does nothing if it isn't their turn, or the rules refuse the move.
 pub fn play(move: Move) {
@@ -55,7 +58,7 @@ fn make_move(move: Move) {
 }
 
 pub fn take_back() {
-  if @duel.turn_to_take_back() is none { return }
+  if not @can_take_back { return }
   var earlier = @duel
   earlier.take_back()
   _ = change_to(earlier)
@@ -92,6 +95,7 @@ fn start_from(take next: Duel, is_following: Bool) {
   show.stop()
   @showing = none
   hand.put_back()
+  looking_back.close()
 }
 
 action show(turn: Turn) {

@@ -1,8 +1,7 @@
 import random
-import test_tabs { BrowserTab, css, open_tab, wait }
-import ./reading { drawn_sky, drawn_tally, drawn_yard, key_in, open_duel, status }
+import test_tabs { css, open_tab, wait }
+import ./reading { drawn_sky, drawn_tally, drawn_yard, expect_drawn, key_in, open_duel, status }
 import ./rules/game { Game }
-import ./rules/notation { write_yard }
 import ./rules/openings { new_game }
 
 with test_tabs
@@ -124,9 +123,9 @@ fn moves_won_by(player: Player) -> List<Move> {
 
 test "the next opponent is offered only after a win, and only if there is one" {
   (opponent, winner, offered) = each(
-    (Opponent.esi, Player.clay, "Play again, Challenge Aberewa"),
-    (Opponent.esi, Player.ebony, "Play again"),
-    (Opponent.aberewa, Player.clay, "Play again"),
+    (Opponent.esi, Player.clay, "Play again, Look back, Challenge Aberewa"),
+    (Opponent.esi, Player.ebony, "Play again, Look back"),
+    (Opponent.aberewa, Player.clay, "Play again, Look back"),
   )
   tab = open_duel(opponent, moves_won_by(winner))
   expect tab.texts(css(".choices button")).join(", ") == offered
@@ -142,13 +141,6 @@ test "a rematch keeps the players, and lets the other one move first" {
   tab.click("Play again")
   expect tab.texts(css(".player.active h2")) == ["Ebony"] and tab.count(css(".ending")) == 0
   expect drawn_sky(tab) == 5 and drawn_tally(tab, "clay") == (0, 3)
-}
-
-fn expect_drawn(tab: BrowserTab, game: Game) {
-  expect drawn_yard(tab) == write_yard(game.yard) and drawn_sky(tab) == game.yard.sky
-  expect drawn_tally(tab, "clay") == (game.clay.points, game.clay.strokes)
-  expect drawn_tally(tab, "ebony") == (game.ebony.points, game.ebony.strokes)
-  expect tab.texts(css(".player.active h2")) == [(game.winner() else game.turn).title]
 }
 
 test "the page follows a plain list of games to the end, through take-backs and reloads" {

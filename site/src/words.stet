@@ -101,6 +101,12 @@ pub fn skipped(setup: Setup, turn: Turn) -> Text? {
   if turn.skips_rival() { "{name(setup, turn.player().rival())} couldn't move." } else { none }
 }
 
+// Gives a turn's whole entry in the tale.
+pub fn entry(setup: Setup, turn: Turn) -> Text {
+  sentences = [some(deed(setup, turn)), scorers(setup, turn), skipped(setup, turn)]
+  sentences.filter_map(sentence => sentence).join(" ")
+}
+
 // Says how things stand between moves.
 pub fn situation(duel: Duel) -> Text {
   (setup, game) = (duel.setup, duel.game)

@@ -1,6 +1,7 @@
 // The column beside the yard, or under it on a phone.
 import icons { Icon }
 import widgets/tooltips
+import ../looking_back
 import ../session
 import ../sound
 import ./help { Help }
@@ -35,25 +36,25 @@ pub view Panel() {
 
 // This stays in reach when it can't be used, so that its tooltip can say why.
 view TakeBackButton() {
-  duel = session.duel
-  is_blocked = duel.turn_to_take_back() is none
-  has_moved = duel.turns.any(turn => duel.is_person(turn.player()))
-
   <button
     class="icon"
     aria-label="Take back"
-    aria-disabled={is_blocked}
-    data-tip={
-      if is_blocked and has_moved {
-        "The sky never comes down, so that can't be taken back"
-      } else {
-        "Take back your move"
-      }
-    }
+    aria-disabled={not session.can_take_back}
+    data-tip={take_back_tip()}
     on.click={session.take_back()}
   >
     <Icon name={icons.undo_2}/>
   </button>
+}
+
+fn take_back_tip() -> Str {
+  duel = session.duel
+  if looking_back.is_open { return "Nothing can be taken back while you look back" }
+  if not session.can_take_back and duel.turns.any(turn => duel.is_person(turn.player())) {
+    return "The sky never comes down, so that can't be taken back"
+  }
+
+  "Take back your move"
 }
 
 view SoundButton() {

@@ -26,7 +26,7 @@ pub view Scene() {
   >
     <Village/>
     <ScoringLine sky={yard.sky}/>
-    <SkyCloth sky={yard.sky} has_banner={session.is_over}/>
+    <SkyCloth sky={yard.sky} has_banner={session.has_banner}/>
     for player in Player.all {
       <Pounder
         player={player}
