@@ -122,3 +122,42 @@ test "a change in another tab ends the looking back, but looking back there does
   wait(1s)
   expect status(first).starts_with("Clay's turn.") and first.count(css(".story li")) == 8
 }
+
+test "choosing an entry of a finished game's tale goes to its move, and picks the entry out" {
+  tab = open_played(game_f())
+  expect tab.count(css("[aria-current]")) == 0
+  tab.click(css("#entry-4 button"))
+  expect status(tab) == "Move 5 of 9. Clay carried 1 from D to E, making 3."
+  expect drawn_yard(tab) == "ce c ce c ce ee c e"
+  expect drawn_tally(tab, "clay") == (1, 3) and drawn_tally(tab, "ebony") == (2, 3)
+  expect tab.texts(css("[aria-current]")) == ["Clay carried 1 from D to E, making 3."]
+  tab.press_in(css("#entry-1 button"), "enter")
+  tab.press("right")
+  expect tab.count(css("[aria-current]")) == 1 and tab.count(css("#entry-2 [aria-current]")) == 1
+  tab.press("u")
+  tab.press("escape")
+  expect tab.count(css("[aria-current]")) == 0 and tab.count(css(".story button")) == 9
+  tab.press("u")
+  expect tab.count(css(".story button")) == 0
+}
+
+test "on a phone, choosing an entry brings the yard back, and stepping leaves it there" {
+  tab = open_played(game_g())
+  tab.resize(390, 750)
+  for entry in ["#entry-0 button", "#entry-3 button"] {
+    tab.click(css(entry))
+    tab.press("right")
+    wait(1s)
+    expect tab.bounding_box(css(".stage")).y == 0.0
+  }
+}
+
+test "beside the yard, the tale scrolls to the entry that's picked out" {
+  tab = open_played(game_g())
+  tab.resize(1280, 650)
+  expect tab.bounding_box(css("#entry-0")).y > 650.0
+  tab.press("l")
+  wait(1s)
+  picked = tab.bounding_box(css("[aria-current]"))
+  expect picked.y + picked.height <= 650.0 and tab.bounding_box(css(".stage")).y == 0.0
+}

@@ -8,7 +8,14 @@ li.clay { border-color: var(--clay); }
 li::marker { color: var(--faded-ink); font-size: 0.75rem; }
 strong { color: #8a4a00; }
 
+/* A finished game's entries are buttons, which take up the gaps between them. */
+li:has(button) { margin-bottom: 1px; padding-left: 0; }
+button { display: block; width: 100%; padding: 4px 8px; border-radius: 0 6px 6px 0; font: inherit; text-align: left; outline-offset: -2px; cursor: pointer; }
+button:hover { background: #5a281514; }
+button[aria-current] { background: #f9dc94; }
+
 /* Under the yard, the list scrolls with the page. */
 @media (max-width: 960px) {
   ol { flex: none; }
+  button { padding-block: 9px; }
 }

@@ -1,5 +1,10 @@
+import ../looking_back
+import ../rules/duel { Turn }
 import ../session
 import ../words
+
+// This is where style.css puts the panel beside the yard.
+const is_beside_yard = "(width > 960px)"
 
 // Lists the moves so far, newest first.
 pub view Story() {
@@ -7,6 +12,14 @@ pub view Story() {
 
   // The move that's being shown is left out, so as not to give away how it ends.
   told = duel.turns.size - if session.showing is none { 0 } else { 1 }
+
+  // Under the yard, following the picked entry would scroll the yard away.
+  task keep_picked_entry_in_view {
+    restart on looking_back.index
+
+    index = looking_back.index else return
+    if Window.matches_media(is_beside_yard) { Window.scroll_into_view("entry-{index}") }
+  }
 
   <section class="story" aria-labelledby="story-title">
     <h2 id="story-title">"The tale so far"</h2>
@@ -18,15 +31,32 @@ pub view Story() {
       </p>
     } else {
       <ol reversed tabindex="0" aria-label="Moves">
-        for index in reverse 0..told {
-          turn = duel.turns[index]
-          <li class={turn.player().name}>
-            {words.deed(duel.setup, turn)}
-            if words.scorers(duel.setup, turn) is some(news) { " " <strong>{news}</strong> }
-            if words.skipped(duel.setup, turn) is some(reason) { " {reason}" }
-          </li>
-        }
+        for index in reverse 0..told { <Entry index={index} turn={duel.turns[index]}/> }
       </ol>
     }
   </section>
+}
+
+view Entry(index: Size, turn: Turn) {
+  <li id="entry-{index}" class={turn.player().name}>
+    if session.is_over {
+      <button
+        class="plain"
+        aria-current={if looking_back.index == index { some("step") } else { none }}
+        on.click={looking_back.open_at(index)}
+      >
+        <Telling turn={turn}/>
+      </button>
+    } else {
+      <Telling turn={turn}/>
+    }
+  </li>
+}
+
+view Telling(turn: Turn) {
+  setup = session.duel.setup
+
+  {words.deed(setup, turn)}
+  if words.scorers(setup, turn) is some(news) { " " <strong>{news}</strong> }
+  if words.skipped(setup, turn) is some(reason) { " {reason}" }
 }

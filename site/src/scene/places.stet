@@ -1,5 +1,6 @@
-// The columns that hear the pointer, and the outlines that show where a load can go.
+// The columns that hear the pointer, and the outlines that show where a load can go, or went.
 import ../hand { Side }
+import ../looking_back
 import ../rules/game { Carry }
 import ../rules/yard { Place, place_count }
 import ../session
@@ -10,6 +11,13 @@ import ./mortar { MortarShape }
 
 // A column reaches this far into the ground, to take in its letter.
 const footing = 56
+
+// These are the carries that the load in hand could make, or the one that's being looked back at.
+live previewed: List<Carry> = if looking_back.turn?.move is some(:carry(carry)) {
+  [carry]
+} else {
+  Side.all.filter_map(side => hand.carry_to(side)).filter(carry => hand.refusal(carry) is none)
+}
 
 pub view Places() {
   for place in 0..place_count { <Column place={place}/> }
@@ -57,16 +65,12 @@ view Column(place: Place) {
   </g>
 }
 
-// The number would be in the way of a load or its preview, and a wedged tower has no room for it.
+// The number would be in the way of a load, a preview or an arrow, and a wedged tower has no room.
 fn shows_height(place: Place) -> Bool {
   yard = session.shown_yard
-  is_covered = hand.held?.from == place or has_preview(place)
+  is_previewed = @previewed.any(carry => carry.from == place or carry.to == place)
+  is_covered = hand.held?.from == place or is_previewed
   session.showing is none and not is_covered and 0 < yard.height(place) < yard.sky
-}
-
-fn has_preview(place: Place) -> Bool {
-  carries = Side.all.filter_map(side => hand.carry_to(side))
-  carries.any(carry => carry.to == place and hand.refusal(carry) is none)
 }
 
 // Counts the mortars under the one that's drawn at the pointer. It's negative for the letter.
@@ -85,13 +89,11 @@ fn level_under(event: PointerEvent, place: Place) -> Int? {
 fn level_at(above_ground: F64) -> Int? { (above_ground / F64(level_height)).floor().to_int() }
 
 pub view Previews() {
-  for side in Side.all {
-    if hand.carry_to(side) is some(carry) { <Preview carry={carry}/> }
-  }
+  for carry in @previewed key carry.to { <Preview carry={carry}/> }
 }
 
 view Preview(carry: Carry) {
-  game = session.duel.game
+  game = session.shown_game
 
   if game.refusal(game.turn, :carry(carry)) is not none { return }
 

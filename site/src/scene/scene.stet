@@ -1,8 +1,10 @@
 // Puts the whole picture together.
+import ../looking_back
 import ../rules/yard { Player }
 import ../session
 import ./geometry
 import ./places { Places, Previews }
+import ./pointers { Pointers }
 import ./pounder { Pounder }
 import ./sky { ScoringLine, SkyCloth }
 import ./towers { Towers }
@@ -11,7 +13,7 @@ import ./village { Village }
 live striker: Player? = match session.showing {
   some(showing) if showing.beat == :winding_up and showing.turn.move == :bump =>
     showing.turn.player()
-  else => none
+  else => if looking_back.turn is some(turn) and turn.move == :bump { turn.player() } else { none }
 }
 
 pub view Scene() {
@@ -38,6 +40,7 @@ pub view Scene() {
     }
     <Previews/>
     <Towers/>
+    if looking_back.turn is some(turn) { <Pointers turn={turn}/> }
     <Places/>
   </svg>
 }
