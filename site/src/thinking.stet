@@ -2,10 +2,8 @@
 import worker
 import ./rules/duel { Setup }
 import ./rules/game { Game }
-import ./rules/weighing { Foresight, Weighing, weigh }
+import ./rules/weighing { Foresight, Weighing, hint_foresight, weigh }
 import ./session
-
-const hint_foresight = 8
 
 // The setup says who did the weighing, since the same game can come up again with other players.
 pub data Verdict { setup: Setup, game: Game, weighing: Weighing }

@@ -15,6 +15,8 @@ const beyond_any_worth = 10_000
 // This is the number of moves that are looked at, counting both players'.
 pub type Foresight = Int where 1 <= it <= 8
 
+pub const hint_foresight = 8
+
 pub type Worth = Int where -beyond_any_worth - 1 <= it <= beyond_any_worth
 
 pub data Choice { move: Move, worth: Worth }
@@ -79,6 +81,18 @@ pub fn weigh(game: Game, foresight: Foresight, luck: Size) -> Weighing {
   }
 
   Weighing { build: heaviest(builds, luck), bump }
+}
+
+// Gives one move's exact worth, whether or not it's the best of its kind.
+// allow(slow-guard): testing the move only looks along eight places.
+pub fn weigh_move(game: Game, move: Move, foresight: Foresight) -> Choice {
+  require game.refusal(game.turn, move) is none
+  claim result.move == move and result.worth == worth_of(game, move, foresight)
+
+  proof whoever_is_next_can_move(game, move)
+  next = game.after(move)
+  worth = worth_ahead(next, game.turn, foresight - 1, -beyond_any_worth, beyond_any_worth)
+  Choice { move, worth }
 }
 
 fn heaviest(choices: [Choice], luck: Size) -> Choice? {

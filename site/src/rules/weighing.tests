@@ -41,6 +41,7 @@ fn expect_plain_weighing(game: Game, foresight: Foresight, luck: Size) {
   expect weighing.build?.worth == builds.map(build => build.worth).max()
   expect weighing.bump == choices.first_where(choice => choice.move == :bump)
   if weighing.build is some(build) { expect builds.has(build) }
+  for choice in choices { expect weigh_move(game, choice.move, foresight) == choice }
 }
 
 test "pruning changes neither side of the scale" (opening: Opening, picks: List<u8>, luck: u8) {
