@@ -32,6 +32,11 @@
 .load-size b { min-width: 1.4ch; font: 700 1.5rem var(--font-heading); text-align: center; }
 .load-size .choice { min-width: 44px; height: 44px; padding: 0 12px; }
 
+.remarks { display: flex; flex-wrap: wrap; justify-content: center; gap: 0 12px; line-height: 1.3; text-align: center; }
+.remarks p { margin: 0; }
+.remarks strong { color: var(--gold); }
+.arriving { color: #e2c4aa; font-style: italic; }
+
 /* On a phone that's held sideways, the strip leaves all the height that it can to the yard. */
 @media (max-height: 500px) and (min-width: 621px) {
   .controls { gap: 4px; padding: 0 10px 6px; }

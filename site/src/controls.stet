@@ -2,8 +2,9 @@
 import icons { Icon }
 import ./hand { Load, Side }
 import ./looking_back
+import ./marking
 import ./panel/scale_words
-import ./rules/duel { Opponent }
+import ./rules/duel { Opponent, Turn }
 import ./session
 import ./thinking
 import ./words
@@ -35,6 +36,7 @@ fn between_moves() -> Text {
 pub view Controls() {
   <div class="controls">
     <p role="status">{@status}</p>
+    if looking_back.turn is some(turn) { <Remarks turn={turn}/> }
     <div class="choices">
       if looking_back.is_open {
         <LookBackButtons/>
@@ -156,6 +158,19 @@ table harder_than(opponent: Opponent) -> Opponent? {
   else  => none
 }
 
+view Remarks(turn: Turn) {
+  <div class="remarks" aria-live="polite">
+    if marking.shown is some(review) and review.mark is some(mark) {
+      <p><strong>"{mark.title}."</strong> " {scale_words.comparison(turn.before, review)}"</p>
+    }
+    if not marking.is_finished {
+      <p class="arriving">"Marks are still arriving…"</p>
+    } else if not marking.has_marks {
+      <p>"No mistakes found."</p>
+    }
+  </div>
+}
+
 view LookBackButtons() {
   <button
     class="choice"
@@ -173,6 +188,13 @@ view LookBackButtons() {
   >
     "Next"
     <Icon name={icons.chevron_right}/>
+  </button>
+  <button
+    class="choice"
+    disabled={marking.next_mark is none}
+    on.click={looking_back.go_to(marking.next_mark)}
+  >
+    "Next mark"
   </button>
   <button class="choice quiet" on.click={looking_back.done()}>"Done"</button>
 }

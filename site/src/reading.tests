@@ -1,7 +1,7 @@
 // Helpers for page tests, which set up a duel and read the yard back from where its shapes are
 // drawn.
 import json
-import test_tabs { BrowserTab, css, open_blank_tab }
+import test_tabs { BrowserTab, css, open_blank_tab, wait }
 import ./rules/duel { Duel, Opponent, Setup }
 import ./rules/game { Game, Move }
 import ./rules/notation { write_yard }
@@ -91,4 +91,33 @@ pub fn key_in(tab: BrowserTab, move: Move) {
   tab.press(if carry.to < carry.from { "left" } else { "right" })
 }
 
+// Asks the scale for the best move, and makes it by the keyboard.
+pub fn follow_the_scale(tab: BrowserTab) {
+  tab.press("w")
+  wait(100ms)
+  match tab.texts(css(".heavier .plan")).join("").lower_ascii().words().list() {
+    [count, "from", from, "to", to] => {
+      tab.press(from)
+      while tab.texts(css(".load-size b")) != [count] { tab.click("Hold more") }
+      tab.press(to)
+    }
+    else => tab.press("s")
+  }
+}
+
 pub fn status(tab: BrowserTab) -> Text { tab.texts(css(".controls [role=status]")).join("") }
+
+// Lists the marks in the tale as in "1 Slip", from the first move on.
+pub fn told_marks(tab: BrowserTab) -> List<Text> {
+  var found = List<Text>()
+  for index in 0..tab.count(css(".story li")) {
+    for mark in tab.texts(css("#entry-{index} .mark")) { found.push("{index + 1} {mark}") }
+  }
+
+  found
+}
+
+pub const marks_of_f: List<Text> = [
+  "1 Slip", "3 Gave the game away", "6 Missed a sure win", "7 Gave the game away",
+  "8 Gave the game away",
+]

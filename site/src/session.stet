@@ -3,6 +3,7 @@
 import storage
 import ./hand
 import ./looking_back
+import ./marking
 import ./rules/duel { Duel, Opponent, Setup, Turn }
 import ./rules/game { Move }
 import ./rules/openings { opening_count }
@@ -96,6 +97,7 @@ fn start_from(take next: Duel, is_following: Bool) {
   @showing = none
   hand.put_back()
   looking_back.close()
+  marking.forget()
 }
 
 action show(turn: Turn) {

@@ -1,5 +1,5 @@
-import test_tabs { BrowserTab, css, wait }
-import ./reading { drawn_sky, drawn_tally, drawn_yard, open_duel, status }
+import test_tabs { css, wait }
+import ./reading { drawn_sky, drawn_tally, drawn_yard, follow_the_scale, open_duel, status }
 import ./rules/duel { Opponent }
 import ./rules/game { Move }
 import ./rules/helpers { carry }
@@ -138,20 +138,6 @@ test "a hint's search ends with its turn, so the next hint isn't kept waiting" {
   for key in ["w", "u", "w"] { tab.press(key) }
   wait(100ms)
   expect tab.texts(css(".pans .worth")) == ["+0.48", "−1.28"]
-}
-
-// Asks the scale for the best move, and makes it by the keyboard.
-fn follow_the_scale(tab: BrowserTab) {
-  tab.press("w")
-  wait(100ms)
-  match tab.texts(css(".heavier .plan")).join("").lower_ascii().words().list() {
-    [count, "from", from, "to", to] => {
-      tab.press(from)
-      while tab.texts(css(".load-size b")) != [count] { tab.click("Hold more") }
-      tab.press(to)
-    }
-    else => tab.press("s")
-  }
 }
 
 test "following the scale beats Kofi, and the third point ends the game" {

@@ -1,4 +1,6 @@
 // A brass scale for gold dust, with the best build in one pan and the bump in the other.
+import ../looking_back
+import ../marking
 import ../rules/weighing { Choice }
 import ../scene/mortar { MortarShape }
 import ../session
@@ -6,8 +8,17 @@ import ../thinking { Verdict }
 import ../words
 import ./scale_words { Tilt }
 
+live shown: Verdict? = match looking_back.turn {
+  some(turn) => marking.shown.map(review => Verdict {
+    setup: session.duel.setup,
+    game: turn.before,
+    weighing: review.weighing,
+  })
+  none => thinking.verdict
+}
+
 pub view Scale() {
-  verdict = thinking.verdict
+  verdict = @shown
 
   <section class="scale" aria-labelledby="scale-title">
     <h2 id="scale-title">"Build or bump?"</h2>
@@ -21,7 +32,11 @@ pub view Scale() {
       <small>"The figures estimate the lead in points for {whom(found)}."</small>
     } else {
       <p class="reasoning">"Every turn is a choice between piling higher and spending a stroke."</p>
-      if not session.is_over {
+      if looking_back.turn is some(turn) and not session.duel.is_person(turn.player()) {
+        <small>"{session.duel.setup.opponent.title}'s moves aren't weighed."</small>
+      } else if looking_back.is_open {
+        <small>"This move is yet to be weighed."</small>
+      } else if not session.is_over {
         <small>"Press Weigh it to put your own choices in the pans."</small>
       }
     }
@@ -75,9 +90,9 @@ view Pan(x: Int, tilt: Tilt, children: view()) {
 }
 
 view Reading(title: Str, choice: Choice?, lacking: Str) {
-  <div class.heavier={choice is not none and choice == thinking.verdict?.weighing.best()}>
+  <div class.heavier={choice is not none and choice == @shown?.weighing.best()}>
     <dt>{title}</dt>
-    if thinking.verdict is some(verdict) {
+    if @shown is some(verdict) {
       if choice is some(found) {
         <dd class="worth">{scale_words.worth(found)}</dd>
         <dd class="plan">{scale_words.plan(verdict.game, found.move)}</dd>

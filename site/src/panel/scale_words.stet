@@ -1,6 +1,7 @@
 // What the scale shows and says about a weighing.
 import ../rules/duel { Duel }
 import ../rules/game { Game, Move }
+import ../rules/marks { Review }
 import ../rules/weighing { Choice, Weighing, point_worth, win_worth }
 import ../words { letter }
 
@@ -31,6 +32,11 @@ pub fn plan(game: Game, move: Move) -> Text {
     :bump => "sky to {game.yard.sky + 1}"
     :carry(carry) => "{carry.count} from {letter(carry.from)} to {letter(carry.to)}"
   }
+}
+
+// Compares the move that was made in a game with the best one.
+pub fn comparison(game: Game, review: Review) -> Text {
+  "This move: {worth(review.made)}. Best: {plan(game, review.best.move)}, {worth(review.best)}."
 }
 
 pub fn reasoning(duel: Duel, game: Game, best: Move) -> Text {

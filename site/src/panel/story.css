@@ -14,6 +14,9 @@ button { display: block; width: 100%; padding: 4px 8px; border-radius: 0 6px 6px
 button:hover { background: #5a281514; }
 button[aria-current] { background: #f9dc94; }
 
+.mark { padding: 0 7px 1px; border-radius: 9px; background: #9c2a14; color: #fff; font-size: 0.8rem; font-style: normal; font-weight: 600; white-space: nowrap; }
+.mark.slip { background: var(--faded-ink); }
+
 /* Under the yard, the list scrolls with the page. */
 @media (max-width: 960px) {
   ol { flex: none; }

@@ -1,4 +1,5 @@
 import ../looking_back
+import ../marking
 import ../rules/duel { Turn }
 import ../session
 import ../words
@@ -13,9 +14,9 @@ pub view Story() {
   // The move that's being shown is left out, so as not to give away how it ends.
   told = duel.turns.size - if session.showing is none { 0 } else { 1 }
 
-  // Under the yard, following the picked entry would scroll the yard away.
+  // Marks push the entries down as they arrive. Under the yard, this would scroll the yard away.
   task keep_picked_entry_in_view {
-    restart on looking_back.index
+    restart on looking_back.index, marking.shown, marking.is_finished
 
     index = looking_back.index else return
     if Window.matches_media(is_beside_yard) { Window.scroll_into_view("entry-{index}") }
@@ -46,6 +47,7 @@ view Entry(index: Size, turn: Turn) {
         on.click={looking_back.open_at(index)}
       >
         <Telling turn={turn}/>
+        if marking.mark_at(index) is some(mark) { " " <em class="mark {mark.name}">{mark.title}</em> }
       </button>
     } else {
       <Telling turn={turn}/>
