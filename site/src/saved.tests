@@ -178,3 +178,21 @@ test "a saved stroke is still spent when the game reopens" {
   expect drawn_yard(tab) == "ce c ce c e ec e ec" and drawn_sky(tab) == 6
   expect drawn_tally(tab, "ebony") == (0, 2) and drawn_tally(tab, "clay") == (0, 3)
 }
+
+test "a game that was saved before there were second tries isn't one, and can be taken back" {
+  tab = open_saved(
+    `{"setup":{"opponent":"friend","opening":4,"starter":"clay"},`
+      + `"moves":[{"carry":{"count":2,"from":0,"to":1}}]}`
+  )
+  tab.press("u")
+  expect drawn_yard(tab) == "ec c ce e c ec e ce" and stored(tab).try_start is none
+}
+
+test "a saved second try reopens with its earlier moves out of reach" {
+  tab = open_saved(
+    `{"setup":{"opponent":"friend","opening":4,"starter":"clay"},`
+      + `"moves":[{"carry":{"count":2,"from":0,"to":1}}],"try_start":1}`
+  )
+  tab.press("u")
+  expect drawn_yard(tab) == ". cec ce e c ec e ce"
+}

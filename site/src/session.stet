@@ -85,7 +85,7 @@ fn change_to(take next: Duel) -> Bool {
 // If what's saved has been erased or can't be played, the duel in this tab is all that's left.
 fn follow_other_tab() {
   found = @saved.found else return
-  newer = Duel.replay(found.setup, found.moves) else return
+  newer = Duel.replay(found.setup, found.moves, try_start: found.try_start) else return
   if newer != @duel { start_from(newer, is_following: true) }
 }
 

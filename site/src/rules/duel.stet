@@ -47,15 +47,27 @@ pub fn Turn.skips_rival(self) -> Bool {
   @before.after(@move).turn == @player()
 }
 
-pub type Duel { pub readonly setup: Setup, pub readonly turns: List<Turn>, pub readonly game: Game }
+pub type Duel {
+  pub readonly setup: Setup,
+  pub readonly turns: List<Turn>,
+  pub readonly game: Game,
+  // In a second try, this is how many of the turns came from the finished game.
+  pub readonly try_start: Size? = none,
+}
   // The game is always what the list of moves gives, and so is the game before each turn.
   claim game_after(@setup, moves_of(@turns)) == @game
   claim every index, turn in @turns { game_after(@setup, moves_of(@turns)[..index]) == turn.before }
   // It's never stuck, even at the start or after a move is taken back.
   claim @game.winner() is not none or any move: Move { @game.allows(@game.turn, move) }
+  claim (@try_start else 0) <= @turns.size
   // Nothing that's done to a duel lowers its sky, or changes who is playing.
   claim every method {
     @game.yard.sky >= old @game.yard.sky and @setup == old @setup
+  }
+  // Nor does anything reach the moves from before a second try began.
+  claim every method {
+    kept = @try_start else 0
+    @try_start == old @try_start and @turns[..kept] == (old @turns)[..kept]
   }
 
 pub spec fn moves_of(turns: [Turn]) -> [Move] { turns.map(turn => turn.move) }
@@ -68,17 +80,22 @@ pub spec fn game_after(setup: Setup, moves: [Move]) -> Game? {
 }
 
 pub fn Duel.new(setup: Setup) -> Duel {
-  claim result.setup == setup and result.turns.is_empty()
+  claim result.setup == setup and result.turns.is_empty() and result.try_start is none
 
   prove new_game(setup.opening, setup.starter).allows(setup.starter, :bump)
   Duel { setup, turns: [], game: new_game(setup.opening, setup.starter) }
 }
 
 // Returns none if the rules refuse one of the moves, so saved moves don't have to be trusted.
-pub fn Duel.replay(setup: Setup, moves: [Move]) -> Duel? {
-  claim result?.game == game_after(setup, moves)
-  claim if result is some(duel) { duel.setup == setup and moves_of(duel.turns) == moves }
+// So it does if a second try is said to begin after the last of them.
+pub fn Duel.replay(setup: Setup, moves: [Move], try_start: Size? = none) -> Duel? {
+  claim result?.game
+    == if (try_start else 0) <= moves.size { game_after(setup, moves) } else { none }
+  claim if result is some(duel) {
+    duel.setup == setup and moves_of(duel.turns) == moves and duel.try_start == try_start
+  }
 
+  if (try_start else 0) > moves.size { return none }
   var duel = Duel(setup)
   for index, move in moves {
     invariant duel.setup == setup and moves_of(duel.turns) == moves[..index]
@@ -87,7 +104,29 @@ pub fn Duel.replay(setup: Setup, moves: [Move]) -> Duel? {
     if not duel.play(move) { return none }
   }
 
-  duel
+  Duel { ..duel, try_start }
+}
+
+// Gives a new duel that takes up a finished one from just before a person's turn.
+pub fn Duel.try_from(self, index: Size) -> Duel? {
+  claim (result is not none) == @can_try_from(index)
+  claim if result is some(second) {
+    second.game == @turns[index].before and second.turns == @turns[..index]
+  }
+
+  claim if result is some(second) { second.setup == @setup and second.try_start == index }
+
+  if not @can_try_from(index) { return none }
+  Duel { setup: @setup, turns: @turns[..index], game: @turns[index].before, try_start: index }
+}
+
+pub fn Duel.can_try_from(self, index: Size) -> Bool {
+  claim result
+    == (@game.winner() is not none
+      and index < @turns.size
+      and (@turns[index].before.turn == :clay or @setup.opponent == :friend))
+
+  @game.winner() is not none and @turns.get(index) is some(turn) and @is_person(turn.player())
 }
 
 pub fn Duel.is_person(self, player: Player) -> Bool {
@@ -107,22 +146,23 @@ pub fn Duel.play(edit self, move: Move) -> Bool {
   true
 }
 
-// Finds the last turn that a person took, unless the sky has risen since it began.
+// Finds the last turn that a person took, unless the sky has risen or a second try has begun since.
 pub fn Duel.turn_to_take_back(self) -> Size? {
   claim every index in 0..@turns.size { (result == index) == @can_go_back_to(index) }
   claim if result is some(index) { index < @turns.size }
 
   index = try @turns.find_last_where(turn => @is_person(turn.player()))
+  if index < (@try_start else 0) { return none }
   proof only_a_stroke_moves_the_sky(self, index)
   if @turns[index].before.yard.sky == @game.yard.sky { index } else { none }
 }
 
 // This is the rule in a player's words. The turn was a person's, any since were the opponent's, and
-// none of them was a stroke.
+// none of them was a stroke, or came before a second try began.
 pub spec fn Duel.can_go_back_to(self, index: Int) -> Bool {
   require 0 <= index < @turns.size
 
-  every later in index..@turns.size {
+  index >= (@try_start else 0) and every later in index..@turns.size {
     is_persons = @turns[later].before.turn == :clay or @setup.opponent == :friend
     is_persons == (later == index) and @turns[later].move != :bump
   }

@@ -1,4 +1,4 @@
-import ./helpers { carry }
+import ./helpers { carry, game_f, game_k }
 import ./notation { write_yard }
 
 fn duel_of(opponent: Opponent, moves: [Move], starter: Player = :clay) -> Duel {
@@ -30,4 +30,27 @@ test "nothing is taken back past a stroke, whoever made it" {
 
 test "the opponent's opening move can't be taken back" {
   expect duel_of(:kofi, [carry(1, 1, 0)], starter: :ebony).turn_to_take_back() is none
+}
+
+test "a second try starts from a person's move in a finished game, and from nowhere else" {
+  expect List.filled_by(7, index => game_k().try_from(index) is not none)
+    == [true, false, true, false, true, false, false]
+  expect game_f().try_from(1) is not none
+  expect duel_of(:friend, [carry(1, 4, 3), carry(1, 1, 0)]).try_from(1) is none
+}
+
+test "a second try can be taken back to where it began, and no further" {
+  start = game_f().try_from(7) else panic("there's no try")
+  expect write_yard(start.game.yard) == "ce c ce ec c ee c e" and start.turns.size == 7
+  var duel = copy start
+  expect duel.play(carry(2, 0, 1))
+  for _ in 0..2 {
+    duel.take_back()
+    expect duel == start
+  }
+}
+
+test "a second try can't begin after its last move" {
+  expect Duel.replay(Setup {}, [Move.bump], try_start: 1) is not none
+  expect Duel.replay(Setup {}, [Move.bump], try_start: 2) is none
 }
