@@ -196,5 +196,12 @@ view LookBackButtons() {
   >
     "Next mark"
   </button>
+  <button
+    class="choice leading"
+    disabled={not (looking_back.index is some(index) and session.duel.can_try_from(index))}
+    on.click={session.try_from_here()}
+  >
+    "Try from here"
+  </button>
   <button class="choice quiet" on.click={looking_back.done()}>"Done"</button>
 }

@@ -71,6 +71,12 @@ pub fn begin(opponent: Opponent, starter: Player) {
   _ = change_to(Duel(Setup { opponent, opening, starter }))
 }
 
+// Replaces the finished duel with a second try from the move that's being looked back at.
+pub fn try_from_here() {
+  index = looking_back.index else return
+  if @duel.try_from(index) is some(second) { _ = change_to(second) }
+}
+
 // Makes a change and saves it. A tab that was frozen may have missed another tab's moves, and then
 // it catches up instead, and returns false.
 fn change_to(take next: Duel) -> Bool {

@@ -50,11 +50,15 @@ view TakeBackButton() {
 fn take_back_tip() -> Str {
   duel = session.duel
   if looking_back.is_open { return "Nothing can be taken back while you look back" }
-  if not session.can_take_back and duel.turns.any(turn => duel.is_person(turn.player())) {
-    return "The sky never comes down, so that can't be taken back"
+  kept = duel.try_start else 0
+  has_moved = duel.turns[kept..].any(turn => duel.is_person(turn.player()))
+  if has_moved and not session.can_take_back {
+    "The sky never comes down, so that can't be taken back"
+  } else if not has_moved and kept > 0 {
+    "Moves from before this try began can't be taken back"
+  } else {
+    "Take back your move"
   }
-
-  "Take back your move"
 }
 
 view SoundButton() {

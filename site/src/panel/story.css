@@ -2,11 +2,15 @@
 h2 { margin: 0; }
 p { margin: 0; font: 1.02rem/1.45 var(--font-heading); }
 
-ol { flex: 1 1 0; min-height: 110px; margin: 0; padding: 0 0 0 2em; overflow-y: auto; font-size: 0.88rem; }
+.moves { flex: 1 1 0; min-height: 110px; overflow-y: auto; }
+ol { margin: 0; padding: 0 0 0 2em; font-size: 0.88rem; }
 li { margin: 0 0 5px; padding-left: 8px; border-left: 4px solid var(--ebony); line-height: 1.35; }
 li.clay { border-color: var(--clay); }
 li::marker { color: var(--faded-ink); font-size: 0.75rem; }
 strong { color: #8a4a00; }
+
+.try-start { display: flex; align-items: center; gap: 8px; margin: 2px 0 6px; color: var(--faded-ink); font-size: 0.9rem; font-style: italic; }
+.try-start::before, .try-start::after { flex: 1; border-top: 1px dashed; content: ""; }
 
 /* A finished game's entries are buttons, which take up the gaps between them. */
 li:has(button) { margin-bottom: 1px; padding-left: 0; }
@@ -19,6 +23,6 @@ button[aria-current] { background: #f9dc94; }
 
 /* Under the yard, the list scrolls with the page. */
 @media (max-width: 960px) {
-  ol { flex: none; }
+  .moves { flex: none; }
   button { padding-block: 9px; }
 }

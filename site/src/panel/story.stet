@@ -24,18 +24,32 @@ pub view Story() {
 
   <section class="story" aria-labelledby="story-title">
     <h2 id="story-title">"The tale so far"</h2>
-    if told == 0 {
+    if told == 0 and duel.try_start is none {
       <p>
         "Long ago the sky hung close to the earth. A woman pounding fufu knocked it with her pestle, "
         "again and again, until it drew away. So the people piled up their mortars to reach it, "
         "and came just one short."
       </p>
     } else {
-      <ol reversed tabindex="0" aria-label="Moves">
-        for index in reverse 0..told { <Entry index={index} turn={duel.turns[index]}/> }
-      </ol>
+      <div class="moves" role="group" tabindex="0" aria-label="Moves">
+        <Entries from={duel.try_start else 0} to={told}/>
+        if duel.try_start is some(start) {
+          <p class="try-start">"The second try began here"</p>
+          <Entries from={0} to={start}/>
+        }
+      </div>
     }
   </section>
+}
+
+view Entries(from: Size, to: Int) {
+  if from >= to { return }
+
+  <ol reversed start={to}>
+    for index, turn in reverse session.duel.turns key index {
+      if from <= index < to { <Entry index={index} turn={turn}/> }
+    }
+  </ol>
 }
 
 view Entry(index: Size, turn: Turn) {
@@ -47,7 +61,9 @@ view Entry(index: Size, turn: Turn) {
         on.click={looking_back.open_at(index)}
       >
         <Telling turn={turn}/>
-        if marking.mark_at(index) is some(mark) { " " <em class="mark {mark.name}">{mark.title}</em> }
+        if marking.mark_at(index) is some(mark) {
+          " " <em class="mark {mark.name}">{mark.title}</em>
+        }
       </button>
     } else {
       <Telling turn={turn}/>
