@@ -51,6 +51,14 @@ dialog h2 { font: 700 1.5rem/1.2 var(--font-heading); }
   .stage { grid-template: "scores" auto "picture" auto "controls" auto / minmax(0, 1fr); max-height: none; }
   .scoreboard { grid-area: scores; }
   .picture, .picture.high-sky { margin-inline: -3%; padding-top: 0; }
+
+  /* Looking back has more to say under the yard, so the picture shrinks until all of it fits. */
+  .stage.looking-back { grid-template-rows: auto minmax(0, 1fr) auto; max-height: max(100dvh, 480px); }
+}
+
+/* From this width, a low window has those buttons on one row, as controls.css says. */
+@media (max-height: 500px) and (min-width: 480px) {
+  .stage.looking-back { max-height: max(100dvh, 320px); }
 }
 
 @media (prefers-reduced-motion: reduce) {

@@ -1,6 +1,7 @@
 import ./controls { Controls }
 import ./ending { Banner }
 import ./keys
+import ./looking_back
 import ./panel/panel { Panel }
 import ./scene/scene { Scene }
 import ./scoreboard { Scoreboard }
@@ -14,7 +15,7 @@ const first_high_sky = 10
 view Page() {
   <main class="light page" on.keydown={keys.press(event)}>
     <h1 class="sr-only">"The Sky Moves Up"</h1>
-    <div id="stage" class="stage">
+    <div id="stage" class="stage" class.looking-back={looking_back.is_open}>
       <Scoreboard/>
       <div class="picture" class.high-sky={session.shown_yard.sky >= first_high_sky}><Scene/></div>
       if session.has_banner { <Banner/> }

@@ -90,6 +90,8 @@ test "the help pictures each rule, with a star where a tower scores" {
   expect tab.texts(css(".lesson h3")) == ["Carry", "Score", "Bump", "Wedge"]
   stars = List.filled_by(4, nth => tab.count(css(".lesson:nth-child({nth + 1}) .star")))
   expect stars == [0, 1, 0, 1]
+  expect tab.texts(css(".afterward b"))
+    == ["Look back", "Gave the game away:", "Missed a sure win:", "Slip:", "Try from here"]
   tab.click("Got it")
   expect not tab.is_visible("Got it")
   tab.press("?")
@@ -232,6 +234,74 @@ test "on a sideways phone, the winner's banner leaves the towers and the scores 
   }
 }
 
+const phones: List<(Int, Int)> = [
+  (390, 750), (667, 375), (800, 360), (320, 568), (360, 640), (375, 553), (568, 320), (640, 320),
+  (932, 430),
+]
+
+fn expect_whole_look_back_shows(tab: BrowserTab) {
+  parts = ".player, .controls [role=status], .remarks p, .choice"
+  expect tab.texts(css(".choice")) == ["Previous", "Next", "Next mark", "Try from here", "Done"]
+  for (width, height) in phones {
+    tab.resize(width, height)
+    expect tab.bounding_box(css(".stage")).y == 0.0
+    expect_in_window(tab, "{parts}, .place, .pointers, .sky-label", width, height)
+    covers = tab.bounding_boxes(css(parts))
+    expect covers.all(box => covers.count(other => other.overlaps(box)) == 1)
+    for part in tab.bounding_boxes(css(".sky-label, .mortar, .letter, .preview, .pointers")) {
+      expect not covers.any(cover => cover.overlaps(part))
+    }
+
+    // However much is said, a mortar is still big enough to make out.
+    expect tab.bounding_box(css(".mortar:first-child")).width >= 13.0
+  }
+}
+
+test "a phone shows the yard, a mark's sentence and the buttons for looking back, unscrolled" {
+  set_time_limit(2m)
+  tab = open_played(game_f())
+  tab.set_reduced_motion(true)
+  tab.click(css("#entry-7 button"))
+
+  // By now a worker has weighed eight of the nine moves.
+  wait(85ms)
+  expect tab.count(css(".remarks p")) == 2
+  expect_whole_look_back_shows(tab)
+  wait(1s)
+  expect tab.has_text(css(".remarks"), "Gave the game away.")
+  expect_whole_look_back_shows(tab)
+}
+
+test "a phone shows the whole look back under every sky, even with the longest entries" {
+  set_time_limit(2m)
+  var played = wordiest_turn(each(5..=11), last_entry_size)
+  index = played.turns.size - 1
+  while played.game.winner() is none { _ = played.play(played.game.moves(played.game.turn)[0]) }
+  tab = open_played(played)
+  tab.set_reduced_motion(true)
+  tab.click(css("#entry-{index} button"))
+  expect_whole_look_back_shows(tab)
+}
+
+fn last_entry_size(played: Duel) -> Int {
+  played.turns.last().map(turn => words.entry(played.setup, turn).size) else 0
+}
+
+test "Next stays where it is from one move to the next" {
+  set_time_limit(2m)
+  tab = open_played(game_f())
+  tab.press("l")
+  wait(1s)
+  for (width, height) in phones + [(640, 900), (1280, 800)] {
+    tab.resize(width, height)
+    first = tab.bounding_box("Next")
+    for key in List.filled(8, "right") + List.filled(8, "left") {
+      tab.press(key)
+      expect (tab.bounding_box("Next").y - first.y).abs() < 1.0
+    }
+  }
+}
+
 test "the title makes way for the winner's banner, and is back for the next game" {
   tab = open_played(each(game_k(), game_f()))
   expect tab.is_visible(css(".ending")) and not tab.is_visible(css(".title .name"))
@@ -251,4 +321,11 @@ test "random use breaks nothing" {
   set_time_limit(2m)
   tab = open_duel(each(:kofi, :friend))
   tab.run_random_steps(60)
+}
+
+test "nor does it while looking back" {
+  set_time_limit(2m)
+  tab = open_played(each(game_k(), game_f()))
+  tab.press("l")
+  tab.run_random_steps(40)
 }

@@ -33,7 +33,7 @@
 .load-size .choice { min-width: 44px; height: 44px; padding: 0 12px; }
 
 .remarks { display: flex; flex-wrap: wrap; justify-content: center; gap: 0 12px; line-height: 1.3; text-align: center; }
-.remarks p { margin: 0; }
+.remarks p { margin: 0; text-wrap: balance; }
 .remarks strong { color: var(--gold); }
 .arriving { color: #e2c4aa; font-style: italic; }
 
@@ -54,4 +54,28 @@
   .bump, .weigh { flex-basis: 100%; height: 54px; padding-block: 0; }
   .set-down { flex: 1 1 40%; height: 64px; }
   .load-size { order: 1; width: 100%; }
+}
+
+/* Room is kept for the longest sentences, so that Next stays under a finger from move to move. */
+.looking-back { gap: 4px; }
+.looking-back [role="status"] { display: grid; align-items: center; min-height: 2.6em; }
+.looking-back .choices { min-height: 44px; }
+.looking-back .choice { gap: 4px; padding-inline: 14px; white-space: nowrap; }
+.remarks { align-content: start; min-height: 2.6em; }
+
+@media (max-width: 620px) {
+  .looking-back [role="status"] { min-height: 3.9em; font-size: 1rem; }
+  .remarks { min-height: 3.9em; font-size: 0.88rem; }
+  .looking-back .choices { width: min(100%, 370px); }
+  .looking-back .choice { flex: 1 1 28%; padding-inline: 4px; }
+  .looking-back .try { flex-basis: 55%; }
+}
+
+/* In a low window the strip hangs from the bottom, so it's the yard that gives way. */
+@media (max-height: 500px) and (min-width: 480px) {
+  .looking-back { gap: 2px; padding-bottom: 6px; }
+  .looking-back [role="status"], .remarks { min-height: 1.3em; font-size: 0.9rem; }
+  .remarks { font-size: 0.82rem; }
+  .looking-back .choices { flex-wrap: nowrap; width: auto; margin-top: 3px; }
+  .looking-back .choice { flex: none; padding-inline: 10px; font-size: 0.9rem; }
 }

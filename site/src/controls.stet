@@ -34,7 +34,7 @@ fn between_moves() -> Text {
 }
 
 pub view Controls() {
-  <div class="controls">
+  <div class="controls" class.looking-back={looking_back.is_open}>
     <p role="status">{@status}</p>
     if looking_back.turn is some(turn) { <Remarks turn={turn}/> }
     <div class="choices">
@@ -197,7 +197,7 @@ view LookBackButtons() {
     "Next mark"
   </button>
   <button
-    class="choice leading"
+    class="choice leading try"
     disabled={not (looking_back.index is some(index) and session.duel.can_try_from(index))}
     on.click={session.try_from_here()}
   >

@@ -38,6 +38,23 @@ pub view Help(on.close) {
         "stroke, by either player, leaves it one short, and then it scores."
       </Lesson>
     </div>
+    <section class="afterward">
+      <h3>"After a game"</h3>
+      <p>
+        "Once someone has won, press " <b>"Look back"</b> " or choose a move in the tale. "
+        "Previous and Next step through the game, and Done returns to its end. Each move that a "
+        "person made is weighed against the best one, and Next mark goes to the next mistake."
+      </p>
+      <ul>
+        <li><b>"Gave the game away:"</b> " it loses, and the best move doesn't."</li>
+        <li><b>"Missed a sure win:"</b> " the best move wins, and it doesn't."</li>
+        <li><b>"Slip:"</b> " neither wins or loses, but it's worth at least 0.50 less."</li>
+      </ul>
+      <p>
+        <b>"Try from here"</b> " replaces the finished game with a second try from the position "
+        "that's shown. The moves from before that can't be taken back."
+      </p>
+    </section>
     <details>
       <summary>"Rare cases"</summary>
       <ul>
