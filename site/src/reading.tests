@@ -118,6 +118,9 @@ pub fn told_marks(tab: BrowserTab) -> List<Text> {
 }
 
 pub const marks_of_f: List<Text> = [
-  "1 Slip", "3 Gave the game away", "6 Missed a sure win", "7 Gave the game away",
+  "1 Slip",
+  "3 Gave the game away",
+  "6 Missed a sure win",
+  "7 Gave the game away",
   "8 Gave the game away",
 ]

@@ -8,7 +8,7 @@ import ./yard { Player }
 
 // Whether a player can be sure of winning within this many moves, counting both players'. Either
 // may carry, or spend any stroke that they have left.
-spec fn can_force_win(game: Game, player: Player, within: Int) -> Bool {
+pub spec fn can_force_win(game: Game, player: Player, within: Int) -> Bool {
   decreases within
 
   if game.winner() is some(winner) { return winner == player }

@@ -15,6 +15,9 @@ pub table Mark | title: Str {
 pub data Review { weighing: Weighing, made: Choice, best: Choice, mark: Mark? }
 
 pub fn review(turn: Turn) -> Review {
+  claim never panics except ["deep recursion"]
+  claim terminates
+
   spec game = turn.before
   claim result.weighing == weigh(game, 8, 0) and result.weighing.best() == result.best
   claim result.made.move == turn.move and result.made.worth == worth_of(game, turn.move, 8)

@@ -16,7 +16,7 @@ pub view Pointers(turn: Turn) {
 // Rings the load, and draws an arrow from there to the side of its preview.
 view CarryPointer(turn: Turn, carry: Carry) {
   top = top_of(turn.before.yard.height(carry.from))
-  depth = carry.count * level_height
+  depth = top_of(turn.built().height(carry.from)) - top
   facing = if carry.to < carry.from { -1 } else { 1 }
   (from_x, from_y) = (middle_of(carry.from), top + level_height / 2)
   to_x = middle_of(carry.to) - facing * 26
