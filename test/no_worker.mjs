@@ -2,7 +2,7 @@
 // The page searches just as far by itself, when a worker's script can't be loaded.
 import assert from "node:assert/strict";
 import { test } from "node:test";
-import { carry, inChromium } from "./support/chromium.mjs";
+import { carry, inChromium, movesIn } from "./support/chromium.mjs";
 
 async function withNoWorker(setup, moves, steps) {
   let wasRefused = false;
@@ -40,3 +40,19 @@ test("a hint looks 8 moves ahead", () => withNoWorker({ opponent: "kofi" }, tell
   await tab.waitFor(".pans .worth", 2);
   assert.deepEqual(await tab.texts(".pans .worth"), ["+0.48", "−1.28"]);
 }));
+
+const gameF = movesIn("2 FG, 1 EG, 2 HG, 2 GF, 1 DE, bump, 3 EC, 2 CD, 1 ED");
+
+test("looking back finds the same marks, and the page gets a turn between searches", () =>
+  withNoWorker({ opponent: "friend", opening: 5 }, gameF, async tab => {
+    await tab.waitFor(".ending", 1);
+
+    // A timer runs only when a key press could be heard too.
+    await tab.read(`setInterval(() => { window.wasFree ||= !!document.querySelector("main:has(.arriving) .mark") })`);
+    await tab.press("l");
+    await tab.waitFor(".remarks strong", 1);
+    await tab.waitFor(".arriving", 0);
+    const gaveAway = "Gave the game away";
+    assert.deepEqual(await tab.texts(".mark"), [gaveAway, gaveAway, "Missed a sure win", gaveAway, "Slip"]);
+    assert.ok(await tab.read("window.wasFree"));
+  }));

@@ -13,6 +13,12 @@ const longestRunMs = 300_000;
 
 export const carry = (count, from, to) => ({ carry: { count, from, to } });
 
+// Reads moves such as "2 FG, bump", where the first carries 2 from F to G.
+export const movesIn = text => text.split(",").map(move => {
+  const [count, places] = move.trim().split(" ");
+  return places ? carry(Number(count), ...[...places].map(letter => "ABCDEFGH".indexOf(letter))) : "bump";
+});
+
 // Calls `steps` with a function that opens a tab. Paths for which `isMissing` holds aren't served.
 export async function inChromium(steps, { isMissing = () => false } = {}) {
   const server = await serve(isMissing);
