@@ -1,6 +1,6 @@
 // Try from here, which replaces a finished game with a new one from one of its positions.
 import json
-import test_tabs { BrowserTab, css, open_tab, wait }
+import test_tabs { BrowserTab, css, open_blank_tab, open_tab, wait }
 import ./reading {
   drawn_sky, drawn_tally, drawn_yard, key_in, marks_of_f, open_played, status, told_marks,
 }
@@ -112,11 +112,36 @@ test "a tab that slept through a new game catches up, and doesn't save a try ove
   expect tab.stored(:local, "duel") == newer and status(tab).starts_with("Your turn.")
 }
 
-test "a double click on Try from here doesn't bump the sky" {
+test "a double click neither loses the finished game nor spends a stroke in the try" {
+  set_time_limit(2m)
+  (width, height) = each((390, 750), (800, 360), (1280, 800))
   tab = open_played(game_f())
-  tab.resize(390, 750)
-  tab.press("l")
-  tab.double_click("Try from here")
-  wait(1s)
+  tab.resize(width, height)
+  for (button, outcome) in [
+    ("Look back", "Move 1 of 9."),
+    ("Done", "Clay wins"),
+    ("Look back", "Move 1 of 9."),
+    ("Try from here", "Clay's turn."),
+  ] {
+    tab.double_click(button)
+    wait(1s)
+    expect status(tab).starts_with(outcome)
+  }
+
   expect drawn_sky(tab) == 5 and tale(tab) == (0, 0)
+}
+
+test "a finger can look back, go to a mark and try from there" {
+  tab = open_blank_tab()
+  tab.add_touch_screen()
+  tab.resize(390, 750)
+  tab.store(:local, "duel", json.encode(SavedDuel.of(game_k())))
+  tab.visit("/")
+  for target in [css("#look-back"), css("#entry-1 button"), css(".choice", text: "Next mark")] {
+    tab.tap(target)
+    wait(1s)
+  }
+
+  tab.tap("Try from here")
+  expect status(tab).starts_with("Your turn.") and tale(tab) == (0, 2)
 }
