@@ -12,7 +12,7 @@ reach it. Play Kofi, Esi or Aberewa, who look 2, 4 and 8 moves ahead, or a frien
 Click a mortar to lift it with all that are above it, and click the next tower to set them down. You
 can also drag them, or use the keys that **How to play** lists. Each button says what its move would
 do. The scale shows how the opponent weighed building against bumping, and **Weigh it** does the
-same for you.
+same for you. After a game, **Look back** marks your mistakes, and lets you try again from any move.
 
 A tower's letter is lit only when it's a person's turn, and they have an allowed carry from it. While
 a load is held the towers keep their heights, except its own, and any whose preview has the new one.
@@ -83,6 +83,8 @@ The ticket left these open, and they're settled here:
   go round from the last mark to the first.
 - Next mark and Try from here have no keys of their own, and are reached by Tab. L does nothing while
   you're already looking back.
+- Looking back rings the load, and draws an arrow to its preview. Those two towers show no height of
+  their own. A bump has arrows up to the sky.
 - The tale of a try from a try shows only where the latest one began.
 
 ## What's proved
@@ -121,9 +123,15 @@ held in that tab.
 - A duel's game is always the one that its list of moves gives, from an opening under a sky at 5 with
   no points and three strokes each.
 - Taking back returns to the game as it was before the last move that a person made, and drops that
-  move and the replies to it. If one of those was a stroke, or there's no such move, it does nothing.
-- A duel that's written as JSON, read back and replayed is the same duel. Saved moves that break the
-  rules give a fresh game. Keeping that JSON in the browser is only tested.
+  move and the replies to it. If one of those was a stroke or came before a second try began, or
+  there's no such move, it does nothing.
+- The game that's kept with each move is the one that the moves before it give. That looking back
+  draws it is only tested.
+- A second try can be made exactly when someone has won and the move was a person's. It has the same
+  players, the earlier moves and the game as it stood before that move. From then on nothing lowers its
+  sky, or changes those earlier moves.
+- A duel that's written as JSON, read back and replayed is the same duel, a second try included.
+  Saved moves that break the rules give a fresh game. Keeping that JSON in the browser is only tested.
 
 **The scale,** for the opponent's moves and for hints, at any depth from 1 to 8. These proofs trust
 Stet's sort to work as its authors say, and the stack to have room for a search of that depth.
@@ -135,15 +143,26 @@ Stet's sort to work as its authors say, and the stack to have room for a search 
 - Within the moves that it looks at, it never misses a sure win, and never picks a move that's sure
   to lose if another isn't. That counts every stroke that either player has left.
 
+**Marks,** which trust the same two things. Choosing which moves to weigh, and showing each mark at
+its own move, are only tested.
+
+- Weighing a move that was made always finishes. It has its exact worth, 8 moves ahead. The move that's
+  named as the best was allowed there, has its exact worth too, and no allowed move is worth more.
+- The move gets just the mark that the rules above give, or none if none fits.
+- A marked move is never the one that's named as the best, or a sure win, or one where every move lost.
+- Gave the game away is said exactly when the rival could then force a win within the moves that are
+  looked at, and another move would have stopped that. Missed a sure win names a move that forces one,
+  and every such miss gets one of those two marks.
+
 **Panics.** No index, sum or precondition in the page's own code can fail, apart from the count of
 mortars in a written yard, which would have to overflow 64 bits. That doesn't cover Stet's libraries.
 
 ## What's checked as it runs
 
 Seven things that the page takes for granted are tested each time, and panic if they're false.
-`stet check -v` lists them. Three are that the help's pictures follow the rules, and the others are
-about the page's state, such as that a wedged tower is never held. The build checks that each
-opening is a game.
+`stet check -v` lists them, with an eighth in marks.stet that's proved never to happen. Three are that
+the help's pictures follow the rules, and the others are about the page's state, such as that a wedged
+tower is never held. The build checks that each opening is a game.
 
 ## What's only tested
 
@@ -164,7 +183,15 @@ opening is a game.
   tower of theirs that isn't wedged. This is looked at after each event in the page's tests.
 - That a phone that's held sideways shows the scores, the yard, the status line and the turn's buttons
   without scrolling, under every sky. That's tried at five sizes, from 640x320 to 932x430. A window
-  that's 620 wide or less has the upright layout, and scrolls if it's short.
+  that's 620 wide or less has the upright layout, and during play it scrolls if it's short.
+- That looking back draws the positions that were played, and changes neither the game nor what's
+  saved. That it's open only on a finished game, and holds no mark from another game or for an
+  opponent's move, is looked at after each event in the page's tests.
+- That marks arrive one by one while the page goes on taking input. With no worker, it takes input
+  only between one move's search and the next. A script looks back over a game of 64 moves.
+- That a phone shows the scores, the yard, the status line, a mark's sentence and the five buttons for
+  looking back, unscrolled and under every sky. That's tried at nine sizes, upright and sideways, from
+  320x568 to 932x430.
 - Everything else on the page: that it shows the game that the rules have, its sentences and
   forecasts, the pointer, touch and keys, that it saves after each change, that it fits an upright
   phone, and that no button covers another. The tests read the towers and the sky back from where
@@ -177,8 +204,9 @@ scale's Build and Bump should look like labels. How those look has only been jud
 
 | In site/src | What it has |
 |-|-|
-| rules/ | The yard, the game, the duel's history, the weighing and their laws. It has no vars or views. |
+| rules/ | The yard, the game, the duel's history, the weighing, the marks and their laws. It has no vars or views. |
 | session, hand, thinking | The duel in play, the mortars that are held, and the opponent's turns. |
+| looking_back, marking | The move of a finished duel that's shown, and the weighing of its moves. |
 | scene/ | The SVG picture, and dragging. |
 | controls, scoreboard, ending, panel/ | The HTML around it. |
 | words, keys, sound, saved | The sentences, the shortcuts, the sounds and what's kept. |
