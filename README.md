@@ -12,7 +12,7 @@ reach it. Play Kofi, Esi or Aberewa, who look 2, 4 and 8 moves ahead, or a frien
 Click a mortar to lift it with all that are above it, and click the next tower to set them down. You
 can also drag them, or use the keys that **How to play** lists. Each button says what its move would
 do. The scale shows how the opponent weighed building against bumping, and **Weigh it** does the
-same for you. After a game, **Look back** marks your mistakes, and lets you try again from any move.
+same for you. After a game, **Look back** marks your mistakes, and lets you try a move again.
 
 A tower's letter is lit only when it's a person's turn, and they have an allowed carry from it. While
 a load is held the towers keep their heights, except its own, and any whose preview has the new one.
