@@ -12,10 +12,12 @@ reach it. Play Kofi, Esi or Aberewa, who look 2, 4 and 8 moves ahead, or a frien
 Click a mortar to lift it with all that are above it, and click the next tower to set them down. You
 can also drag them, or use the keys that **How to play** lists. Each button says what its move would
 do. The scale shows how the opponent weighed building against bumping, and **Weigh it** does the
-same for you. After a game, **Look back** marks your mistakes, and lets you try a move again.
+same for you. During a game, **Back to here** in the tale returns to a move of yours. After one,
+**Look back** marks your mistakes, and lets you try a move again.
 
 A tower's letter is lit only when it's a person's turn, and they have an allowed carry from it. While
 a load is held the towers keep their heights, except its own, and any whose preview has the new one.
+While the winner's banner is up, the title and the line that says where the sky stands are put away.
 
 The page is written in Stet, whose pages are experimental. It has only been tried in Chromium.
 
@@ -58,6 +60,20 @@ counts 0.04, and 0.02 more for each mortar. If it's wedged it counts 0.65 instea
 have no stroke left to free it. A move is worth its player's lead once both have played their best,
 strokes included, for as many moves as are looked at. A win outweighs any lead, and a sooner win a
 later one. If building and bumping are level the opponent builds, and chance picks among equal builds.
+
+### Going back
+
+While a game is under way, **Back to here** beside a person's move in the tale returns the game to just
+before that move, with that person to play. That move and the later ones leave the tale, a held load is
+put back, and a reply that the opponent was thinking over is dropped. It asks for no confirmation.
+
+**For the owner:** the ticket asks for the button beside all of a person's moves, but two older rules
+that it doesn't name outrank it. So these moves have no button:
+
+- A stroke, by either player, and every move before it. SPEC.md says that the sky never comes down.
+- The moves from before a second try began, which can't be taken back.
+
+The buttons go as soon as the winning move is made, while it's still being shown.
 
 ### Looking back
 
