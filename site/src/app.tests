@@ -310,6 +310,22 @@ test "the title makes way for the winner's banner, and is back for the next game
   expect tab.is_visible(css(".title .name"))
 }
 
+test "the banner slices through no line of words, and the sky's line is back once it goes" {
+  set_time_limit(2m)
+  tab = open_played(game_f())
+  tab.set_reduced_motion(true)
+  for (width, height) in phones + [(1366, 650)] {
+    tab.resize(width, height)
+    banner = tab.bounding_box(css(".ending"))
+    lines = tab.bounding_boxes(css(".sky-label, .place text, .player, .controls"))
+    expect not lines.any(line => line.overlaps(banner))
+  }
+
+  expect not tab.is_visible(css(".title .motto"))
+  tab.press(each("l", "u"))
+  expect tab.is_visible(css(".sky-label"))
+}
+
 test "sound stays off after a reload" {
   tab = open_tab("/")
   tab.click("Turn sound off")

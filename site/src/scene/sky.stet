@@ -34,9 +34,12 @@ pub view SkyCloth(sky: Sky, has_banner: Bool) {
         "Top a tower one short of the sky, three times, to win."
       </text>
     </g>
-    <text class="sky-label" x={width / 2} y="-34">
-      "The sky stands at {sky}, so a tower of {sky - 1} scores"
-    </text>
+    // In a window of any size, some skies would put this line partly behind the banner.
+    if not has_banner {
+      <text class="sky-label" x={width / 2} y="-34">
+        "The sky stands at {sky}, so a tower of {sky - 1} scores"
+      </text>
+    }
   </g>
 }
 
