@@ -183,6 +183,40 @@ pub fn Duel.take_back(edit self) {
   @turns.truncate(index)
 }
 
+// Whether a game that's under way can go back to just before one of its turns. As with taking back,
+// that has to be a person's turn, with no stroke from there on, and not from before a second try.
+pub fn Duel.can_return_to(self, index: Size) -> Bool {
+  claim result
+    == (@game.winner() is none
+      and (@try_start else 0) <= index < @turns.size
+      and (@turns[index].before.turn == :clay or @setup.opponent == :friend)
+      and every later in index..@turns.size { @turns[later].move != :bump })
+
+  turn = @turns.get(index) else return false
+  if @game.winner() is not none or index < (@try_start else 0) { return false }
+  proof only_a_stroke_moves_the_sky(self, index)
+  @is_person(turn.player()) and turn.before.yard.sky == @game.yard.sky
+}
+
+// Drops a turn and all the later ones. Returns false, and changes nothing, if that isn't allowed.
+pub fn Duel.return_to(edit self, index: Size) -> Bool {
+  claim result == (old self).can_return_to(index)
+  claim if result {
+    @game == (old @turns)[index].before and @turns == (old @turns)[..index]
+  }
+
+  claim result or identical(self, old self)
+
+  // Whatever is allowed, the sky stays where it is, and the opponent gets no move over again.
+  claim @game.yard.sky == old @game.yard.sky
+  claim if result { @game.turn == :clay or @setup.opponent == :friend }
+
+  if not @can_return_to(index) { return false }
+  @game = @turns[index].before
+  @turns.truncate(index)
+  true
+}
+
 proof fn a_refused_move_spoils_the_list(setup: Setup, moves: [Move], count: Int) {
   require 0 <= count <= moves.size
   claim if game_after(setup, moves[..count]) is none { game_after(setup, moves) is none }

@@ -1,4 +1,4 @@
-import ./helpers { carry, game_f, game_k }
+import ./helpers { carry, duel_from, game_f, game_k, game_p, game_q }
 import ./notation { write_yard }
 
 fn duel_of(opponent: Opponent, moves: [Move], starter: Player = :clay) -> Duel {
@@ -53,4 +53,39 @@ test "a second try can be taken back to where it began, and no further" {
 test "a second try can't begin after its last move" {
   expect Duel.replay(Setup {}, [Move.bump], try_start: 1) is not none
   expect Duel.replay(Setup {}, [Move.bump], try_start: 2) is none
+}
+
+// Lists the moves that a duel can return to, counting from 1. It tries one past the last, too.
+fn ways_back(duel: Duel) -> List<Int> {
+  var numbers = List<Int>()
+  for index in 0..=duel.turns.size {
+    var earlier = copy duel
+    if earlier.return_to(index) { numbers.push(index + 1) } else { expect earlier == duel }
+  }
+
+  numbers
+}
+
+test "a game that's under way can return to a person's moves, and a finished one to none" {
+  expect ways_back(game_p()) == [1, 2, 3, 4, 5] and ways_back(game_q()) == [2, 4]
+  expect ways_back(Duel(Setup {})) == [] and ways_back(game_f()) == [] and ways_back(game_k()) == []
+}
+
+test "returning to a move gives the duel that the moves before it made" {
+  var duel = game_p()
+  expect duel.return_to(2) and duel == duel_from(:friend, 5, "2 FG, 1 EG")
+}
+
+test "there's no returning to a stroke or past one, whoever made it" {
+  expect ways_back(duel_of(:friend, [carry(1, 4, 3), :bump])) == []
+  expect ways_back(duel_of(:kofi, [carry(1, 4, 3), :bump, carry(1, 6, 7)])) == [3]
+  expect ways_back(duel_of(:kofi, [:bump, carry(1, 1, 0), carry(1, 4, 3)])) == [3]
+}
+
+test "a second try can return to where it began, and no further" {
+  start = game_f().try_from(2) else panic("there's no try")
+  var duel = copy start
+  expect duel.play(carry(2, 7, 6)) and duel.play(carry(2, 6, 5))
+  expect ways_back(start) == [] and ways_back(duel) == [3, 4]
+  expect duel.return_to(2) and duel == start
 }

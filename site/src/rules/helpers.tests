@@ -2,7 +2,7 @@ import ./duel { Duel, Opponent, Setup }
 import ./game { Carry, Game, Move, Points, Strokes, Tally }
 import ./notation { read_yard }
 import ./openings { Opening, new_game }
-import ./yard { Place, highest_sky }
+import ./yard { Place, Player, highest_sky }
 
 // Sets up a game with Clay to move. Each pair has Clay's number first, and the strokes that are
 // left settle how high the sky is.
@@ -39,8 +39,9 @@ fn read_move(text: Str) -> Move {
   carry(count.to_int() else panic("not a count"), Int(places[0] - 'A'), Int(places[1] - 'A'))
 }
 
-pub fn duel_from(opponent: Opponent, opening: Opening, moves: Str) -> Duel {
-  Duel.replay(Setup { opponent, opening }, moves_in(moves)) else panic("a move was refused")
+pub fn duel_from(opponent: Opponent, opening: Opening, moves: Str, starter: Player = :clay) -> Duel {
+  setup = Setup { opponent, opening, starter }
+  Duel.replay(setup, moves_in(moves)) else panic("a move was refused")
 }
 
 // These are three finished games. Kofi wins K, and F and G are between friends.
@@ -53,3 +54,8 @@ pub fn game_f() -> Duel {
 pub fn game_g() -> Duel {
   duel_from(:friend, 0, "2 AB, 1 DC, 2 BC, 2 HG, bump, 2 FG, 1 FG, 2 HG, 1 ED, 1 HG, 1 DF, 2 GF")
 }
+
+// These two are under way. P is between friends, and Kofi started Q.
+pub fn game_p() -> Duel { duel_from(:friend, 5, "2 FG, 1 EG, 2 HG, 2 GF, 1 DE") }
+
+pub fn game_q() -> Duel { duel_from(:kofi, 1, "1 BA, 1 DC, 1 AC, 2 FE, 1 DE", starter: :ebony) }
