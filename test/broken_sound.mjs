@@ -13,7 +13,7 @@ test("Kofi replies in a browser whose audio throws as it starts", () => inChromi
   for (const key of "ab") await tab.press(key);
   await tab.waitForTurnAfter(2);
   assert.ok(await tab.read("window.hasThrown"));
-  assert.match((await tab.texts(".story li")).join(" "), /^Kofi .* You carried 2 from A to B, making 3\.$/);
+  assert.match((await tab.texts(".telling")).join(" "), /^Kofi .* You carried 2 from A to B, making 3\.$/);
   assert.match((await tab.texts(".controls [role=status]"))[0], /^Your turn\./);
 }));
 

@@ -136,9 +136,9 @@ test "choosing an entry of a finished game's tale goes to its move, and picks th
   expect tab.count(css("[aria-current]")) == 1 and tab.count(css("#entry-2 [aria-current]")) == 1
   tab.press("u")
   tab.press("escape")
-  expect tab.count(css("[aria-current]")) == 0 and tab.count(css(".story button")) == 9
+  expect tab.count(css("[aria-current]")) == 0 and tab.count(css(".story .entry")) == 9
   tab.press("u")
-  expect tab.count(css(".story button")) == 0
+  expect tab.count(css(".story .entry")) == 0
 }
 
 test "on a phone, choosing an entry brings the yard back, and stepping leaves it there" {

@@ -65,6 +65,12 @@ pub fn take_back() {
   _ = change_to(earlier)
 }
 
+// On a phone the page is scrolled down to the tale, so this brings the yard back into view.
+pub fn return_to(index: Size) {
+  var earlier = @duel
+  if earlier.return_to(index) and change_to(earlier) { Window.scroll_into_view("stage") }
+}
+
 // Starts a new duel, always in a different yard from the last one.
 pub fn begin(opponent: Opponent, starter: Player) {
   opening = (@duel.setup.opening + 1 + Random.below(opening_count - 1)) % opening_count

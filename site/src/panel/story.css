@@ -12,11 +12,15 @@ strong { color: #8a4a00; }
 .try-start { display: flex; align-items: center; gap: 8px; margin: 2px 0 6px; color: var(--faded-ink); font-size: 0.9rem; font-style: italic; }
 .try-start::before, .try-start::after { flex: 1; border-top: 1px dashed; content: ""; }
 
+.entry-line { display: flex; align-items: center; justify-content: space-between; gap: 8px; }
+.back { flex: none; min-height: 26px; padding: 0 8px; border-radius: 7px; background: #5a281514; font-size: 0.75rem; outline-offset: -2px; }
+.back:hover { background: #5a281526; }
+
 /* A finished game's entries are buttons, which take up the gaps between them. */
-li:has(button) { margin-bottom: 1px; padding-left: 0; }
-button { display: block; width: 100%; padding: 4px 8px; border-radius: 0 6px 6px 0; font: inherit; text-align: left; outline-offset: -2px; cursor: pointer; }
-button:hover { background: #5a281514; }
-button[aria-current] { background: #f9dc94; }
+li:has(.entry) { margin-bottom: 1px; padding-left: 0; }
+.entry { display: block; width: 100%; padding: 4px 8px; border-radius: 0 6px 6px 0; font: inherit; text-align: left; outline-offset: -2px; cursor: pointer; }
+.entry:hover { background: #5a281514; }
+.entry[aria-current] { background: #f9dc94; }
 
 .mark { padding: 0 7px 1px; border-radius: 9px; background: #9c2a14; color: #fff; font-size: 0.8rem; font-style: normal; font-weight: 600; white-space: nowrap; }
 .mark.slip { background: var(--faded-ink); }
@@ -24,5 +28,6 @@ button[aria-current] { background: #f9dc94; }
 /* Under the yard, the list scrolls with the page. */
 @media (max-width: 960px) {
   .moves { flex: none; }
-  button { padding-block: 9px; }
+  .entry { padding-block: 9px; }
+  .back { min-height: 36px; padding-inline: 10px; }
 }

@@ -56,7 +56,7 @@ view Entry(index: Size, turn: Turn) {
   <li id="entry-{index}" class={turn.player().name}>
     if session.is_over {
       <button
-        class="plain"
+        class="plain entry"
         aria-current={if looking_back.index == index { some("step") } else { none }}
         on.click={looking_back.open_at(index)}
       >
@@ -66,15 +66,26 @@ view Entry(index: Size, turn: Turn) {
         }
       </button>
     } else {
-      <Telling turn={turn}/>
+      <div class="entry-line">
+        <Telling turn={turn}/>
+        if session.duel.can_return_to(index) { <BackButton index={index}/> }
+      </div>
     }
   </li>
+}
+
+view BackButton(index: Size) {
+  <button class="back" aria-label="Back to move {index + 1}" on.click={session.return_to(index)}>
+    "Back to here"
+  </button>
 }
 
 view Telling(turn: Turn) {
   setup = session.duel.setup
 
-  {words.deed(setup, turn)}
-  if words.scorers(setup, turn) is some(news) { " " <strong>{news}</strong> }
-  if words.skipped(setup, turn) is some(reason) { " {reason}" }
+  <span class="telling">
+    {words.deed(setup, turn)}
+    if words.scorers(setup, turn) is some(news) { " " <strong>{news}</strong> }
+    if words.skipped(setup, turn) is some(reason) { " {reason}" }
+  </span>
 }

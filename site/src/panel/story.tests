@@ -11,10 +11,10 @@ test "the tale says who couldn't move, after a reload too, until that move is ta
   tab = open_duel(:friend, [carry(2, 0, 1), :bump, carry(2, 2, 3), :bump, carry(1, 4, 5), :bump])
   key_in(tab, carry(1, 6, 7))
   wait(1s)
-  tale = tab.texts(css(".story li"))
+  tale = tab.texts(css(".telling"))
   expect tale.size == 7 and tale[0] == "Clay carried 1 from G to H, making 3. Ebony couldn't move."
   tab.reload()
-  expect tab.texts(css(".story li")) == tale
+  expect tab.texts(css(".telling")) == tale
   tab.click("Take back")
   expect tab.count(css(".story li")) == 6 and not tab.has_text(css(".story"), "couldn't")
 }

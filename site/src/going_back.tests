@@ -1,0 +1,144 @@
+// Back to here, which returns a game that's under way to just before a move in the tale.
+import json
+import test_tabs { BrowserTab, css, open_tab, wait }
+import ./reading { drawn_sky, drawn_tally, drawn_yard, key_in, open_played, status }
+import ./rules/helpers { carry, duel_from, game_f, game_p, game_q }
+import ./saved { SavedDuel }
+
+with test_tabs
+
+// Lists the entries that have the button, counting from 1.
+fn ways_back(tab: BrowserTab) -> List<Int> {
+  var numbers = List<Int>()
+  for number in 1..=tab.count(css(".story li")) {
+    button = css("#entry-{number - 1} .back")
+    if tab.count(button) == 0 { continue }
+    expect tab.texts(button) == ["Back to here"] and tab.name_of(button) == "Back to move {number}"
+    numbers.push(number)
+  }
+
+  numbers
+}
+
+// Gives the entries' words, from the first move on.
+fn tale(tab: BrowserTab) -> List<Text> { tab.texts(css(".telling")).reversed() }
+
+// Says whose turn it is, the yard and the score, as in "Clay: ce c ce c e ec e ec, 0 to 0".
+fn standing(tab: BrowserTab) -> Text {
+  player = tab.texts(css(".player.active h2")).join("")
+  "{player}: {drawn_yard(tab)}, {drawn_tally(tab, "clay").0} to {drawn_tally(tab, "ebony").0}"
+}
+
+test "only the button goes back, and another tab and a reload show the same game" {
+  tab = open_played(game_p())
+  second = open_tab("/")
+  told = tale(tab)
+  expect ways_back(tab) == [1, 2, 3, 4, 5]
+  tab.click(css("#entry-2 .telling"))
+  wait(1s)
+  expect standing(tab) == "Ebony: ce c ce . cec ee c e, 1 to 2" and tale(tab) == told
+  tab.click("Back to move 3")
+  for _ in 0..2 {
+    wait(1s)
+    for shown in [tab, second] {
+      expect standing(shown) == "Clay: ce c ce c c e ee ec, 0 to 1" and tale(shown) == told[..2]
+    }
+
+    tab.reload()
+  }
+
+  key_in(tab, carry(1, 3, 2))
+  wait(1s)
+  expect standing(tab) == "Ebony: ce c cec . c e ee ec, 0 to 1" and ways_back(tab) == [1, 2, 3]
+}
+
+test "the keyboard goes back, a held load is put back, and U works as before" {
+  tab = open_played(game_p())
+  tab.press("a")
+  expect tab.count(css(".lifted")) > 0
+  while not tab.is_focused("Back to move 4") { tab.press("tab") }
+  tab.press(each("enter", "space"))
+  expect tab.count(css(".lifted")) == 0 and status(tab).starts_with("Ebony's turn.")
+  expect standing(tab) == "Ebony: ce c ce c c ec ee e, 1 to 1"
+  tab.press("u")
+  expect standing(tab) == "Clay: ce c ce c c e ee ec, 0 to 1"
+  tab.press_in("Back to move 1", "enter")
+  expect standing(tab) == "Clay: ce c ce c e ec e ec, 0 to 0" and tale(tab) == []
+  tab.press("b")
+  expect status(tab).starts_with("Holding")
+}
+
+test "Kofi's moves have no button, and a hint is for the game that was gone back to" {
+  tab = open_played(game_q())
+  expect ways_back(tab) == [2, 4] and standing(tab) == "You: ec c ce e ee c c ce, 0 to 2"
+  tab.press("w")
+  tab.click("Back to move 2")
+  wait(1s)
+  expect standing(tab) == "You: ece . ce c e ec c ce, 0 to 0" and tab.count(css(".worth")) == 0
+  expect tale(tab) == ["Kofi carried 1 from B to A, making 3."]
+  tab.click(css(".weigh"))
+  wait(100ms)
+  expect tab.texts(css(".pans .worth")) == ["−0.36", "−1.08"]
+}
+
+test "a reply that Kofi was thinking over is dropped, whichever tab goes back" {
+  set_time_limit(2m)
+  first = open_played(game_q())
+  second = open_tab("/")
+  key_in(first, carry(1, 6, 5))
+
+  // By then the move is being shown, or Kofi is pausing, searching or letting the scale tip.
+  wait(each(100ms, 600ms, 775ms, 1200ms))
+  each(first, second).click("Back to move 4")
+  for pause in [100ms, 15s] {
+    wait(pause)
+    for shown in [first, second] {
+      expect standing(shown) == "You: ec c ce e e ec c ce, 0 to 1" and tale(shown).size == 3
+    }
+  }
+}
+
+test "a stroke takes the button from every move so far, and the sky stays up" {
+  tab = open_played(game_p())
+  tab.press("s")
+  expect ways_back(tab) == []
+  wait(1s)
+  expect ways_back(tab) == [] and tale(tab).size == 6
+  key_in(tab, carry(3, 4, 2))
+  wait(3s)
+  expect ways_back(tab) == [7]
+  tab.click("Back to move 7")
+  expect standing(tab) == "Clay: ce c ce . cec ee c e, 1 to 2" and drawn_sky(tab) == 6
+}
+
+test "in a second try, only the moves since it began have the button" {
+  tab = open_played(game_f().try_from(2) else panic("there's no try"))
+  saved = tab.stored(:local, "duel")
+  expect ways_back(tab) == []
+  key_in(tab, carry(1, 3, 2))
+  wait(1s)
+  expect ways_back(tab) == [3]
+  tab.click("Back to move 3")
+  expect tab.stored(:local, "duel") == saved and tab.is_visible("The second try began here")
+}
+
+test "a finished game has no button, and its entries open Look back" {
+  tab = open_played(duel_from(:friend, 5, "2 FG, 1 EG, 2 HG, 2 GF, 1 DE, bump, 3 EC, 2 CD"))
+  expect ways_back(tab) == [7, 8]
+  key_in(tab, carry(1, 4, 3))
+  expect ways_back(tab) == []
+  wait(3s)
+  expect ways_back(tab) == [] and status(tab) == "Clay wins, 3 to 2."
+  tab.click(css("#entry-2 .telling"))
+  expect status(tab).starts_with("Move 3 of 9.") and ways_back(tab) == []
+  expect tab.stored(:local, "duel") == json.encode(SavedDuel.of(game_f()))
+}
+
+test "a tab that slept through a stroke catches up, and doesn't go back past it" {
+  tab = open_played(game_p())
+  bumped = duel_from(:friend, 5, "2 FG, 1 EG, 2 HG, 2 GF, 1 DE, bump")
+  newer = json.encode(SavedDuel.of(bumped))
+  tab.store(:local, "duel", newer, is_heard: false)
+  tab.click("Back to move 3")
+  expect tab.stored(:local, "duel") == newer and drawn_sky(tab) == 6 and tale(tab).size == 6
+}
