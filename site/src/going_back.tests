@@ -1,6 +1,6 @@
 // Back to here, which returns a game that's under way to just before a move in the tale.
 import json
-import test_tabs { BrowserTab, css, open_tab, wait }
+import test_tabs { BoundingBox, BrowserTab, css, open_blank_tab, open_tab, wait }
 import ./reading { drawn_sky, drawn_tally, drawn_yard, key_in, open_played, status }
 import ./rules/helpers { carry, duel_from, game_f, game_p, game_q }
 import ./saved { SavedDuel }
@@ -141,4 +141,67 @@ test "a tab that slept through a stroke catches up, and doesn't go back past it"
   tab.store(:local, "duel", newer, is_heard: false)
   tab.click("Back to move 3")
   expect tab.stored(:local, "duel") == newer and drawn_sky(tab) == 6 and tale(tab).size == 6
+}
+
+test "a double click goes back once, though the next button comes under the pointer" {
+  tab = open_played(game_p())
+  tab.resize(1280, 800)
+  tab.double_click("Back to move 5")
+  wait(1s)
+  expect standing(tab) == "Clay: ce c ce c ce ee c e, 1 to 2" and tale(tab).size == 4
+}
+
+test "Enter, pressed again or held down, goes back once" {
+  tab = open_played(game_p())
+  tab.focus("Back to move 5")
+  tab.key_down("enter")
+  tab.key_repeat("enter")
+  tab.key_up("enter")
+  tab.press("enter")
+  expect tale(tab).size == 4 and tab.is_focused("Moves")
+}
+
+fn open_on_phone(width: Int, height: Int) -> BrowserTab {
+  tab = open_blank_tab()
+  tab.add_touch_screen()
+  tab.resize(width, height)
+  tab.store(:local, "duel", json.encode(SavedDuel.of(game_p())))
+  tab.visit("/")
+  tab.scroll_by(css("html"), 0.0, 2000.0)
+  expect tab.bounding_box(css(".scene")).y < 0.0
+  tab
+}
+
+test "on a phone, going back brings the yard into view" {
+  (width, height) = each((390, 750), (667, 375))
+  tab = open_on_phone(width, height)
+  expect not tab.overflows_horizontally(css("html"))
+  if each(true, false) {
+    tab.tap("Back to move 2")
+  } else {
+    tab.press_in("Back to move 2", "enter")
+  }
+
+  wait(1s)
+  expect tab.bounding_box(css(".stage")).y == 0.0
+  expect standing(tab) == "Ebony: ce c ce c e . eec ec, 0 to 0"
+}
+
+test "on a phone, the second half of a double tap doesn't bump the sky or lift from a tower" {
+  set_time_limit(2m)
+  (height, target) = each((670, css(".bump")), (510, css("#place-7")))
+  tab = open_on_phone(390, height)
+  button = tab.bounding_box("Back to move 5")
+  (x, y) = (button.x + button.width / 2.0, button.y + button.height / 2.0)
+  for _ in 0..2 {
+    tab.finger_down(css("html"), x, y - tab.bounding_box(css("html")).y)
+    tab.finger_up()
+    wait(150ms)
+  }
+
+  // This shows that the yard's coming back did put the target under the finger.
+  expect tab.bounding_box(target).overlaps(BoundingBox { x, y, width: 1.0, height: 1.0 })
+  wait(1s)
+  expect standing(tab) == "Clay: ce c ce c ce ee c e, 1 to 2" and drawn_sky(tab) == 5
+  expect tab.count(css(".lifted")) == 0
 }
