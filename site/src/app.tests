@@ -90,6 +90,7 @@ test "the help pictures each rule, with a star where a tower scores" {
   expect tab.texts(css(".lesson h3")) == ["Carry", "Score", "Bump", "Wedge"]
   stars = List.filled_by(4, nth => tab.count(css(".lesson:nth-child({nth + 1}) .star")))
   expect stars == [0, 1, 0, 1]
+  expect tab.texts(css(".going-back b")) == ["Back to here"]
   expect tab.texts(css(".afterward b"))
     == ["Look back", "Gave the game away:", "Missed a sure win:", "Slip:", "Try from here"]
   tab.click("Got it")

@@ -7,7 +7,7 @@ h2 { margin: 0; }
 .lesson svg { width: 180px; }
 .lesson div { flex: 1 1 190px; }
 h3 { margin: 0; font: 700 1.15rem/1.2 var(--font-heading); }
-.lesson p, .afterward p, .afterward ul { margin: 2px 0 0; font-size: 0.88rem; line-height: 1.4; }
+.lesson p, .going-back p, .afterward p, .afterward ul { margin: 2px 0 0; font-size: 0.88rem; line-height: 1.4; }
 
 .daylight { fill: #ffe2ae; }
 .cloth { fill: #2c3f97; }
