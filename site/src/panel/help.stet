@@ -41,7 +41,9 @@ pub view Help(on.close) {
     <section class="going-back">
       <h3>"Going back"</h3>
       <p>
-        "During a game, press " <b>"Back to here"</b> " beside a person's move in the tale to return "
+        "During a game, press "
+        <b>"Back to here"</b>
+        " beside a person's move in the tale to return "
         "to just before it. That move and the later ones are dropped at once. The sky never comes "
         "down, so only moves since the last bump have the button, and none from before a second try."
       </p>

@@ -39,7 +39,12 @@ fn read_move(text: Str) -> Move {
   carry(count.to_int() else panic("not a count"), Int(places[0] - 'A'), Int(places[1] - 'A'))
 }
 
-pub fn duel_from(opponent: Opponent, opening: Opening, moves: Str, starter: Player = :clay) -> Duel {
+pub fn duel_from(
+  opponent: Opponent,
+  opening: Opening,
+  moves: Str,
+  starter: Player = :clay,
+) -> Duel {
   setup = Setup { opponent, opening, starter }
   Duel.replay(setup, moves_in(moves)) else panic("a move was refused")
 }
@@ -58,4 +63,6 @@ pub fn game_g() -> Duel {
 // These two are under way. P is between friends, and Kofi started Q.
 pub fn game_p() -> Duel { duel_from(:friend, 5, "2 FG, 1 EG, 2 HG, 2 GF, 1 DE") }
 
-pub fn game_q() -> Duel { duel_from(:kofi, 1, "1 BA, 1 DC, 1 AC, 2 FE, 1 DE", starter: :ebony) }
+pub fn game_q() -> Duel {
+  duel_from(:kofi, 1, "1 BA, 1 DC, 1 AC, 2 FE, 1 DE", starter: :ebony)
+}
