@@ -205,3 +205,9 @@ test "on a phone, the second half of a double tap doesn't bump the sky or lift f
   expect standing(tab) == "Clay: ce c ce c ce ee c e, 1 to 2" and drawn_sky(tab) == 5
   expect tab.count(css(".lifted")) == 0
 }
+
+test "random use breaks nothing where there are moves to go back to" {
+  set_time_limit(2m)
+  tab = open_played(each(game_p(), game_q()))
+  tab.run_random_steps(30)
+}
