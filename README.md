@@ -134,13 +134,17 @@ held in that tab.
 - The rules find just the places where a player has a chance to score, and warn about a move exactly
   when the rival could then score at once. Putting that into words is only tested.
 
-**Taking back and saving**
+**Taking back, going back and saving**
 
 - A duel's game is always the one that its list of moves gives, from an opening under a sky at 5 with
   no points and three strokes each.
 - Taking back returns to the game as it was before the last move that a person made, and drops that
   move and the replies to it. If one of those was a stroke or came before a second try began, or
   there's no such move, it does nothing.
+- Going back gives exactly the game that stood before the chosen move, with a person to play, and keeps
+  the earlier moves as they were. It's allowed exactly when nobody has won, the move was a person's, it
+  didn't come before a second try began, and neither it nor a later one was a stroke. Otherwise it changes
+  nothing. It never moves the sky. That each button asks for its own move is only tested.
 - The game that's kept with each move is the one that the moves before it give. That looking back
   draws it is only tested.
 - A second try can be made exactly when someone has won and the move was a person's. It has the same
@@ -200,6 +204,10 @@ tower is never held. The build checks that each opening is a game.
 - That a phone that's held sideways shows the scores, the yard, the status line and the turn's buttons
   without scrolling, under every sky. That's tried at five sizes, from 640x320 to 932x430. A window
   that's 620 wide or less has the upright layout, and during play it scrolls if it's short.
+- That Back to here is beside just the moves that can be gone back to, puts a held load back, drops the
+  opponent's reply in every tab, and brings the yard into view on a phone. That a double click or tap
+  goes back once, and presses nothing that comes under it. A script goes back 48 moves in a game of 63.
+- That the winner's banner covers no line of words. That's tried on one finished game, at ten sizes.
 - That looking back draws the positions that were played, and changes neither the game nor what's
   saved. That it's open only on a finished game, and holds no mark from another game or for an
   opponent's move, is looked at after each event in the page's tests.
