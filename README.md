@@ -106,9 +106,11 @@ The ticket left these open, and they're settled here:
 ## What's proved
 
 These hold for every game and every move. The claims are in site/src/rules and site/src/saved.stet,
-and laws.stet is the place to start. No claim says what the page draws. Only one, in session.stet,
-says what it passes to the rules: no key, button or gesture spends a person's stroke while a load is
-held in that tab.
+and laws.stet is the place to start.
+
+The proofs are about the rules, and not the page around them. What the page draws and says, what it
+keeps in the browser, and which move a key or button asks for are only tested. One thing about the
+controls is proved, in session.stet: none of them spends a person's stroke while a load is held in that tab.
 
 **The game**
 
@@ -128,51 +130,50 @@ held in that tab.
 - A player has won exactly when they have three points. Only one can, and then no move is accepted.
 - At every point in a duel, someone has won or the player whose turn it is has a move. Nobody who can
   move is skipped. A turn counts as a skip exactly when the game goes on and the rival has no move.
-  Telling that in the tale is only tested.
-- Each move scores, or spends a stroke, or gathers the mortars into taller towers, so a bound on the
-  moves that are left falls with each one. There are no draws.
+- Every game that's played on ends with a winner. There are no draws, and no endless games.
 - The rules find just the places where a player has a chance to score, and warn about a move exactly
-  when the rival could then score at once. Putting that into words is only tested.
+  when the rival could then score at once. The rest of what a button forecasts, such as "Scores" or
+  "Wins the game", is only tested.
 
 **Taking back, going back and saving**
 
-- A duel's game is always the one that its list of moves gives, from an opening under a sky at 5 with
-  no points and three strokes each.
+- The game is always the one that its list of moves gives, starting under a sky at 5 with no points
+  and three strokes each.
 - Taking back returns to the game as it was before the last move that a person made, and drops that
   move and the replies to it. If one of those was a stroke or came before a second try began, or
   there's no such move, it does nothing.
 - Going back gives exactly the game that stood before the chosen move, with a person to play, and keeps
   the earlier moves as they were. It's allowed exactly when nobody has won, the move was a person's, it
   didn't come before a second try began, and neither it nor a later one was a stroke. Otherwise it changes
-  nothing. It never moves the sky. That each button asks for its own move is only tested.
-- The game that's kept with each move is the one that the moves before it give. That looking back
-  draws it is only tested.
+  nothing. It never moves the sky.
+- The position that's kept for looking back at a move is the one that the moves before it give.
 - A second try can be made exactly when someone has won and the move was a person's. It has the same
-  players, the earlier moves and the game as it stood before that move. From then on nothing lowers its
-  sky, or changes those earlier moves.
-- A duel that's written as JSON, read back and replayed is the same duel, a second try included.
-  Saved moves that break the rules give a fresh game. Keeping that JSON in the browser is only tested.
+  players, the earlier moves and the game as it stood before that move. Nothing in that try lowers its
+  sky, or changes those earlier moves. Once it's finished, a further try may start from before it began.
+- A duel that's written out for saving and read back is the same duel, a second try included. Saved
+  moves that break the rules give a fresh game.
 
 **The scale,** for the opponent's moves and for hints, at any depth from 1 to 8. These proofs trust
-Stet's sort to work as its authors say, and the stack to have room for a search of that depth.
+Stet's sort to work as its authors say, and the stack to have room for a search of that depth. That
+each opponent looks as far as it should, and plays the scale's pick, is only tested.
 
 - It always finishes. It holds only moves that are allowed, has a build and a bump whenever there is
   one, and picks the heavier of the two, or the build if they're level.
-- Each side has just the worth that's given above, and no carry is worth more than the one that it
-  holds. That worth is stated in best_play.stet, which shares only the game's rules with the search.
+- The build and the bump each have just the worth that "How a move is weighed" gives, and no other
+  carry is worth more than that build. The worth is stated in best_play.stet, apart from the search.
 - Within the moves that it looks at, it never misses a sure win, and never picks a move that's sure
   to lose if another isn't. That counts every stroke that either player has left.
 
-**Marks,** which trust the same two things. Choosing which moves to weigh, and showing each mark at
-its own move, are only tested.
+**Marks.** These proofs trust the sort and the stack too. A sure win or loss here is one within 8
+moves. Choosing which moves to weigh is only tested.
 
 - Weighing a move that was made always finishes. It has its exact worth, 8 moves ahead. The move that's
   named as the best was allowed there, has its exact worth too, and no allowed move is worth more.
 - The move gets just the mark that the rules above give, or none if none fits.
 - A marked move is never the one that's named as the best, or a sure win, or one where every move lost.
-- Gave the game away is said exactly when the rival could then force a win within the moves that are
-  looked at, and another move would have stopped that. Missed a sure win names a move that forces one,
-  and every such miss gets one of those two marks.
+- "Gave the game away" is said exactly when the move left the rival a sure win, and another move
+  wouldn't have. "Missed a sure win" names a move that does force a win. Every sure win that's
+  missed gets one of those two marks.
 
 **Panics.** No index, sum or precondition in the page's own code can fail, apart from the count of
 mortars in a written yard, which would have to overflow 64 bits. That doesn't cover Stet's libraries.
