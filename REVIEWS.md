@@ -54,3 +54,65 @@ All of it was on the built site, in Chromium.
   the going back in the rest. Both tabs always ended on the same game. One person couldn't do this.
 - **A small phone that's held sideways has to scroll for each move's buttons,** as README.md says. At
   568x320 the yard is taller than the window, and Bump is about 260 pixels below it.
+
+## 2027-01-09, a second review, of 863b14b
+
+This looked where the review above didn't. Three small bugs were seen, and two of them are only looks.
+The code hasn't changed since that review, so its two bugs weren't tried again.
+
+### What was tried
+
+All of it was on the built site, in Chromium. Phones and touch were emulated.
+
+- The forecast of each of the 2,091 allowed moves in 331 positions, with the lit letters and the towers'
+  spoken labels. Those took in every sky, skips, strokes that free two towers, and the stroke that wins
+  3 to 2. All agreed with a separate model of the rules, and so did 30 of Aberewa's replies.
+- A worker's script whose download is cut off, never ends, or is answered with a web page.
+- Playing on with storage blocked or full, leaving and coming back by the browser's Back, closing the
+  tab where Kofi was to reply, and losing the game behind an open dialog.
+- Drags of a load that's already held, keys and the right button in mid-drag, a pinch, and swipes.
+- Double clicks and taps on ten more buttons, Enter on buttons that then go off or away, and Caps Lock
+  and other keyboard layouts.
+- Overlaps during play at 18 sizes, under every sky. Dark mode, forced colors and a large font.
+
+### Bugs
+
+**1. If the worker's script stalls, the opponent doesn't move.**
+
+- Input: open the page against Kofi, from yard 0, with you to start. Have the server leave the request
+  for `assets/worker-jobs-….js` unanswered, as a connection that has gone dead might. Carry 2 AB.
+- Right: Kofi replies within seconds. README.md says that if the script can't be loaded, the page
+  searches by itself. When the connection is cut instead, it's your turn again in 3 seconds.
+- Seen: "Kofi is weighing it up…" was still up after five and a half minutes, with no word of a fault.
+  Nothing is lost. Once the server answered again, U and the same move got a reply.
+
+**2. With a large font, a phone's forecasts run over other words.** This is only a matter of looks.
+
+- Input: set the browser's font size to 24, open game P at 390x750, and lift 1 from F.
+- Right: each button's words stay inside it, and the page fits an upright phone, as README.md says.
+- Seen: "Onto G" runs into the status line, and the end of "Too few to beat the old height" runs into
+  Put back. Most of the sound button is past the window's right edge.
+
+**3. The score cards slice the title on a small phone that's held sideways.** This is only looks too.
+
+- Input: at 640x320, between friends, bump once.
+- Right: the title is whole or put away, as the owner asked when the banner half covered it.
+- Seen: the cards cut the tops off "The" and "Up" while the sky is at 6. The other 17 sizes were clear.
+
+### For the owner to decide
+
+- **Dragging a held load by its top mortar leaves the rest behind.** Between friends, from yard 3, Ebony
+  starts: 2 FE, 1 GE, 1 GF, 2 EF, 1 ED. Lift from C and press Hold more. Two mortars are raised, and
+  Onto D says "Wins the game". Drag them to D by the upper one, by mouse or finger, and it's "Clay
+  carried 1 from C to D, making 3." By the lower one, it wins. That fits the rule that a mortar is
+  lifted with those above it, but it isn't the move that was shown. U takes it back.
+- **A curved swipe to scroll can make a move.** At 390x750, from yard 5 with Clay to start, put a finger
+  in the empty air over F, just under the sky. Move it 25 pixels right and 20 up, and then 100 straight
+  up. The page doesn't scroll, and 2 FG is played. With 12 pixels of drift it scrolls, and lifts F.
+  A pinch to zoom can lift a load too.
+- **A slow second tap presses what has come under it.** At 390x750, look back at the game of case 7, and
+  tap Done twice, half a second apart. The second tap is on Take back, and undoes the winning move.
+  After Back to here it pressed Weigh it. Taps up to 0.4 seconds apart counted once.
+- **"There's a point to be had." is said when that point loses the game.** Between friends, from yard 3,
+  Ebony starts: 1 BC, 1 DC, 1 EF, 1 DF, 1 BA, 1 GF, 3 AC, 2 HF. Ebony's only point is by a bump, which
+  gives Clay the third. The button does say "Loses the game", and every other move there loses too.
