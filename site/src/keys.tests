@@ -1,6 +1,6 @@
 import test_tabs { css, wait }
-import ./reading { drawn_sky, drawn_tally, drawn_yard, open_duel, status }
-import ./rules/helpers { carry }
+import ./reading { drawn_sky, drawn_tally, drawn_yard, open_duel, open_played, status }
+import ./rules/helpers { carry, game_w }
 
 with test_tabs
 
@@ -76,4 +76,28 @@ test "S makes no move while a load is held, and bumps once it's put back" {
   wait(1s)
   expect drawn_sky(tab) == 6 and drawn_tally(tab, "clay") == (0, 2)
   expect status(tab).starts_with("Ebony's turn.")
+}
+
+test "a key that's held on the winning move leaves the win up, and a fresh press plays again" {
+  key = each("space", "enter")
+  tab = open_played(game_w())
+  tab.press("e")
+  while not tab.is_focused(css("#place-3")) { tab.press("tab") }
+  tab.key_down(key)
+  for _ in 0..8 {
+    wait(500ms)
+    tab.key_repeat(key)
+  }
+
+  tab.key_up(key)
+  for _ in 0..2 {
+    wait(1s)
+    expect status(tab) == "Clay wins, 3 to 2." and drawn_yard(tab) == "ce c c ee cc ee c e"
+    expect tab.count(css(".story li")) == 9
+    tab.reload()
+  }
+
+  expect tab.is_focused("Play again")
+  tab.press("space")
+  expect tab.count(css(".story li")) == 0 and drawn_tally(tab, "clay") == (0, 3)
 }

@@ -66,3 +66,8 @@ pub fn game_p() -> Duel { duel_from(:friend, 5, "2 FG, 1 EG, 2 HG, 2 GF, 1 DE") 
 pub fn game_q() -> Duel {
   duel_from(:kofi, 1, "1 BA, 1 DC, 1 AC, 2 FE, 1 DE", starter: :ebony)
 }
+
+// W is F without its last move, so Clay can win by 1 ED.
+pub fn game_w() -> Duel {
+  duel_from(:friend, 5, "2 FG, 1 EG, 2 HG, 2 GF, 1 DE, bump, 3 EC, 2 CD")
+}
