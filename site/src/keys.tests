@@ -1,6 +1,6 @@
-import test_tabs { css, wait }
+import test_tabs { BrowserTab, becomes_true, css, role, wait }
 import ./reading { drawn_sky, drawn_tally, drawn_yard, open_duel, open_played, status }
-import ./rules/helpers { carry, game_w }
+import ./rules/helpers { carry, game_f, game_w }
 
 with test_tabs
 
@@ -100,4 +100,75 @@ test "a key that's held on the winning move leaves the win up, and a fresh press
   expect tab.is_focused("Play again")
   tab.press("space")
   expect tab.count(css(".story li")) == 0 and drawn_tally(tab, "clay") == (0, 3)
+}
+
+type Screen = turn | holding | finished | looking_back | help | new_game
+
+fn open_at(screen: Screen) -> BrowserTab {
+  tab = open_played(if screen is :finished | :looking_back { game_f() } else { game_w() })
+  match screen {
+    :turn | :finished => {}
+    :holding => tab.press("a")
+    :looking_back => tab.press("l")
+    :help => tab.press("?")
+    :new_game => tab.press("n")
+  }
+
+  wait(1s)
+  tab
+}
+
+// Names everything that Tab comes to.
+fn tab_stops(tab: BrowserTab) -> Set<Text> {
+  var names = Set<Text>()
+  loop {
+    tab.press("tab")
+    if tab.count(css(":focus")) == 1 and not names.add(tab.name_of(css(":focus"))) { return names }
+  }
+}
+
+// A tooltip is left out, since any key puts it away.
+fn shown_and_saved(tab: BrowserTab) -> (Text, Text?) {
+  tips = tab.texts(role(:tooltip))
+  (tab.screen().lines().filter(line => not tips.has(line)).join("\n"), tab.stored(:local, "duel"))
+}
+
+test "a held key presses no control that got the focus after it went down, on any screen" {
+  set_time_limit(2m)
+  (key, screen) = (each("space", "enter"), each(Screen.all))
+  tab = open_at(screen)
+  before = shown_and_saved(tab)
+
+  // The key goes down where there's nothing to press.
+  start = if screen is :help | :new_game { css("dialog") } else { "Moves" }
+  controls = tab_stops(tab)
+  expect controls.size >= 3
+  for control in controls {
+    tab.focus(start)
+    tab.key_down(key)
+    tab.focus(control)
+    for _ in 0..2 { tab.key_repeat(key) }
+    tab.key_up(key)
+    expect shown_and_saved(tab) == before
+  }
+}
+
+test "a held key does press the button that had the focus, once" {
+  key = each("space", "enter")
+  tab = open_played(game_w())
+  tab.focus("Take back")
+  tab.key_down(key)
+  for _ in 0..2 { tab.key_repeat(key) }
+  tab.key_up(key)
+  expect tab.count(css(".story li")) == 7
+}
+
+test "Space that's held with no control in focus goes on scrolling the page" {
+  tab = open_played(game_w())
+  tab.resize(320, 320)
+  tab.key_down("space")
+  wait(1s)
+  after_one = tab.bounding_box(css(".stage")).y
+  tab.key_repeat("space")
+  expect becomes_true(2s, () => tab.bounding_box(css(".stage")).y < after_one - 200.0)
 }
