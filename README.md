@@ -19,6 +19,8 @@ A tower's letter is lit only when it's a person's turn, and they have an allowed
 a load is held the towers keep their heights, except its own, and any whose preview has the new one.
 While the winner's banner is up, the title and the line that says where the sky stands are put away.
 
+However long Space or Enter is held, it presses only what had the focus when it went down, and once.
+
 The page is written in Stet, whose pages are experimental. It has only been tried in Chromium.
 
 ## The rules
@@ -202,6 +204,8 @@ tower is never held. The build checks that each opening is a game.
   lock on what's saved, so of two moves in the same few milliseconds, one may be lost.
 - That a load is held only on a person's own turn, so never when the opponent bumps, and comes from a
   tower of theirs that isn't wedged. This is looked at after each event in the page's tests.
+- That a held Space or Enter presses no control that the focus comes to. That's tried on each one that
+  Tab reaches, during a turn, after a win, while looking back and in both dialogs.
 - That a phone that's held sideways shows the scores, the yard, the status line and the turn's buttons
   without scrolling, under every sky. That's tried at five sizes, from 640x320 to 932x430. A window
   that's 620 wide or less has the upright layout, and during play it scrolls if it's short.

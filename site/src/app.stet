@@ -13,7 +13,7 @@ must only panic explicitly
 const first_high_sky = 10
 
 view Page() {
-  <main class="light page" on.keydown={keys.press(event)}>
+  <main class="light page" on.mount={keys.ignore_repeated_presses()} on.keydown={keys.press(event)}>
     <h1 class="sr-only">"The Sky Moves Up"</h1>
     <div id="stage" class="stage" class.looking-back={looking_back.is_open}>
       <Scoreboard/>

@@ -1,4 +1,5 @@
 // The keyboard's commands.
+import browser
 import widgets/shortcuts { Command }
 import ./hand { Side, Step }
 import ./looking_back
@@ -56,6 +57,19 @@ pub fn press(event: KeyEvent) {
 
   // A key that's held down would otherwise put back what it lifted, or spend a second stroke.
   if not event.repeat or chosen is :hold(_) { run(chosen) }
+}
+
+// The focus can move while Space or Enter is down, as it does to Play again, and a repeat would
+// then press the control that it came to. This listens on the document to hear dialogs' keys too.
+pub fn ignore_repeated_presses() {
+  document.on_keydown(event => ignore_repeat(event), capture: true)
+}
+
+fn ignore_repeat(event: KeyboardEvent) {
+  if not event.repeat or event.key is not " " | "Enter" { return }
+
+  // Anywhere else, a held Space is left to scroll.
+  if event.target_element?.matches("button, input, summary") == true { event.prevent_default() }
 }
 
 fn place_commands() -> List<Command<Action>> {
