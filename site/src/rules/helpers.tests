@@ -71,3 +71,8 @@ pub fn game_q() -> Duel {
 pub fn game_w() -> Duel {
   duel_from(:friend, 5, "2 FG, 1 EG, 2 HG, 2 GF, 1 DE, bump, 3 EC, 2 CD")
 }
+
+// In H, Clay can win by 2 CD.
+pub fn game_h() -> Duel {
+  duel_from(:friend, 3, "2 FE, 1 GE, 1 GF, 2 EF, 1 ED", starter: :ebony)
+}

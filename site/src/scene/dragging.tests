@@ -1,6 +1,8 @@
-import test_tabs { css, open_blank_tab, wait }
-import ../reading { click_mortar, drawn_sky, drawn_yard, open_duel, point_at_mortar, status }
-import ../rules/helpers { carry }
+import test_tabs { BrowserTab, css, open_blank_tab, wait }
+import ../reading {
+  click_mortar, drawn_sky, drawn_tally, drawn_yard, open_duel, open_played, point_at_mortar, status,
+}
+import ../rules/helpers { carry, game_h }
 
 with test_tabs
 
@@ -96,4 +98,56 @@ test "a raised load that's dragged by the rim of its lowest mortar stays whole" 
   point_at_mortar(tab, 0, 3)
   tab.pointer_up()
   expect status(tab) == "Clay carried 2 from C to A, wedging it."
+}
+
+type Pointer = mouse | finger
+
+// Drags along a level line, from one tower's column to another's. `y` is in the picture's units.
+fn drag_across(tab: BrowserTab, pointer: Pointer, from: Int, to: Int, y: Int) {
+  (scene, start, end) = (css(".scene"), F64(143 + from * 82), F64(143 + to * 82))
+  match pointer {
+    :mouse => {
+      tab.point_at(scene, start, F64(y))
+      tab.pointer_down()
+      tab.point_at(scene, end, F64(y))
+      tab.pointer_up()
+    }
+    :finger => {
+      tab.finger_down(scene, start, F64(y))
+      tab.finger_move(scene, end, F64(y))
+      tab.finger_up()
+    }
+  }
+}
+
+test "a held load wins as its button says, by whichever part it's dragged" {
+  // These are its upper mortar, its lower one, and the air just under the sky.
+  (pointer, y) = each(
+    (Pointer.mouse, 517),
+    (Pointer.finger, 517),
+    (Pointer.mouse, 563),
+    (Pointer.finger, 563),
+    (Pointer.mouse, 380),
+  )
+  tab = open_played(game_h())
+  tab.press("c")
+  tab.click("Hold more")
+  expect tab.texts(css(".to-right")) == ["Onto D Wins the game"]
+  drag_across(tab, pointer, 2, 3, y)
+  wait(3s)
+  expect status(tab) == "Clay wins, 3 to 0." and drawn_yard(tab) == "ce e e cc e cc e ec"
+}
+
+test "a mortar that's standing is dragged with those above it, whatever is held" {
+  pointer = each(Pointer.all)
+  tab = open_played(game_h())
+  drag_across(tab, pointer, 2, 3, 535)
+  wait(3s)
+  expect status(tab).starts_with("Ebony's turn.") and drawn_yard(tab) == "ce e e cec . cc e ec"
+  expect (drawn_tally(tab, "clay").0, drawn_tally(tab, "ebony").0) == (2, 0)
+  for key in ["u", "c"] { tab.press(key) }
+  expect tab.count(css(".lifted")) == 1
+  drag_across(tab, pointer, 2, 3, 581)
+  wait(3s)
+  expect status(tab) == "Clay wins, 3 to 0."
 }
