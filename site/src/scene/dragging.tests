@@ -151,3 +151,26 @@ test "a mortar that's standing is dragged with those above it, whatever is held"
   wait(3s)
   expect status(tab) == "Clay wins, 3 to 0."
 }
+
+test "a drag in a held load's column carries that load, unless it's by a mortar that's standing" {
+  set_time_limit(2m)
+  (pointer, held) = (each(Pointer.all), each(1..=3))
+
+  // B is 3 high. Onto C, 1 is too few, so a drag mustn't make it up to 2.
+  tab = open_duel(:friend, [carry(2, 0, 1), carry(1, 3, 4)])
+  told = [
+    "Too few to beat the old height.",
+    "Clay carried 2 from B to C, making 4.",
+    "Clay carried 3 from B to C, wedging it.",
+  ]
+
+  // This goes down from the air to the tower's letter, in half levels.
+  for y in (if pointer == :mouse { 385 } else { 408 })..660 by 23 {
+    for key in ["b", "down", "down"] + List.filled(held - 1, "up") { tab.press(key) }
+    is_on_standing_mortar = 604 - (3 - held) * 46 < y < 604
+    carried = if is_on_standing_mortar { 3 - (604 - y) / 46 } else { held }
+    drag_across(tab, pointer, 1, 2, y)
+    expect (y, status(tab)) == (y, told[carried - 1])
+    tab.press(if carried == 1 { "escape" } else { "u" })
+  }
+}
