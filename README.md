@@ -19,7 +19,9 @@ A tower's letter is lit only when it's a person's turn, and they have an allowed
 a load is held the towers keep their heights, except its own, and any whose preview has the new one.
 While the winner's banner is up, the title and the line that says where the sky stands are put away.
 
-However long Space or Enter is held, it presses only what had the focus when it went down, and once.
+A drag that begins anywhere in a held load's column carries just that load, unless it begins on a
+mortar that still stands below it, which lifts from there. However long Space or Enter is held, it
+presses only what had the focus when it went down, and once.
 
 The page is written in Stet, whose pages are experimental. It has only been tried in Chromium.
 

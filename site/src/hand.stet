@@ -39,7 +39,7 @@ pub fn refusal(carry: Carry) -> Refusal? {
 
 // Picks up the mortar at `level` and all that are above it. If that would be too few to go
 // anywhere, or there's no mortar to go by, it picks up the fewest that can go.
-pub fn lift(place: Place, level: Int?) {
+fn lift(place: Place, level: Int?) {
   if not session.is_persons_turn { return }
   game = session.duel.game
   height = game.yard.height(place)
@@ -53,6 +53,15 @@ pub fn lift(place: Place, level: Int?) {
     pointed_at = if level is some(under) and 0 <= under < height { height - under } else { 1 }
     @held = Load { from: place, count: max(pointed_at, fewest_to_carry(place) else 1) }
   }
+}
+
+// Takes hold of something to drag. In a held load's column that's the load, just as it's shown,
+// unless `level` is that of a mortar that still stands below it.
+pub fn grab(place: Place, level: Int?) {
+  load = @held else return lift(place, level)
+  kept = session.duel.game.yard.height(load.from) - load.count
+  is_on_standing_mortar = level is some(under) and 0 <= under < kept
+  if place != load.from or is_on_standing_mortar { lift(place, level) } else { @complaint = none }
 }
 
 pub fn can_carry_from(place: Place) -> Bool {

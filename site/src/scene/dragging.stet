@@ -30,7 +30,7 @@ pub fn follow(event: PointerEvent) {
   start = @press else return
   (dx, dy) = (event.client_x - start.x, event.client_y - start.y)
   if event.id != start.pointer or (not @has_dragged and dx.abs() < slack) { return }
-  if not @has_dragged { hand.lift(start.place, start.level) }
+  if not @has_dragged { hand.grab(start.place, start.level) }
   @has_dragged = true
 
   load = hand.held else return cancel()
