@@ -1,8 +1,11 @@
+import json
 import test_tabs { BrowserTab, css, open_blank_tab, wait }
 import ../reading {
   click_mortar, drawn_sky, drawn_tally, drawn_yard, open_duel, open_played, point_at_mortar, status,
 }
+import ../rules/duel { Setup }
 import ../rules/helpers { carry, game_h }
+import ../saved { SavedDuel }
 
 with test_tabs
 
@@ -173,4 +176,47 @@ test "a drag in a held load's column carries that load, unless it's by a mortar 
     expect (y, status(tab)) == (y, told[carried - 1])
     tab.press(if carried == 1 { "escape" } else { "u" })
   }
+}
+
+fn open_n_on_phone() -> BrowserTab {
+  tab = open_blank_tab()
+  tab.add_touch_screen()
+  tab.resize(390, 750)
+  tab.store(:local, "duel", json.encode(SavedDuel {
+    setup: Setup { opponent: :friend, opening: 5 },
+  }))
+
+  tab.visit("/")
+  tab
+}
+
+// Puts a finger over F, half a level under the sky, and gives that point of the window.
+fn touch_air_over_f(tab: BrowserTab) -> (F64, F64) {
+  column = tab.bounding_box(css("#place-5"))
+  (x, y) = (column.x + column.width / 2.0, column.y + column.width * 23.0 / 82.0)
+  tab.finger_down(css("html"), x, y)
+  (x, y)
+}
+
+test "a swipe to scroll that begins in the air lifts and moves nothing, however it curves" {
+  drift = each(25.0, 12.0, 40.0, 0.0)
+  tab = open_n_on_phone()
+  (x, y) = touch_air_over_f(tab)
+  tab.finger_move(css("html"), x + drift, y - 20.0)
+  tab.finger_move(css("html"), x + drift, y - 120.0 - tab.bounding_box(css("html")).y)
+  tab.finger_up()
+  wait(3s)
+  expect tab.count(css(".lifted")) == 0 and tab.count(css(".story li")) == 0
+  if drift == 0.0 { expect tab.bounding_box(css(".stage")).y < 0.0 }
+}
+
+test "a tap in the air still lifts, and a finger still drags a mortar" {
+  tab = open_n_on_phone()
+  _ = touch_air_over_f(tab)
+  tab.finger_up()
+  expect status(tab).starts_with("Holding 2 from F.")
+  tab.press("escape")
+  drag_across(tab, :finger, 5, 6, 581)
+  wait(1s)
+  expect drawn_yard(tab) == "ce c ce c e . eec ec"
 }
