@@ -220,3 +220,38 @@ test "a tap in the air still lifts, and a finger still drags a mortar" {
   wait(1s)
   expect drawn_yard(tab) == "ce c ce c e . eec ec"
 }
+
+// Leaves 1 held from C in game H, or nothing, and no complaint showing.
+fn start_afresh(tab: BrowserTab, is_holding: Bool) {
+  for key in ["escape", "c"] { tab.press(key) }
+  if not is_holding { tab.press("escape") }
+}
+
+// Gives what's shown after a drag to the next column, and takes back any move that it made.
+fn after_drag(tab: BrowserTab, is_holding: Bool, pointer: Pointer, from: Int, y: Int) -> Text {
+  start_afresh(tab, is_holding)
+  drag_across(tab, pointer, from, from + 1, y)
+  shown = tab.screen()
+  if status(tab).starts_with("Clay carried") { tab.press("u") }
+  shown
+}
+
+test "a finger drags as a mouse does up to one level above any tower, and does nothing higher up" {
+  set_time_limit(2m)
+  is_holding = each(false, true)
+  tab = open_played(game_h())
+
+  // These are a rival's tower, the one that may be held, bare ground and another of Clay's.
+  for (place, height) in [(1, 1), (2, 2), (4, 0), (5, 2)] {
+    raised = if is_holding and place == 2 { 18 } else { 0 }
+    limit = 604 - (height + 1) * 46 - raised
+    by_mouse = after_drag(tab, is_holding, :mouse, place, limit + 3)
+    expect after_drag(tab, is_holding, :finger, place, limit + 3) == by_mouse
+    start_afresh(tab, is_holding)
+    before = tab.screen()
+    for y in [limit - 3, 380] {
+      drag_across(tab, :finger, place, place + 1, y)
+      expect tab.screen() == before
+    }
+  }
+}
