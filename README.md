@@ -20,7 +20,9 @@ a load is held the towers keep their heights, except its own, and any whose prev
 While the winner's banner is up, the title and the line that says where the sky stands are put away.
 
 A drag that begins anywhere in a held load's column carries just that load, unless it begins on a
-mortar that still stands below it, which lifts from there. However long Space or Enter is held, it
+mortar that still stands below it, which lifts from there. A finger's drag that begins more than one
+level above a tower's top mortar, where that's drawn, raised or not, lifts and moves nothing, even over
+a held load. A tap or a mouse works all the way up to the sky. However long Space or Enter is held, it
 presses only what had the focus when it went down, and once.
 
 The page is written in Stet, whose pages are experimental. It has only been tried in Chromium.
@@ -206,6 +208,8 @@ tower is never held. The build checks that each opening is a game.
   lock on what's saved, so of two moves in the same few milliseconds, one may be lost.
 - That a load is held only on a person's own turn, so never when the opponent bumps, and comes from a
   tower of theirs that isn't wedged. This is looked at after each event in the page's tests.
+- That a drag carries a held load as it's shown, from every half level of its column, by mouse and by
+  finger. That a finger's drag does nothing from above its limit, and what a mouse's does from below.
 - That a held Space or Enter presses no control that the focus comes to. That's tried on each one that
   Tab reaches, during a turn, after a win, while looking back and in both dialogs.
 - That a phone that's held sideways shows the scores, the yard, the status line and the turn's buttons

@@ -9,7 +9,7 @@ const slack = 8.0
 
 pub type Distance = Int where -width <= it <= width
 
-data Press { pointer: Int, place: Place, level: Int?, x: F64, y: F64 }
+data Press { pointer: Int, place: Place, level: Int?, x: F64, y: F64, can_drag: Bool }
 
 var press: Press? = none
 
@@ -21,7 +21,12 @@ var has_dragged = false
 
 pub fn begin(event: PointerEvent, place: Place, level: Int?) {
   if event.button != 0 or @offset is not none { return }
-  @press = Press { pointer: event.id, place, level, x: event.client_x, y: event.client_y }
+
+  // A finger that's more than one level above the top mortar is there to tap or to scroll. Over a
+  // raised load, `level` already allows for the rise.
+  is_in_the_air = level is some(under) and under > session.shown_yard.height(place)
+  can_drag = not (event.touch and is_in_the_air)
+  @press = Press { pointer: event.id, place, level, x: event.client_x, y: event.client_y, can_drag }
   @has_dragged = false
 }
 
@@ -30,8 +35,11 @@ pub fn follow(event: PointerEvent) {
   start = @press else return
   (dx, dy) = (event.client_x - start.x, event.client_y - start.y)
   if event.id != start.pointer or (not @has_dragged and dx.abs() < slack) { return }
-  if not @has_dragged { hand.grab(start.place, start.level) }
-  @has_dragged = true
+  if not @has_dragged {
+    @has_dragged = true
+    if not start.can_drag { return cancel() }
+    hand.grab(start.place, start.level)
+  }
 
   load = hand.held else return cancel()
   scale = F64(place_width) / event.width
