@@ -6,9 +6,12 @@ import { carry, inChromium, movesIn } from "./support/chromium.mjs";
 
 async function withNoWorker(setup, moves, steps) {
   let wasRefused = false;
-  const isMissing = path => path.includes("worker") && (wasRefused = true);
+  const serveWorker = () => {
+    wasRefused = true;
+    return false;
+  };
   const saved = { setup: { opening: 0, starter: "clay", ...setup }, moves };
-  await inChromium(async openTab => steps(await openTab({ saved })), { isMissing });
+  await inChromium(async openTab => steps(await openTab({ saved })), { serveWorker });
   assert.ok(wasRefused, "the page asked for no script that's named as a worker's");
 }
 

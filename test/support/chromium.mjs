@@ -19,9 +19,10 @@ export const movesIn = text => text.split(",").map(move => {
   return places ? carry(Number(count), ...[...places].map(letter => "ABCDEFGH".indexOf(letter))) : "bump";
 });
 
-// Calls `steps` with a function that opens a tab. Paths for which `isMissing` holds aren't served.
-export async function inChromium(steps, { isMissing = () => false } = {}) {
-  const server = await serve(isMissing);
+// Calls `steps` with a function that opens a tab. Each request for a worker's script is answered
+// with what `serveWorker` makes of that script, once it has. If that's false, the script is missing.
+export async function inChromium(steps, { serveWorker = script => script } = {}) {
+  const server = await serve(serveWorker);
   const profile = await mkdtemp(join(tmpdir(), "sky-"));
   const chromium = launch(profile);
   const exited = once(chromium, "exit");
@@ -36,10 +37,11 @@ export async function inChromium(steps, { isMissing = () => false } = {}) {
   }
 }
 
-async function serve(isMissing) {
+async function serve(serveWorker) {
   const server = createServer(async (request, response) => {
     const path = request.url === "/" ? "/index.html" : request.url;
-    const body = !isMissing(path) && await readFile(join(process.env.SITE, path)).catch(() => false);
+    const file = await readFile(join(process.env.SITE, path)).catch(() => false);
+    const body = path.includes("worker") ? await serveWorker(file) : file;
     if (!body) return response.writeHead(404).end();
     response.writeHead(200, { "content-type": mediaTypes[extname(path)] }).end(body);
   });
@@ -92,16 +94,16 @@ async function openTab(send, url, { saved, script = "" }) {
     async press(key) {
       for (const type of ["keyDown", "keyUp"]) await call("Input.dispatchKeyEvent", { type, key });
     },
-    async waitFor(selector, count) {
-      for (const end = Date.now() + longestWaitMs; Date.now() < end; await sleep(100)) {
+    async waitFor(selector, count, withinMs = longestWaitMs) {
+      for (const end = Date.now() + withinMs; Date.now() < end; await sleep(100)) {
         if ((await tab.texts(selector)).length === count) return;
       }
       throw new Error(`The game is stuck at "${await tab.texts(".controls [role=status]")}"`);
     },
     // Waits until the tale has this many moves, and it's a person's turn.
-    async waitForTurnAfter(moves) {
-      await tab.waitFor(".story li", moves);
-      await tab.waitFor(".weigh:enabled", 1);
+    async waitForTurnAfter(moves, withinMs) {
+      await tab.waitFor(".story li", moves, withinMs);
+      await tab.waitFor(".weigh:enabled", 1, withinMs);
     },
     close: () => send("Target.disposeBrowserContext", { browserContextId }),
   };
