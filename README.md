@@ -25,6 +25,11 @@ level above a tower's top mortar, where that's drawn, raised or not, lifts and m
 a held load. A tap or a mouse works all the way up to the sky. However long Space or Enter is held, it
 presses only what had the focus when it went down, and once.
 
+The opponent's moves, hints and marks are searched for in a worker, however long that takes. If the
+worker's script can't be loaded, or hasn't come within five seconds, the page searches just as far by
+itself, and takes no input during each search. It doesn't wait for the script again, but goes back to
+the worker if one does start.
+
 The page is written in Stet, whose pages are experimental. It has only been tried in Chromium.
 
 ## The rules
@@ -200,8 +205,10 @@ tower is never held. The build checks that each opening is a game.
 - That the page has Kofi, Esi and Aberewa look 2, 4 and 8 moves ahead and play what they found, and
   that a hint looks 8. The tests use games in which each depth puts different figures on the scale.
 - That chance picks among equal builds.
-- That the search runs in a worker, so the page goes on taking input. If the worker's script can't be
-  loaded, the page searches just as far by itself, and waits. A script checks each depth that way.
+- That the search runs in a worker, so the page goes on taking input, and that the page searches just as
+  far by itself. A script checks each depth with the worker's script missing. Two more have it stall,
+  fail or come late, and check that there's one wait and one reply. The compiler checks that only
+  searching.stet uses a worker.
 - That a failure of sound never stops or changes a game, which goes on in silence. A script has each
   part of the browser's audio that the page uses throw in turn.
 - That tabs follow one another, and that none saves over moves that it hasn't seen. A browser has no
@@ -241,6 +248,7 @@ scale's Build and Bump should look like labels. How those look has only been jud
 |-|-|
 | rules/ | The yard, the game, the duel's history, the weighing, the marks and their laws. It has no vars or views. |
 | session, hand, thinking | The duel in play, the mortars that are held, and the opponent's turns. |
+| searching | Whether a search runs in a worker or on the page. |
 | looking_back, marking | The move of a finished duel that's shown, and the weighing of its moves. |
 | scene/ | The SVG picture, and dragging. |
 | controls, scoreboard, ending, panel/ | The HTML around it. |

@@ -1,3 +1,4 @@
+import worker
 import ./controls { Controls }
 import ./ending { Banner }
 import ./keys
@@ -5,9 +6,13 @@ import ./looking_back
 import ./panel/panel { Panel }
 import ./scene/scene { Scene }
 import ./scoreboard { Scoreboard }
+import ./searching
 import ./session
 
 must only panic explicitly
+
+// A worker's script may never come, and searching.stet is what limits the wait for it.
+claim never uses worker.Workers except [searching.run]
 
 // From this level up, style.css makes room for the sky's label under the scoreboard.
 const first_high_sky = 10

@@ -265,7 +265,7 @@ test "a phone shows the yard, a mark's sentence and the buttons for looking back
   tab.click(css("#entry-7 button"))
 
   // By now a worker has weighed eight of the nine moves.
-  wait(85ms)
+  wait(170ms)
   expect tab.count(css(".remarks p")) == 2
   expect_whole_look_back_shows(tab)
   wait(1s)

@@ -87,8 +87,9 @@ test "a reply that Kofi was thinking over is dropped, whichever tab goes back" {
   second = open_tab("/")
   key_in(first, carry(1, 6, 5))
 
-  // By then the move is being shown, or Kofi is pausing, searching or letting the scale tip.
-  wait(each(100ms, 600ms, 775ms, 1200ms))
+  // By then the move is being shown, or Kofi is pausing, calling a worker, searching or letting
+  // the scale tip.
+  wait(each(100ms, 600ms, 775ms, 785ms, 1200ms))
   each(first, second).click("Back to move 4")
   for pause in [100ms, 15s] {
     wait(pause)

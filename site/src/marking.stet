@@ -1,7 +1,7 @@
 // Weighs each move that a person made, one at a time, while the game is being looked back at.
-import worker
 import ./looking_back
 import ./rules/marks { Mark, Review, review }
+import ./searching
 import ./session
 
 // Each is kept under its move's position in the duel's turns.
@@ -45,7 +45,7 @@ task weigh_moves {
 
   while next_to_weigh() is some(index) {
     turn = copy session.duel.turns[index]
-    found = await worker.run(() => review(turn))
-    @reviews[index] = found else review(turn)
+    found = await searching.run(() => review(turn))
+    @reviews[index] = found
   }
 }

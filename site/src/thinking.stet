@@ -1,8 +1,8 @@
 // The opponent's turns and the person's hints, both of which end up on the scale.
-import worker
 import ./rules/duel { Setup }
 import ./rules/game { Game }
 import ./rules/weighing { Foresight, Weighing, hint_foresight, weigh }
+import ./searching
 import ./session
 
 // The setup says who did the weighing, since the same game can come up again with other players.
@@ -55,10 +55,7 @@ task drop_stale_hint {
 
 fn put_on_scale(foresight: Foresight, luck: Size = 0) -> Weighing {
   (setup, game) = (session.duel.setup, session.duel.game)
-
-  // A search can take seconds, so the page does it itself only if a worker can't be loaded.
-  found = await worker.run(() => weigh(game, foresight, luck))
-  weighing = found else weigh(game, foresight, luck)
+  weighing = await searching.run(() => weigh(game, foresight, luck))
   @latest = Verdict { setup, game, weighing }
   weighing
 }

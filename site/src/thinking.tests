@@ -121,13 +121,13 @@ test "a hint names a move without making it, and goes once the turn is over" {
 }
 
 test "the page goes on taking input while Aberewa searches" {
-  // The search begins at 250 ms. It can take seconds, but in a test a worker takes 10 ms.
+  // A worker is called at 250 ms. In a test it takes 10 ms to answer, and 10 more to search.
   takes_back = each(false, true)
   tab = open_duel(:aberewa, [carry(1, 4, 3)])
-  wait(255ms)
+  wait(each(255ms, 265ms))
   expect status(tab) == "Aberewa is weighing it up…" and tab.count(css(".worth")) == 0
   if takes_back { tab.press("u") }
-  wait(10ms)
+  wait(20ms)
   expect tab.count(css(".worth")) == if takes_back { 0 } else { 2 }
   wait(5s)
   expect tab.count(css(".story li")) == if takes_back { 0 } else { 2 }
