@@ -77,8 +77,9 @@ function connect(chromium) {
   });
 }
 
-// Each tab has storage of its own, with the `saved` duel in it. `script` runs before the page does.
-async function openTab(send, url, { saved, script = "" }) {
+// Each tab has storage of its own, with the `saved` duel in it. `script` runs before the page does,
+// and `fontSize` is the one in the browser's settings.
+async function openTab(send, url, { saved, script = "", fontSize = 16 }) {
   const { browserContextId } = await send("Target.createBrowserContext");
   const { targetId } = await send("Target.createTarget", { url: "about:blank", browserContextId });
   const { sessionId } = await send("Target.attachToTarget", { targetId, flatten: true });
@@ -105,11 +106,14 @@ async function openTab(send, url, { saved, script = "" }) {
       await tab.waitFor(".story li", moves, withinMs);
       await tab.waitFor(".weigh:enabled", 1, withinMs);
     },
+    resize: (width, height) =>
+      call("Emulation.setDeviceMetricsOverride", { width, height, deviceScaleFactor: 1, mobile: false }),
     close: () => send("Target.disposeBrowserContext", { browserContextId }),
   };
 
   const source = `localStorage.duel = ${JSON.stringify(JSON.stringify(saved))}; ${script}`;
   await call("Page.enable");
+  await call("Page.setFontSizes", { fontSizes: { standard: fontSize } });
   await call("Page.addScriptToEvaluateOnNewDocument", { source });
   await call("Page.navigate", { url });
   return tab;

@@ -1,0 +1,81 @@
+#!/usr/bin/env node
+// With the browser's font at up to 24, every button holds its words and lies within the window.
+import assert from "node:assert/strict";
+import { test } from "node:test";
+import { inChromium, movesIn } from "./support/chromium.mjs";
+
+// This runs in the tab, and lists what's wrong with the layout of the page, or of its open dialog.
+function findFaults() {
+  for (const animation of document.getAnimations()) animation.finish();
+  const root = document.querySelector("dialog") ?? document.querySelector("main");
+  const all = selector => [...root.querySelectorAll(selector)].filter(found => found.checkVisibility());
+  const box = found => found.getBoundingClientRect();
+  const name = found => `"${found.ariaLabel ?? found.textContent}"`;
+  const isAcross = (inner, outer) => inner.left > outer.left - 0.5 && inner.right < outer.right + 0.5;
+  const isInside = (inner, outer) =>
+    isAcross(inner, outer) && inner.top > outer.top - 0.5 && inner.bottom < outer.bottom + 0.5;
+  const overlap = (a, b) =>
+    Math.min(a.right, b.right) - Math.max(a.left, b.left) > 0.5 &&
+    Math.min(a.bottom, b.bottom) - Math.max(a.top, b.top) > 0.5;
+
+  function* contents(parent) {
+    for (const child of parent.childNodes) {
+      if (child.nodeName === "svg") yield box(child);
+      else if (child.nodeType !== Node.TEXT_NODE) yield* contents(child);
+      else {
+        const range = new Range();
+        range.selectNode(child);
+        yield* range.getClientRects();
+      }
+    }
+  }
+
+  const faults = [];
+  const page = document.documentElement;
+  if (page.scrollWidth > page.clientWidth) faults.push("the page scrolls sideways");
+  for (const part of all("button, label, summary, .player")) {
+    if (![...contents(part)].every(inner => isInside(inner, box(part)))) faults.push(`${name(part)} spills`);
+    if (!isAcross(box(part), box(page))) faults.push(`${name(part)} is past the window's edge`);
+    if (!isAcross(box(part), box(part.closest("dialog, .panel, .stage")))) faults.push(`${name(part)} is cut off`);
+  }
+
+  // The stage hides whatever doesn't fit in it.
+  for (const part of all(".choice, .controls p, .ending")) {
+    if (!isInside(box(part), box(part.closest(".stage")))) faults.push(`${name(part)} is cut off`);
+  }
+
+  const parts = all(".choice, .controls p, .player, .ending, .tools button, dialog :is(button, label, h2)");
+  for (const [index, part] of parts.entries()) {
+    for (const other of parts.slice(0, index)) {
+      if (overlap(box(part), box(other))) faults.push(`${name(part)} covers ${name(other)}`);
+    }
+  }
+
+  return faults;
+}
+
+async function faultsAt(tab, sizes) {
+  const faults = [];
+  for (const [width, height] of sizes) {
+    await tab.resize(width, height);
+    faults.push(...(await tab.read(`(${findFaults})()`)).map(fault => `${width}x${height}: ${fault}`));
+  }
+
+  return faults;
+}
+
+const duel = (opponent, opening, moves, starter = "clay") =>
+  ({ setup: { opponent, opening, starter }, moves: movesIn(moves) });
+const gameP = duel("friend", 5, "2 FG, 1 EG, 2 HG, 2 GF, 1 DE");
+
+test("the forecasts for 1 from F in game P are whole, and at full size", () => inChromium(async openTab => {
+  for (const fontSize of [20, 24]) {
+    const tab = await openTab({ saved: gameP, fontSize });
+    await tab.waitForTurnAfter(5);
+    await tab.press("f");
+    assert.deepEqual(await tab.texts(".set-down"), ["Onto E\nWins the game", "Onto G\nToo few to beat the old height"]);
+    assert.deepEqual(await faultsAt(tab, [[320, 568], [360, 740], [390, 750], [667, 375], [1280, 800]]), []);
+    const drawnSize = await tab.read(`parseFloat(getComputedStyle(document.querySelector(".set-down small")).fontSize)`);
+    assert.equal(drawnSize.toFixed(2), (0.78 * fontSize).toFixed(2));
+  }
+}));
