@@ -79,3 +79,37 @@ test("the forecasts for 1 from F in game P are whole, and at full size", () => i
     assert.equal(drawnSize.toFixed(2), (0.78 * fontSize).toFixed(2));
   }
 }));
+
+// Aberewa's name makes the longest forecasts, and hers are the longest buttons after a game.
+const wordy = duel("aberewa", 0, "2 AB, 2 FE, 1 GH, 1 DC, bump, 3 EH");
+const won = duel("esi", 5, "2 FG, 1 EG, 2 HG, 2 GF, 1 DE, bump, 3 EC, 2 CD, 1 ED");
+const lost = duel("aberewa", 3, "1 GF, 1 EF, 1 GF, 1 EF, 1 GF, 1 EF");
+
+// Each has a game, the keys that bring it up, and something that shows once it's there.
+const screens = {
+  "a turn with a hint": [wordy, ["w"], ".weigh small"],
+  "a load with one way to go": [wordy, ["b", "ArrowUp", "ArrowUp"], ".to-right small"],
+  "a load with two": [duel("aberewa", 0, "1 GF, 1 DE"), ["f", "ArrowUp"], ".to-right small"],
+  "a load that's too few": [gameP, ["f"], ".to-right small"],
+  "a win": [won, [], ".ending"],
+  "a loss": [lost, [], ".ending"],
+  "looking back": [won, ["l", "ArrowRight", "ArrowRight"], ".remarks:not(:has(.arriving)) strong"],
+  "How to play": [gameP, ["?"], "dialog"],
+  "New game": [wordy, ["n"], "dialog"],
+};
+
+// These include both sides of each width and height at which the layout changes.
+const sizes = [320, 360, 390, 430, 479, 480, 568, 620, 621, 667, 800, 960, 961, 1280]
+  .flatMap(width => [320, 375, 500, 501, 800].map(height => [width, height]));
+
+test("every screen holds its words, at every size", { concurrency: 3 }, t => inChromium(openTab =>
+  Promise.all([16, 20, 24].flatMap(fontSize => Object.entries(screens).map(([title, [saved, keys, sign]]) =>
+    t.test(`${title}, with the font at ${fontSize}`, async () => {
+      const tab = await openTab({ saved, fontSize });
+      await tab.waitFor(".story li", saved.moves.length);
+      for (const key of keys) await tab.press(key);
+      await tab.waitFor(sign, 1);
+      const faults = await faultsAt(tab, sizes);
+      await tab.close();
+      assert.deepEqual(faults, []);
+    }))))));
