@@ -25,6 +25,10 @@ level above a tower's top mortar, where that's drawn, raised or not, lifts and m
 a held load. A tap or a mouse works all the way up to the sky. However long Space or Enter is held, it
 presses only what had the focus when it went down, and once.
 
+With the browser's font at up to 24, in windows from 320 wide, each button holds its words and lies
+within the window's width. No words are shrunk or cut: buttons grow or take more rows, and the page
+scrolls.
+
 The opponent's moves, hints and marks are searched for in a worker, however long that takes. If the
 worker's script can't be loaded, or hasn't come within five seconds, the page searches just as far by
 itself, and takes no input during each search. It doesn't wait for the script again, but goes back to
@@ -219,6 +223,8 @@ tower is never held. The build checks that each opening is a game.
   finger. That a finger's drag does nothing from above its limit, and what a mouse's does from below.
 - That a held Space or Enter presses no control that the focus comes to. That's tried on each one that
   Tab reaches, during a turn, after a win, while looking back and in both dialogs.
+- That each button holds its words, lies within the window's width and covers no other. A script tries
+  ten screens in 70 windows, with the font at 16, 20 and 24. The other tests use the usual font size.
 - That a phone that's held sideways shows the scores, the yard, the status line and the turn's buttons
   without scrolling, under every sky. That's tried at five sizes, from 640x320 to 932x430. A window
   that's 620 wide or less has the upright layout, and during play it scrolls if it's short.

@@ -16,11 +16,17 @@
 
   /* The picture shrinks on a phone, so its lettering is scaled up there. */
   --label-scale: 1;
+
+  /* This is how much larger than usual the browser's font is. Room that's kept for words grows with it. */
+  --growth: max(0px, 1rem - 16px);
+
+  /* In a window that's lower than this the page scrolls, so a large font doesn't crowd out the yard. */
+  --least-height: calc(320px + 38 * var(--growth));
 }
 
 body { margin: 0; background: var(--night); }
 
-.page { display: grid; grid-template: minmax(0, 1fr) / minmax(0, 1fr) 340px; height: 100dvh; min-height: 320px; }
+.page { display: grid; grid-template: minmax(0, 1fr) / minmax(0, 1fr) 340px; height: 100dvh; min-height: var(--least-height); }
 
 /* The scoreboard hangs in front of the top of the picture, where there's always sky. */
 .stage { display: grid; grid-template: "picture" minmax(0, 1fr) "controls" auto / minmax(0, 1fr); min-height: 0; overflow: hidden; }
@@ -29,7 +35,7 @@ body { margin: 0; background: var(--night); }
 .picture { grid-area: picture; padding-top: 16px; transition: padding-top 700ms; }
 
 /* The picture draws back from a high sky, whose label would otherwise go behind the scoreboard. */
-.picture.high-sky { padding-top: 56px; }
+.picture.high-sky { padding-top: calc(56px + 4 * var(--growth)); }
 
 dialog { background: var(--paper); color: var(--ebony); }
 dialog h2 { font: 700 1.5rem/1.2 var(--font-heading); }
@@ -37,12 +43,12 @@ dialog h2 { font: 700 1.5rem/1.2 var(--font-heading); }
 /* In a narrow window the panel goes under the yard. */
 @media (max-width: 960px) {
   .page { grid-template: auto auto / minmax(0, 1fr); height: auto; min-height: 100dvh; }
-  .stage { max-height: max(100dvh, 320px); }
+  .stage { max-height: max(100dvh, var(--least-height)); }
 }
 
 @media (max-height: 500px) {
-  :root { --label-scale: 1.4; }
-  .picture.high-sky { padding-top: 46px; }
+  :root { --label-scale: 1.4; --least-height: calc(320px + 20 * var(--growth)); }
+  .picture.high-sky { padding-top: calc(46px + 3 * var(--growth)); }
 }
 
 /* On a phone the scoreboard gets a row of its own, and the picture spills a little at each side. */
@@ -53,12 +59,12 @@ dialog h2 { font: 700 1.5rem/1.2 var(--font-heading); }
   .picture, .picture.high-sky { margin-inline: -3%; padding-top: 0; }
 
   /* Looking back has more to say under the yard, so the picture shrinks until all of it fits. */
-  .stage.looking-back { grid-template-rows: auto minmax(0, 1fr) auto; max-height: max(100dvh, 480px); }
+  .stage.looking-back { grid-template-rows: auto minmax(0, 1fr) auto; max-height: max(100dvh, 480px + 45 * var(--growth)); }
 }
 
 /* From this width, a low window has those buttons on one row, as controls.css says. */
 @media (max-height: 500px) and (min-width: 480px) {
-  .stage.looking-back { max-height: max(100dvh, 320px); }
+  .stage.looking-back { max-height: max(100dvh, 320px + 30 * var(--growth)); }
 }
 
 @media (prefers-reduced-motion: reduce) {

@@ -32,7 +32,10 @@ function findFaults() {
 
   const faults = [];
   const page = document.documentElement;
-  if (page.scrollWidth > page.clientWidth) faults.push("the page scrolls sideways");
+  for (const part of [page, root, ...all(".panel, .moves")]) {
+    if (part.scrollWidth > part.clientWidth) faults.push(`${part.className || "the page"} scrolls sideways`);
+  }
+
   for (const part of all("button, label, summary, .player")) {
     if (![...contents(part)].every(inner => isInside(inner, box(part)))) faults.push(`${name(part)} spills`);
     if (!isAcross(box(part), box(page))) faults.push(`${name(part)} is past the window's edge`);
@@ -51,6 +54,11 @@ function findFaults() {
     }
   }
 
+  for (const card of all(".player")) {
+    if (all(".mortar, .sky-label").some(part => overlap(box(card), box(part)))) faults.push(`${name(card)} covers the yard`);
+  }
+
+  if (all(".mortar").some(mortar => box(mortar).width < 13)) faults.push("the yard is too small to make out");
   return faults;
 }
 
@@ -91,6 +99,7 @@ const screens = {
   "a load with one way to go": [wordy, ["b", "ArrowUp", "ArrowUp"], ".to-right small"],
   "a load with two": [duel("aberewa", 0, "1 GF, 1 DE"), ["f", "ArrowUp"], ".to-right small"],
   "a load that's too few": [gameP, ["f"], ".to-right small"],
+  "the highest sky": [duel("aberewa", 0, "bump, bump, bump, bump, bump, bump"), ["c"], ".to-right small"],
   "a win": [won, [], ".ending"],
   "a loss": [lost, [], ".ending"],
   "looking back": [won, ["l", "ArrowRight", "ArrowRight"], ".remarks:not(:has(.arriving)) strong"],
@@ -102,10 +111,15 @@ const screens = {
 const sizes = [320, 360, 390, 430, 479, 480, 568, 620, 621, 667, 800, 960, 961, 1280]
   .flatMap(width => [320, 375, 500, 501, 800].map(height => [width, height]));
 
+const browsers = [
+  { fontSize: 16 }, { fontSize: 20 }, { fontSize: 24 },
+  { fontSize: 16, isPhone: true }, { fontSize: 24, isPhone: true },
+];
+
 test("every screen holds its words, at every size", { concurrency: 3 }, t => inChromium(openTab =>
-  Promise.all([16, 20, 24].flatMap(fontSize => Object.entries(screens).map(([title, [saved, keys, sign]]) =>
-    t.test(`${title}, with the font at ${fontSize}`, async () => {
-      const tab = await openTab({ saved, fontSize });
+  Promise.all(browsers.flatMap(browser => Object.entries(screens).map(([title, [saved, keys, sign]]) =>
+    t.test(`${title}, with ${JSON.stringify(browser)}`, async () => {
+      const tab = await openTab({ saved, ...browser });
       await tab.waitFor(".story li", saved.moves.length);
       for (const key of keys) await tab.press(key);
       await tab.waitFor(sign, 1);

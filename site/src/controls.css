@@ -1,5 +1,8 @@
 .controls { display: grid; gap: 10px; justify-items: center; padding: 0 16px 16px; background: var(--earth); color: #fff1dc; }
-.choices { display: flex; justify-content: center; gap: 10px; width: 100%; min-height: 58px; }
+.choices { display: flex; justify-content: center; gap: 10px; width: 100%; min-height: calc(58px + 4 * var(--growth)); }
+
+/* The buttons after a game can't narrow as a turn's do, so under a large font they take more rows. */
+.choices:has(.leading) { flex-wrap: wrap; }
 
 .choice {
   height: auto;
@@ -15,7 +18,7 @@
 .choice:hover:enabled { background: #fff; }
 .choice:focus-visible { outline: 3px solid #fff; outline-offset: 2px; }
 .leading { background: var(--gold); }
-.bump, .weigh { flex: 0 1 310px; }
+.bump, .weigh { flex: 0 1 calc(310px + 20 * var(--growth)); }
 .leading:hover:enabled { background: #ffcd5c; }
 .choice:disabled { background: #ffffff14; color: #e2c4aa; opacity: 1; box-shadow: none; }
 
@@ -25,7 +28,7 @@
 .quiet { background: #ffffff1f; box-shadow: inset 0 0 0 1px #e2c4aa; color: inherit; font-weight: 500; }
 .quiet:hover:enabled { background: #ffffff38; }
 
-.set-down { flex: 0 1 250px; justify-content: start; padding-inline: 12px; text-align: left; }
+.set-down { flex: 0 1 calc(250px + 16 * var(--growth)); justify-content: start; padding-inline: 12px; text-align: left; }
 .to-right { flex-direction: row-reverse; justify-content: flex-start; text-align: right; }
 
 .load-size { display: flex; flex: none; align-items: center; justify-content: center; gap: 8px; }
@@ -41,18 +44,19 @@
 @media (max-height: 500px) and (min-width: 621px) {
   .controls { gap: 4px; padding: 0 10px 6px; }
   [role="status"] { font-size: 1rem; }
-  .choices { min-height: 54px; }
+  .choices { min-height: calc(54px + 3 * var(--growth)); }
   .choice { padding-block: 2px; line-height: 1.2; }
 }
 
-/* The strip keeps one height whatever it holds, so that the page doesn't jump under a finger. */
+/* The strip keeps one height whatever it holds, so that the page doesn't jump under a finger. But a
+   button grows if its words need it to, and under a large font each set-down button has a row. */
 @media (max-width: 620px) {
   .controls { gap: 6px; padding: 0 10px 12px; }
   [role="status"] { display: grid; align-items: center; min-height: 2.6em; font-size: 1.05rem; }
   .choices { flex-wrap: wrap; align-content: start; gap: 8px; min-height: 116px; }
   .choice { min-height: 44px; padding-inline: 10px; }
-  .bump, .weigh { flex-basis: 100%; height: 54px; padding-block: 0; }
-  .set-down { flex: 1 1 40%; height: 64px; }
+  .bump, .weigh { flex-basis: 100%; min-height: calc(54px + 3 * var(--growth)); padding-block: 0; }
+  .set-down { flex: 1 1 8.5rem; min-height: calc(64px + 4 * var(--growth)); padding-block: 0; }
   .load-size { order: 1; width: 100%; }
 }
 
@@ -66,7 +70,7 @@
 @media (max-width: 620px) {
   .looking-back [role="status"] { min-height: 3.9em; font-size: 1rem; }
   .remarks { min-height: 3.9em; font-size: 0.88rem; }
-  .looking-back .choices { width: min(100%, 370px); }
+  .looking-back .choices { width: min(100%, 370px + 23 * var(--growth)); }
   .looking-back .choice { flex: 1 1 28%; padding-inline: 4px; }
   .looking-back .try { flex-basis: 55%; }
 }
@@ -76,6 +80,6 @@
   .looking-back { gap: 2px; padding-bottom: 6px; }
   .looking-back [role="status"], .remarks { min-height: 1.3em; font-size: 0.9rem; }
   .remarks { font-size: 0.82rem; }
-  .looking-back .choices { flex-wrap: nowrap; width: auto; margin-top: 3px; }
+  .looking-back .choices { width: auto; margin: 3px -10px 0; }
   .looking-back .choice { flex: none; padding-inline: 10px; font-size: 0.9rem; }
 }

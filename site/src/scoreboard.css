@@ -33,8 +33,8 @@ h2 { grid-area: name; margin: 0; font-size: 1.15rem; line-height: 1.2; }
 }
 
 @media (max-width: 620px) {
-  .scoreboard { padding: 10px 10px 0; }
-  .player { flex: 1; grid-template: "token name name" auto "strokes strokes points" auto / auto 1fr auto; gap: 2px 6px; padding: 6px 9px; }
+  .scoreboard { flex-wrap: wrap; padding: 10px 10px 0; }
+  .player { flex: 1 1 7.5rem; grid-template: "token name name" auto "strokes strokes points" auto / auto 1fr auto; gap: 2px 6px; padding: 6px 9px; }
   .token { width: 26px; }
   .points svg { width: 20px; }
 }

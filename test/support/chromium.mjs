@@ -78,8 +78,8 @@ function connect(chromium) {
 }
 
 // Each tab has storage of its own, with the `saved` duel in it. `script` runs before the page does,
-// and `fontSize` is the one in the browser's settings.
-async function openTab(send, url, { saved, script = "", fontSize = 16 }) {
+// and `fontSize` is the one in the browser's settings. A phone has a touch screen and no scroll bars.
+async function openTab(send, url, { saved, script = "", fontSize = 16, isPhone = false }) {
   const { browserContextId } = await send("Target.createBrowserContext");
   const { targetId } = await send("Target.createTarget", { url: "about:blank", browserContextId });
   const { sessionId } = await send("Target.attachToTarget", { targetId, flatten: true });
@@ -107,13 +107,14 @@ async function openTab(send, url, { saved, script = "", fontSize = 16 }) {
       await tab.waitFor(".weigh:enabled", 1, withinMs);
     },
     resize: (width, height) =>
-      call("Emulation.setDeviceMetricsOverride", { width, height, deviceScaleFactor: 1, mobile: false }),
+      call("Emulation.setDeviceMetricsOverride", { width, height, deviceScaleFactor: 1, mobile: isPhone }),
     close: () => send("Target.disposeBrowserContext", { browserContextId }),
   };
 
   const source = `localStorage.duel = ${JSON.stringify(JSON.stringify(saved))}; ${script}`;
   await call("Page.enable");
   await call("Page.setFontSizes", { fontSizes: { standard: fontSize } });
+  await call("Emulation.setTouchEmulationEnabled", { enabled: isPhone });
   await call("Page.addScriptToEvaluateOnNewDocument", { source });
   await call("Page.navigate", { url });
   return tab;
