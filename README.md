@@ -82,10 +82,9 @@ While a game is under way, **Back to here** beside a person's move in the tale r
 before that move, with that person to play. That move and the later ones leave the tale, a held load is
 put back, and a reply that the opponent was thinking over is dropped. It asks for no confirmation.
 
-**For the owner:** the ticket asks for the button beside all of a person's moves, but two older rules
-that it doesn't name outrank it. So these moves have no button:
+These moves have no button:
 
-- A stroke, by either player, and every move before it. SPEC.md says that the sky never comes down.
+- A stroke, by either player, and every move before it, since the sky never comes down.
 - The moves from before a second try began, which can't be taken back.
 
 The buttons go as soon as the winning move is made, while it's still being shown.
