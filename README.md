@@ -218,8 +218,8 @@ tower is never held. The build checks that each opening is a game.
   lock on what's saved, so of two moves in the same few milliseconds, one may be lost.
 - That a load is held only on a person's own turn, so never when the opponent bumps, and comes from a
   tower of theirs that isn't wedged. This is looked at after each event in the page's tests.
-- That a drag carries a held load as it's shown, from every half level of its column, by mouse and by
-  finger. That a finger's drag does nothing from above its limit, and what a mouse's does from below.
+- That a drag carries a held load as it's shown, from every half level of its column. That a finger's
+  drag does nothing from above its limit, and what a mouse's does from below.
 - That a held Space or Enter presses no control that the focus comes to. That's tried on each one that
   Tab reaches, during a turn, after a win, while looking back and in both dialogs.
 - That each button holds its words, lies within the window's width and covers no other. A script tries
