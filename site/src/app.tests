@@ -5,7 +5,8 @@ import ./reading {
   status,
 }
 import ./rules/duel { Duel, Setup }
-import ./rules/helpers { carry, game_f, game_k }
+import ./rules/helpers { carry }
+import ./rules/samples { kofis_win, narrow_win }
 import ./rules/yard { Sky }
 import ./saved { SavedDuel }
 import ./words
@@ -260,7 +261,7 @@ fn expect_whole_look_back_shows(tab: BrowserTab) {
 
 test "a phone shows the yard, a mark's sentence and the buttons for looking back, unscrolled" {
   set_time_limit(2m)
-  tab = open_played(game_f())
+  tab = open_played(narrow_win())
   tab.set_reduced_motion(true)
   tab.click(css("#entry-7 button"))
 
@@ -290,7 +291,7 @@ fn last_entry_size(played: Duel) -> Int {
 
 test "Next stays where it is from one move to the next" {
   set_time_limit(2m)
-  tab = open_played(game_f())
+  tab = open_played(narrow_win())
   tab.press("l")
   wait(1s)
   for (width, height) in phones + [(640, 900), (1280, 800)] {
@@ -304,7 +305,7 @@ test "Next stays where it is from one move to the next" {
 }
 
 test "the title makes way for the winner's banner, and is back for the next game" {
-  tab = open_played(each(game_k(), game_f()))
+  tab = open_played(each(kofis_win(), narrow_win()))
   expect tab.is_visible(css(".ending")) and not tab.is_visible(css(".title .name"))
   tab.click("Play again")
   wait(1s)
@@ -313,7 +314,7 @@ test "the title makes way for the winner's banner, and is back for the next game
 
 test "the banner slices through no line of words, and the sky's line is back once it goes" {
   set_time_limit(2m)
-  tab = open_played(game_f())
+  tab = open_played(narrow_win())
   tab.set_reduced_motion(true)
   for (width, height) in phones + [(1366, 650)] {
     tab.resize(width, height)
@@ -342,7 +343,7 @@ test "random use breaks nothing" {
 
 test "nor does it while looking back" {
   set_time_limit(2m)
-  tab = open_played(each(game_k(), game_f()))
+  tab = open_played(each(kofis_win(), narrow_win()))
   tab.press("l")
   tab.run_random_steps(40)
 }

@@ -2,7 +2,8 @@
 import json
 import test_tabs { BoundingBox, BrowserTab, css, open_blank_tab, open_tab, wait }
 import ./reading { drawn_sky, drawn_tally, drawn_yard, key_in, open_played, status }
-import ./rules/helpers { carry, duel_from, game_f, game_p, game_q }
+import ./rules/helpers { carry, duel_from }
+import ./rules/samples { before_narrow_win, friends_midway, kofi_midway, narrow_win }
 import ./saved { SavedDuel }
 
 with test_tabs
@@ -30,7 +31,7 @@ fn standing(tab: BrowserTab) -> Text {
 }
 
 test "only the button goes back, and another tab and a reload show the same game" {
-  tab = open_played(game_p())
+  tab = open_played(friends_midway())
   second = open_tab("/")
   told = tale(tab)
   expect ways_back(tab) == [1, 2, 3, 4, 5]
@@ -53,7 +54,7 @@ test "only the button goes back, and another tab and a reload show the same game
 }
 
 test "the keyboard goes back, a held load is put back, and U works as before" {
-  tab = open_played(game_p())
+  tab = open_played(friends_midway())
   tab.press("a")
   expect tab.count(css(".lifted")) > 0
   while not tab.is_focused("Back to move 4") { tab.press("tab") }
@@ -69,7 +70,7 @@ test "the keyboard goes back, a held load is put back, and U works as before" {
 }
 
 test "Kofi's moves have no button, and a hint is for the game that was gone back to" {
-  tab = open_played(game_q())
+  tab = open_played(kofi_midway())
   expect ways_back(tab) == [2, 4] and standing(tab) == "You: ec c ce e ee c c ce, 0 to 2"
   tab.press("w")
   tab.click("Back to move 2")
@@ -83,7 +84,7 @@ test "Kofi's moves have no button, and a hint is for the game that was gone back
 
 test "a reply that Kofi was thinking over is dropped, whichever tab goes back" {
   set_time_limit(2m)
-  first = open_played(game_q())
+  first = open_played(kofi_midway())
   second = open_tab("/")
   key_in(first, carry(1, 6, 5))
 
@@ -100,7 +101,7 @@ test "a reply that Kofi was thinking over is dropped, whichever tab goes back" {
 }
 
 test "a stroke takes the button from every move so far, and the sky stays up" {
-  tab = open_played(game_p())
+  tab = open_played(friends_midway())
   tab.press("s")
   expect ways_back(tab) == []
   wait(1s)
@@ -113,7 +114,7 @@ test "a stroke takes the button from every move so far, and the sky stays up" {
 }
 
 test "in a second try, only the moves since it began have the button" {
-  tab = open_played(game_f().try_from(2) else panic("there's no try"))
+  tab = open_played(narrow_win().try_from(2) else panic("there's no try"))
   saved = tab.stored(:local, "duel")
   expect ways_back(tab) == []
   key_in(tab, carry(1, 3, 2))
@@ -124,7 +125,7 @@ test "in a second try, only the moves since it began have the button" {
 }
 
 test "a finished game has no button, and its entries open Look back" {
-  tab = open_played(duel_from(:friend, 5, "2 FG, 1 EG, 2 HG, 2 GF, 1 DE, bump, 3 EC, 2 CD"))
+  tab = open_played(before_narrow_win())
   expect ways_back(tab) == [7, 8]
   key_in(tab, carry(1, 4, 3))
   expect ways_back(tab) == []
@@ -132,11 +133,11 @@ test "a finished game has no button, and its entries open Look back" {
   expect ways_back(tab) == [] and status(tab) == "Clay wins, 3 to 2."
   tab.click(css("#entry-2 .telling"))
   expect status(tab).starts_with("Move 3 of 9.") and ways_back(tab) == []
-  expect tab.stored(:local, "duel") == json.encode(SavedDuel.of(game_f()))
+  expect tab.stored(:local, "duel") == json.encode(SavedDuel.of(narrow_win()))
 }
 
 test "a tab that slept through a stroke catches up, and doesn't go back past it" {
-  tab = open_played(game_p())
+  tab = open_played(friends_midway())
   bumped = duel_from(:friend, 5, "2 FG, 1 EG, 2 HG, 2 GF, 1 DE, bump")
   newer = json.encode(SavedDuel.of(bumped))
   tab.store(:local, "duel", newer, is_heard: false)
@@ -145,7 +146,7 @@ test "a tab that slept through a stroke catches up, and doesn't go back past it"
 }
 
 test "a double click goes back once, though the next button comes under the pointer" {
-  tab = open_played(game_p())
+  tab = open_played(friends_midway())
   tab.resize(1280, 800)
   tab.double_click("Back to move 5")
   wait(1s)
@@ -153,7 +154,7 @@ test "a double click goes back once, though the next button comes under the poin
 }
 
 test "Enter, pressed again or held down, goes back once" {
-  tab = open_played(game_p())
+  tab = open_played(friends_midway())
   tab.focus("Back to move 5")
   tab.key_down("enter")
   tab.key_repeat("enter")
@@ -166,7 +167,7 @@ fn open_on_phone(width: Int, height: Int) -> BrowserTab {
   tab = open_blank_tab()
   tab.add_touch_screen()
   tab.resize(width, height)
-  tab.store(:local, "duel", json.encode(SavedDuel.of(game_p())))
+  tab.store(:local, "duel", json.encode(SavedDuel.of(friends_midway())))
   tab.visit("/")
   tab.scroll_by(css("html"), 0.0, 2000.0)
   expect tab.bounding_box(css(".scene")).y < 0.0
@@ -209,6 +210,6 @@ test "on a phone, the second half of a double tap doesn't bump the sky or lift f
 
 test "random use breaks nothing where there are moves to go back to" {
   set_time_limit(2m)
-  tab = open_played(each(game_p(), game_q()))
+  tab = open_played(each(friends_midway(), kofi_midway()))
   tab.run_random_steps(30)
 }

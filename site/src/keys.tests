@@ -1,6 +1,7 @@
 import test_tabs { BrowserTab, becomes_true, css, role, wait }
 import ./reading { drawn_sky, drawn_tally, drawn_yard, open_duel, open_played, status }
-import ./rules/helpers { carry, game_f, game_w }
+import ./rules/helpers { carry }
+import ./rules/samples { before_narrow_win, narrow_win }
 
 with test_tabs
 
@@ -80,7 +81,7 @@ test "S makes no move while a load is held, and bumps once it's put back" {
 
 test "a key that's held on the winning move leaves the win up, and a fresh press plays again" {
   key = each("space", "enter")
-  tab = open_played(game_w())
+  tab = open_played(before_narrow_win())
   tab.press("e")
   while not tab.is_focused(css("#place-3")) { tab.press("tab") }
   tab.key_down(key)
@@ -105,7 +106,9 @@ test "a key that's held on the winning move leaves the win up, and a fresh press
 type Screen = turn | holding | finished | looking_back | help | new_game
 
 fn open_at(screen: Screen) -> BrowserTab {
-  tab = open_played(if screen is :finished | :looking_back { game_f() } else { game_w() })
+  tab = open_played(
+    if screen is :finished | :looking_back { narrow_win() } else { before_narrow_win() }
+  )
   match screen {
     :turn | :finished => {}
     :holding => tab.press("a")
@@ -155,7 +158,7 @@ test "a held key presses no control that got the focus after it went down, on an
 
 test "a held key does press the button that had the focus, once" {
   key = each("space", "enter")
-  tab = open_played(game_w())
+  tab = open_played(before_narrow_win())
   tab.focus("Take back")
   tab.key_down(key)
   for _ in 0..2 { tab.key_repeat(key) }
@@ -164,7 +167,7 @@ test "a held key does press the button that had the focus, once" {
 }
 
 test "Space that's held with no control in focus goes on scrolling the page" {
-  tab = open_played(game_w())
+  tab = open_played(before_narrow_win())
   tab.resize(320, 320)
   tab.key_down("space")
   wait(1s)

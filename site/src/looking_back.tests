@@ -2,13 +2,14 @@ import test_tabs { css, open_tab, wait }
 import ./reading {
   drawn_sky, drawn_tally, drawn_yard, expect_drawn, key_in, open_played, point_at_mortar, status,
 }
-import ./rules/helpers { carry, duel_from, game_f, game_g, game_k }
+import ./rules/helpers { carry }
 import ./rules/openings { new_game }
+import ./rules/samples { before_narrow_win, kofis_win, narrow_win, win_after_slips }
 
 with test_tabs
 
 test "Look back opens at move 1, and puts the banner away" {
-  tab = open_played(game_k())
+  tab = open_played(kofis_win())
   expect tab.count(css(".ending")) == 1
   tab.press("l")
   expect status(tab) == "Move 1 of 6. You carried 1 from G to F, making 3."
@@ -23,7 +24,7 @@ test "Look back opens at move 1, and puts the banner away" {
 
 test "each step shows the game as it stood before that move, with its entry from the tale" {
   set_time_limit(2m)
-  played = each(game_f(), game_g())
+  played = each(narrow_win(), win_after_slips())
   tab = open_played(played)
   tale = tab.texts(css(".story li")).reversed()
   tab.click("Look back")
@@ -37,7 +38,7 @@ test "each step shows the game as it stood before that move, with its entry from
 }
 
 test "the buttons and the arrows stop at the first and last moves" {
-  tab = open_played(game_k())
+  tab = open_played(kofis_win())
   for key in ["l", "left"] { tab.press(key) }
   expect status(tab).starts_with("Move 1 of 6.")
   for _ in 0..5 { tab.click("Next") }
@@ -51,7 +52,7 @@ test "the buttons and the arrows stop at the first and last moves" {
 type WayOut = escape | done | reload
 
 test "nothing moves while looking back, and afterward the finished game is as it was" {
-  tab = open_played(game_f())
+  tab = open_played(narrow_win())
   saved = tab.stored(:local, "duel")
   for key in ["l", "right", "right", "right", "right", "d", "s", "u"] { tab.press(key) }
   tab.click("Take back")
@@ -75,7 +76,7 @@ test "nothing moves while looking back, and afterward the finished game is as it
 }
 
 test "Take back says why it's off while looking back, and works again afterward" {
-  tab = open_played(game_f())
+  tab = open_played(narrow_win())
   tab.press("l")
   expect tab.attribute("Take back", "data-tip") == "Nothing can be taken back while you look back"
   expect tab.attribute("Take back", "aria-disabled") == "true"
@@ -84,7 +85,7 @@ test "Take back says why it's off while looking back, and works again afterward"
 }
 
 test "there's no looking back until the winning move has been shown" {
-  tab = open_played(duel_from(:friend, 5, "2 FG, 1 EG, 2 HG, 2 GF, 1 DE, bump, 3 EC, 2 CD"))
+  tab = open_played(before_narrow_win())
   tab.press("l")
   expect not tab.is_visible("Look back") and status(tab).starts_with("Clay's turn.")
   key_in(tab, carry(1, 4, 3))
@@ -95,7 +96,7 @@ test "there's no looking back until the winning move has been shown" {
 }
 
 test "the focus goes to Next, and back to Look back and not to Play again" {
-  tab = open_played(game_f())
+  tab = open_played(narrow_win())
   tab.press_in("Look back", "enter")
   expect tab.is_focused("Next")
   tab.press_in("Done", "enter")
@@ -103,7 +104,7 @@ test "the focus goes to Next, and back to Look back and not to Play again" {
 }
 
 test "a new game ends the looking back, but thinking better of one doesn't" {
-  tab = open_played(game_f())
+  tab = open_played(narrow_win())
   for key in ["l", "right", "n", "escape"] { tab.press(key) }
   expect status(tab).starts_with("Move 2 of 9.") and not tab.is_visible("Begin")
   tab.press("n")
@@ -112,7 +113,7 @@ test "a new game ends the looking back, but thinking better of one doesn't" {
 }
 
 test "a change in another tab ends the looking back, but looking back there doesn't" {
-  first = open_played(game_f())
+  first = open_played(narrow_win())
   second = open_tab("/")
   first.press("l")
   for key in ["l", "right", "escape"] { second.press(key) }
@@ -124,7 +125,7 @@ test "a change in another tab ends the looking back, but looking back there does
 }
 
 test "choosing an entry of a finished game's tale goes to its move, and picks the entry out" {
-  tab = open_played(game_f())
+  tab = open_played(narrow_win())
   expect tab.count(css("[aria-current]")) == 0
   tab.click(css("#entry-4 button"))
   expect status(tab) == "Move 5 of 9. Clay carried 1 from D to E, making 3."
@@ -142,7 +143,7 @@ test "choosing an entry of a finished game's tale goes to its move, and picks th
 }
 
 test "on a phone, choosing an entry brings the yard back, and stepping leaves it there" {
-  tab = open_played(game_g())
+  tab = open_played(win_after_slips())
   tab.resize(390, 750)
   for entry in ["#entry-0 button", "#entry-3 button"] {
     tab.click(css(entry))
@@ -153,7 +154,7 @@ test "on a phone, choosing an entry brings the yard back, and stepping leaves it
 }
 
 test "beside the yard, the tale scrolls to the entry that's picked out" {
-  tab = open_played(game_g())
+  tab = open_played(win_after_slips())
   tab.resize(1280, 650)
   expect tab.bounding_box(css("#entry-0")).y > 650.0
   tab.press("l")

@@ -1,9 +1,10 @@
 import test_tabs { BrowserTab, css, wait }
 import ./reading {
-  drawn_sky, drawn_yard, follow_the_scale, key_in, marks_of_f, open_played, status, told_marks,
+  drawn_sky, drawn_yard, follow_the_scale, key_in, open_played, status, told_marks,
 }
 import ./rules/duel { Duel }
-import ./rules/helpers { carry, duel_from, game_f, game_g, game_k }
+import ./rules/helpers { carry, duel_from }
+import ./rules/samples { kofis_win, narrow_win, narrow_win_marks, win_after_slips }
 import ./rules/weighing { weigh }
 
 with test_tabs
@@ -20,7 +21,7 @@ fn remarks(tab: BrowserTab) -> List<Text> { tab.texts(css(".remarks p")) }
 fn worths(tab: BrowserTab) -> List<Text> { tab.texts(css(".pans .worth")) }
 
 test "against Kofi, only the person's moves are weighed, and Next mark goes through their marks" {
-  tab = look_back_at(game_k())
+  tab = look_back_at(kofis_win())
   expect worths(tab) == ["+0.28", "−0.92"] and told_marks(tab) == ["1 Slip", "3 Slip"]
   expect remarks(tab) == ["Slip. This move: −1.20. Best: 1 from D to E, +0.28."]
   expect tab.texts(css(".heavier .plan")) == ["1 from D to E"]
@@ -35,8 +36,8 @@ test "against Kofi, only the person's moves are weighed, and Next mark goes thro
 }
 
 test "between friends, both sides' moves are marked" {
-  tab = look_back_at(game_f())
-  expect told_marks(tab) == marks_of_f
+  tab = look_back_at(narrow_win())
+  expect told_marks(tab) == narrow_win_marks
   tab.click("Next mark")
   expect remarks(tab) == ["Gave the game away. This move: loses. Best: 1 from D to C, −1.68."]
   tab.click("Next mark")
@@ -54,7 +55,7 @@ test "between friends, both sides' moves are marked" {
 }
 
 test "a move that's 0.52 short is marked, but not one that's 0.48 short, or a slower win" {
-  tab = look_back_at(game_g())
+  tab = look_back_at(win_after_slips())
   expect told_marks(tab) == ["1 Slip", "2 Slip", "6 Slip", "7 Slip", "9 Gave the game away"]
   expect remarks(tab) == ["Slip. This move: −0.36. Best: 1 from E to D, +0.16."]
   tab.click(css("#entry-2 button"))
@@ -65,7 +66,7 @@ test "a move that's 0.52 short is marked, but not one that's 0.48 short, or a sl
 
 test "marks arrive one by one, and the page says so and goes on stepping" {
   // In a test, a worker takes 20 ms over each move.
-  tab = open_played(game_f())
+  tab = open_played(narrow_win())
   tab.press("l")
   expect remarks(tab) == ["Marks are still arriving…"] and worths(tab) == []
   wait(30ms)
@@ -81,11 +82,11 @@ test "marks arrive one by one, and the page says so and goes on stepping" {
   for key in ["escape", "l", "right"] { tab.press(key) }
   expect remarks(tab) == ["Marks are still arriving…"] and told_marks(tab).size == 2
   wait(1s)
-  expect remarks(tab) == [] and told_marks(tab) == marks_of_f
+  expect remarks(tab) == [] and told_marks(tab) == narrow_win_marks
 }
 
 test "the marks and the scale's figures go when the looking back does" {
-  tab = look_back_at(game_f())
+  tab = look_back_at(narrow_win())
   tab.click("Done")
   expect told_marks(tab) == [] and remarks(tab) == [] and worths(tab) == []
 }
@@ -101,7 +102,7 @@ test "Kofi's own weighing of his last move isn't shown while looking back" {
 
 test "a game that ends another way has its own marks, however many of the last one's were in" {
   set_time_limit(2m)
-  tab = open_played(game_f())
+  tab = open_played(narrow_win())
   tab.press("l")
   wait(each(30ms, 150ms, 1s))
   for key in ["escape", "u", "u"] { tab.press(key) }
@@ -114,7 +115,7 @@ test "a game that ends another way has its own marks, however many of the last o
 
   tab.press("l")
   wait(1s)
-  expect told_marks(tab) == marks_of_f[..4]
+  expect told_marks(tab) == narrow_win_marks[..4]
 }
 
 test "a game of the best moves has no mistakes, which is said only once all are weighed" {

@@ -116,11 +116,3 @@ pub fn told_marks(tab: BrowserTab) -> List<Text> {
 
   found
 }
-
-pub const marks_of_f: List<Text> = [
-  "1 Slip",
-  "3 Gave the game away",
-  "6 Missed a sure win",
-  "7 Gave the game away",
-  "8 Gave the game away",
-]

@@ -4,6 +4,7 @@ import ./reading { drawn_sky, drawn_tally, drawn_yard, key_in, open_duel, open_s
 import ./rules/helpers { carry }
 import ./rules/notation { write_yard }
 import ./rules/openings { opening_count }
+import ./rules/samples { telling_moves }
 import ./words
 
 with test_tabs
@@ -121,10 +122,7 @@ test "the opponent replies once, in the tab that's being played, or in another i
 }
 
 test "two tabs that reply for the opponent at the same moment agree on one move" {
-  // Kofi has two builds of equal worth here.
-  moves: List<Move> = [
-    carry(1, 6, 5), carry(1, 3, 2), carry(1, 4, 5), carry(1, 1, 0), carry(1, 6, 5),
-  ]
+  moves = telling_moves()
   first = open_duel(:kofi, moves)
   second = open_tab("/")
   for _ in 0..6 {

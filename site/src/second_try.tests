@@ -1,10 +1,9 @@
 // Try from here, which replaces a finished game with a new one from one of its positions.
 import json
 import test_tabs { BrowserTab, css, open_blank_tab, open_tab, wait }
-import ./reading {
-  drawn_sky, drawn_tally, drawn_yard, key_in, marks_of_f, open_played, status, told_marks,
-}
-import ./rules/helpers { carry, game_f, game_k }
+import ./reading { drawn_sky, drawn_tally, drawn_yard, key_in, open_played, status, told_marks }
+import ./rules/helpers { carry }
+import ./rules/samples { kofis_win, narrow_win, narrow_win_marks }
 import ./saved { SavedDuel }
 
 with test_tabs
@@ -24,7 +23,7 @@ fn tale(tab: BrowserTab) -> (Int, Int) {
 fn tip(tab: BrowserTab) -> Text? { tab.attribute("Take back", "data-tip") }
 
 test "a try is saved, and can be taken back to where it began but no further" {
-  tab = open_played(game_f())
+  tab = open_played(narrow_win())
   try_from(tab, 8)
   tab.press("u")
   expect status(tab).starts_with("Ebony's turn.") and tale(tab) == (0, 7)
@@ -42,7 +41,7 @@ test "a try is saved, and can be taken back to where it began but no further" {
 }
 
 test "Kofi replies in a try, and Take back takes both moves" {
-  tab = open_played(game_k())
+  tab = open_played(kofis_win())
   tab.click(css("#entry-1 button"))
   expect tab.is_disabled("Try from here")
   try_from(tab, 3)
@@ -58,7 +57,7 @@ test "Kofi replies in a try, and Take back takes both moves" {
 
 test "a finished try can be looked back over, and tried again from before it began" {
   set_time_limit(2m)
-  tab = open_played(game_f())
+  tab = open_played(narrow_win())
   try_from(tab, 9)
   key_in(tab, carry(1, 1, 3))
   wait(3s)
@@ -68,7 +67,7 @@ test "a finished try can be looked back over, and tried again from before it beg
   second.press("l")
   wait(1s)
   for shown in [tab, second] {
-    expect status(shown).starts_with("Move 1 of 9.") and told_marks(shown) == marks_of_f
+    expect status(shown).starts_with("Move 1 of 9.") and told_marks(shown) == narrow_win_marks
   }
 
   try_from(tab, 4)
@@ -84,7 +83,7 @@ test "a finished try can be looked back over, and tried again from before it beg
 }
 
 test "a try from move 1 shows where it began, and a stroke in it can't be taken back" {
-  tab = open_played(game_f())
+  tab = open_played(narrow_win())
   try_from(tab, 1)
   expect tale(tab) == (0, 0) and drawn_yard(tab) == "ce c ce c e ec e ec"
   tab.press("s")
@@ -95,7 +94,7 @@ test "a try from move 1 shows where it began, and a stroke in it can't be taken 
 }
 
 test "Play again after a try starts an ordinary game, with the other player first" {
-  tab = open_played(game_f())
+  tab = open_played(narrow_win())
   try_from(tab, 9)
   key_in(tab, carry(1, 1, 3))
   wait(3s)
@@ -104,7 +103,7 @@ test "Play again after a try starts an ordinary game, with the other player firs
 }
 
 test "a tab that slept through a new game catches up, and doesn't save a try over it" {
-  tab = open_played(game_f())
+  tab = open_played(narrow_win())
   tab.press("l")
   newer = json.encode(SavedDuel { moves: [:bump, :bump] })
   tab.store(:local, "duel", newer, is_heard: false)
@@ -115,7 +114,7 @@ test "a tab that slept through a new game catches up, and doesn't save a try ove
 test "a double click neither loses the finished game nor spends a stroke in the try" {
   set_time_limit(2m)
   (width, height) = each((390, 750), (800, 360), (1280, 800))
-  tab = open_played(game_f())
+  tab = open_played(narrow_win())
   tab.resize(width, height)
   for (button, outcome) in [
     ("Look back", "Move 1 of 9."),
@@ -135,7 +134,7 @@ test "a finger can look back, go to a mark and try from there" {
   tab = open_blank_tab()
   tab.add_touch_screen()
   tab.resize(390, 750)
-  tab.store(:local, "duel", json.encode(SavedDuel.of(game_k())))
+  tab.store(:local, "duel", json.encode(SavedDuel.of(kofis_win())))
   tab.visit("/")
   for target in [css("#look-back"), css("#entry-1 button"), css(".choice", text: "Next mark")] {
     tab.tap(target)

@@ -1,8 +1,10 @@
+// The figures in this file come from a separate minimax, which follows the README and has no
+// pruning.
 import test_tabs { css, wait }
 import ./reading { drawn_sky, drawn_tally, drawn_yard, follow_the_scale, open_duel, status }
 import ./rules/duel { Opponent }
-import ./rules/game { Move }
 import ./rules/helpers { carry }
+import ./rules/samples { telling_moves }
 
 with test_tabs
 
@@ -20,12 +22,6 @@ test "the opponent weighs its choices, says so, and makes the heavier move" {
   expect tab.count(css(".lifted")) == 2 and tab.count(css(".lifted[style*='553px']")) == 2
   wait(5s)
   expect drawn_tally(tab, "ebony") == (1, 3) and drawn_yard(tab) == "ec e ec ee c c c ce"
-}
-
-// After these moves, each foresight from 1 to 8 puts a different pair of figures on the scale. The
-// figures in this file come from a separate minimax, which follows the README and has no pruning.
-fn telling_moves() -> List<Move> {
-  [carry(1, 6, 5), carry(1, 3, 2), carry(1, 4, 5), carry(1, 1, 0), carry(1, 6, 5)]
 }
 
 test "Kofi, Esi and Aberewa look 2, 4 and 8 moves ahead, and make the move that they found" {

@@ -1,5 +1,6 @@
-import ./helpers { carry, duel_from, game_f, game_k, game_p, game_q }
+import ./helpers { carry, duel_from }
 import ./notation { write_yard }
+import ./samples { friends_midway, kofi_midway, kofis_win, narrow_win }
 
 fn duel_of(opponent: Opponent, moves: [Move], starter: Player = :clay) -> Duel {
   Duel.replay(Setup { opponent, starter }, moves) else panic("a move was refused")
@@ -33,14 +34,14 @@ test "the opponent's opening move can't be taken back" {
 }
 
 test "a second try starts from a person's move in a finished game, and from nowhere else" {
-  expect List.filled_by(7, index => game_k().try_from(index) is not none)
+  expect List.filled_by(7, index => kofis_win().try_from(index) is not none)
     == [true, false, true, false, true, false, false]
-  expect game_f().try_from(1) is not none
+  expect narrow_win().try_from(1) is not none
   expect duel_of(:friend, [carry(1, 4, 3), carry(1, 1, 0)]).try_from(1) is none
 }
 
 test "a second try can be taken back to where it began, and no further" {
-  start = game_f().try_from(7) else panic("there's no try")
+  start = narrow_win().try_from(7) else panic("there's no try")
   expect write_yard(start.game.yard) == "ce c ce ec c ee c e" and start.turns.size == 7
   var duel = copy start
   expect duel.play(carry(2, 0, 1))
@@ -67,12 +68,14 @@ fn ways_back(duel: Duel) -> List<Int> {
 }
 
 test "a game that's under way can return to a person's moves, and a finished one to none" {
-  expect ways_back(game_p()) == [1, 2, 3, 4, 5] and ways_back(game_q()) == [2, 4]
-  expect ways_back(Duel(Setup {})) == [] and ways_back(game_f()) == [] and ways_back(game_k()) == []
+  expect ways_back(friends_midway()) == [1, 2, 3, 4, 5] and ways_back(kofi_midway()) == [2, 4]
+  expect ways_back(Duel(Setup {})) == []
+    and ways_back(narrow_win()) == []
+    and ways_back(kofis_win()) == []
 }
 
 test "returning to a move gives the duel that the moves before it made" {
-  var duel = game_p()
+  var duel = friends_midway()
   expect duel.return_to(2) and duel == duel_from(:friend, 5, "2 FG, 1 EG")
 }
 
@@ -83,7 +86,7 @@ test "there's no returning to a stroke or past one, whoever made it" {
 }
 
 test "a second try can return to where it began, and no further" {
-  start = game_f().try_from(2) else panic("there's no try")
+  start = narrow_win().try_from(2) else panic("there's no try")
   var duel = copy start
   expect duel.play(carry(2, 7, 6)) and duel.play(carry(2, 6, 5))
   expect ways_back(start) == [] and ways_back(duel) == [3, 4]

@@ -48,31 +48,3 @@ pub fn duel_from(
   setup = Setup { opponent, opening, starter }
   Duel.replay(setup, moves_in(moves)) else panic("a move was refused")
 }
-
-// These are three finished games. Kofi wins K, and F and G are between friends.
-pub fn game_k() -> Duel { duel_from(:kofi, 3, "1 GF, 1 EF, 1 GF, 1 EF, 1 GF, 1 EF") }
-
-pub fn game_f() -> Duel {
-  duel_from(:friend, 5, "2 FG, 1 EG, 2 HG, 2 GF, 1 DE, bump, 3 EC, 2 CD, 1 ED")
-}
-
-pub fn game_g() -> Duel {
-  duel_from(:friend, 0, "2 AB, 1 DC, 2 BC, 2 HG, bump, 2 FG, 1 FG, 2 HG, 1 ED, 1 HG, 1 DF, 2 GF")
-}
-
-// These two are under way. P is between friends, and Kofi started Q.
-pub fn game_p() -> Duel { duel_from(:friend, 5, "2 FG, 1 EG, 2 HG, 2 GF, 1 DE") }
-
-pub fn game_q() -> Duel {
-  duel_from(:kofi, 1, "1 BA, 1 DC, 1 AC, 2 FE, 1 DE", starter: :ebony)
-}
-
-// W is F without its last move, so Clay can win by 1 ED.
-pub fn game_w() -> Duel {
-  duel_from(:friend, 5, "2 FG, 1 EG, 2 HG, 2 GF, 1 DE, bump, 3 EC, 2 CD")
-}
-
-// In H, Clay can win by 2 CD.
-pub fn game_h() -> Duel {
-  duel_from(:friend, 3, "2 FE, 1 GE, 1 GF, 2 EF, 1 ED", starter: :ebony)
-}

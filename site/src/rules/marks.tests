@@ -1,5 +1,6 @@
 import ./duel { Duel }
-import ./helpers { carry, game_f, game_g, game_k }
+import ./helpers { carry }
+import ./samples { kofis_win, narrow_win, win_after_slips }
 
 // Lists the marks as in "1 slip", where the moves are numbered from 1.
 fn marks_in(played: Duel) -> List<Text> {
@@ -30,23 +31,23 @@ test mark_for {
   -1006, -1000 => none
 }
 
-test "in K, move 5 has no mark, since every move there loses" {
+test "in Kofi's win, move 5 has no mark, since every move there loses" {
   set_time_limit(2m)
-  played = game_k()
+  played = kofis_win()
   expect marks_in(played) == ["1 slip", "3 slip"]
   expect worths(played.turns[0]) == (-120, 28) and worths(played.turns[2]) == (-288, -72)
   expect review(played.turns[4]).best.worth <= -1000
 }
 
-test "F has every kind of mark" {
+test "the narrow win has every kind of mark" {
   set_time_limit(2m)
-  expect marks_in(game_f())
+  expect marks_in(narrow_win())
     == ["1 slip", "3 gave_it_away", "6 missed_a_win", "7 gave_it_away", "8 gave_it_away"]
 }
 
-test "in G, 0.52 short is a slip, but 0.48 short and a slower win aren't" {
+test "0.52 short is a slip, but 0.48 short and a slower win aren't" {
   set_time_limit(2m)
-  played = game_g()
+  played = win_after_slips()
   expect marks_in(played) == ["1 slip", "2 slip", "6 slip", "7 slip", "9 gave_it_away"]
   expect worths(played.turns[0]) == (-36, 16) and worths(played.turns[2]) == (-28, 20)
   tenth = review(played.turns[9])

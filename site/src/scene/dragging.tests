@@ -4,7 +4,8 @@ import ../reading {
   click_mortar, drawn_sky, drawn_tally, drawn_yard, open_duel, open_played, point_at_mortar, status,
 }
 import ../rules/duel { Setup }
-import ../rules/helpers { carry, game_h }
+import ../rules/helpers { carry }
+import ../rules/samples { before_win_by_two_mortars }
 import ../saved { SavedDuel }
 
 with test_tabs
@@ -132,7 +133,7 @@ test "a held load wins as its button says, by whichever part it's dragged" {
     (Pointer.finger, 563),
     (Pointer.mouse, 380),
   )
-  tab = open_played(game_h())
+  tab = open_played(before_win_by_two_mortars())
   tab.press("c")
   tab.click("Hold more")
   expect tab.texts(css(".to-right")) == ["Onto D Wins the game"]
@@ -143,7 +144,7 @@ test "a held load wins as its button says, by whichever part it's dragged" {
 
 test "a mortar that's standing is dragged with those above it, whatever is held" {
   pointer = each(Pointer.all)
-  tab = open_played(game_h())
+  tab = open_played(before_win_by_two_mortars())
   drag_across(tab, pointer, 2, 3, 535)
   wait(3s)
   expect status(tab).starts_with("Ebony's turn.") and drawn_yard(tab) == "ce e e cec . cc e ec"
@@ -221,7 +222,7 @@ test "a tap in the air still lifts, and a finger still drags a mortar" {
   expect drawn_yard(tab) == "ce c ce c e . eec ec"
 }
 
-// Leaves 1 held from C in game H, or nothing, and no complaint showing.
+// Leaves 1 held from C, or nothing, and no complaint showing.
 fn start_afresh(tab: BrowserTab, is_holding: Bool) {
   for key in ["escape", "c"] { tab.press(key) }
   if not is_holding { tab.press("escape") }
@@ -239,7 +240,7 @@ fn after_drag(tab: BrowserTab, is_holding: Bool, pointer: Pointer, from: Int, y:
 test "a finger drags as a mouse does up to one level above any tower, and does nothing higher up" {
   set_time_limit(2m)
   is_holding = each(false, true)
-  tab = open_played(game_h())
+  tab = open_played(before_win_by_two_mortars())
 
   // These are a rival's tower, the one that may be held, bare ground and another of Clay's.
   for (place, height) in [(1, 1), (2, 2), (4, 0), (5, 2)] {

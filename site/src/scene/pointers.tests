@@ -1,6 +1,6 @@
 import test_tabs { BrowserTab, css }
 import ../reading { open_played }
-import ../rules/helpers { game_f }
+import ../rules/samples { narrow_win }
 
 with test_tabs
 
@@ -9,7 +9,7 @@ fn ring(tab: BrowserTab) -> List<Text> {
 }
 
 test "a carry's load is ringed, and an arrow leads to where it was set down" {
-  tab = open_played(game_f())
+  tab = open_played(narrow_win())
 
   // Move 4 carries 2 from G to F. G's middle is at 635 and F's at 553, and a level is 46 high.
   tab.click(css("#entry-3 button"))
@@ -28,7 +28,7 @@ test "a carry's load is ringed, and an arrow leads to where it was set down" {
 }
 
 test "a bump has arrows up to the sky, and its player's pestle is thrown" {
-  tab = open_played(game_f())
+  tab = open_played(narrow_win())
   tab.click(css("#entry-5 button"))
   expect tab.count(css(".arrow")) == 4 and tab.count(css(".ring, .preview")) == 0
   expect tab.count(css(".striking")) == 1 and tab.count(css(".striking.ebony")) == 1
