@@ -5,10 +5,9 @@ import ./reading {
   status,
 }
 import ./rules/duel { Duel, Setup }
-import ./rules/helpers { carry }
+import ./rules/helpers { bumps }
 import ./rules/samples { kofis_win, narrow_win }
 import ./rules/yard { Sky }
-import ./saved { SavedDuel }
 import ./words
 
 with test_tabs
@@ -47,12 +46,12 @@ test "a double click doesn't spend the other player's stroke" {
 }
 
 test "with no strokes left, the sky can't be bumped" {
-  tab = open_duel(:friend, List.filled(6, :bump))
+  tab = open_duel(:friend, bumps(6))
   expect drawn_sky(tab) == 11 and tab.is_disabled(css(".bump"))
 }
 
 test "a tower one short of the sky stands, scores and then tumbles" {
-  tab = open_duel(:friend, [carry(2, 0, 1), carry(1, 3, 4)])
+  tab = open_duel(:friend, "2 AB, 1 DE")
   click_mortar(tab, 1, 1)
   tab.click(css(".to-right"))
   expect drawn_yard(tab) == ". e ecec . ce ce c ce" and drawn_tally(tab, "clay") == (0, 3)
@@ -64,7 +63,7 @@ test "a tower one short of the sky stands, scores and then tumbles" {
 }
 
 test "a stroke that frees the rival's tower is shown as the rival's point, and told afterward" {
-  tab = open_duel(:friend, [carry(1, 6, 5), carry(2, 7, 5), carry(1, 4, 3), carry(1, 1, 0)])
+  tab = open_duel(:friend, "1 GF, 2 HF, 1 ED, 1 BA")
   tab.click(css(".bump"))
   wait(1s)
   expect status(tab) == "Ebony scored on F!" and tab.count(css(".story li")) == 4
@@ -75,7 +74,7 @@ test "a stroke that frees the rival's tower is shown as the rival's point, and t
 }
 
 test "the tale lists each move and each point, newest first" {
-  tab = open_duel(:friend, [carry(2, 0, 1), carry(1, 3, 4), carry(3, 1, 2), carry(1, 4, 5), :bump])
+  tab = open_duel(:friend, "2 AB, 1 DE, 3 BC, 1 EF, bump")
   expect tab.texts(css(".story li")) == [
     "Clay bumped the sky up to 6. Clay scored on C!",
     "Ebony carried 1 from E to F, making 3.",
@@ -114,7 +113,7 @@ test "the yard and its buttons fit the window" {
 
 test "no button, score or sentence covers another, at any size and under any sky" {
   set_time_limit(2m)
-  tab = open_duel(:friend, List.filled(each(0..=6), :bump))
+  tab = open_duel(:friend, bumps(each(0..=6)))
   tab.set_reduced_motion(true)
   tab.press(tab.texts(css(".own .letter"))[1].lower_ascii())
 
@@ -212,7 +211,7 @@ test "a sideways phone shows the whole turn under every sky, even with the longe
     wordiest_turn(sky, found => words.situation(found).size)
   }
 
-  tab = open_duel(:aberewa, SavedDuel.of(played).moves)
+  tab = open_played(played)
   tab.set_reduced_motion(true)
   expect drawn_sky(tab) == sky
   expect_whole_turn_shows_sideways(tab)
@@ -226,7 +225,7 @@ test "a sideways phone shows the whole turn under every sky, even with the longe
 test "on a sideways phone, the winner's banner leaves the towers and the scores showing" {
   var played = wordiest_turn(each(5, 11), longest_forecast)
   while played.game.winner() is none { _ = played.play(played.game.moves(played.game.turn)[0]) }
-  tab = open_duel(:aberewa, SavedDuel.of(played).moves)
+  tab = open_played(played)
   tab.set_reduced_motion(true)
   for (width, height) in [(800, 360), (667, 375)] {
     tab.resize(width, height)

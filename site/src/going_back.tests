@@ -2,7 +2,7 @@
 import json
 import test_tabs { BoundingBox, BrowserTab, css, open_blank_tab, open_tab, wait }
 import ./reading { drawn_sky, drawn_tally, drawn_yard, key_in, open_played, status }
-import ./rules/helpers { carry, duel_from }
+import ./rules/helpers { duel_from, move_of }
 import ./rules/samples { before_narrow_win, friends_midway, kofi_midway, narrow_win }
 import ./saved { SavedDuel }
 
@@ -48,7 +48,7 @@ test "only the button goes back, and another tab and a reload show the same game
     tab.reload()
   }
 
-  key_in(tab, carry(1, 3, 2))
+  key_in(tab, move_of("1 DC"))
   wait(1s)
   expect standing(tab) == "Ebony: ce c cec . c e ee ec, 0 to 1" and ways_back(tab) == [1, 2, 3]
 }
@@ -86,7 +86,7 @@ test "a reply that Kofi was thinking over is dropped, whichever tab goes back" {
   set_time_limit(2m)
   first = open_played(kofi_midway())
   second = open_tab("/")
-  key_in(first, carry(1, 6, 5))
+  key_in(first, move_of("1 GF"))
 
   // By then the move is being shown, or Kofi is pausing, calling a worker, searching or letting
   // the scale tip.
@@ -106,7 +106,7 @@ test "a stroke takes the button from every move so far, and the sky stays up" {
   expect ways_back(tab) == []
   wait(1s)
   expect ways_back(tab) == [] and tale(tab).size == 6
-  key_in(tab, carry(3, 4, 2))
+  key_in(tab, move_of("3 EC"))
   wait(3s)
   expect ways_back(tab) == [7]
   tab.click("Back to move 7")
@@ -117,7 +117,7 @@ test "in a second try, only the moves since it began have the button" {
   tab = open_played(narrow_win().try_from(2) else panic("there's no try"))
   saved = tab.stored(:local, "duel")
   expect ways_back(tab) == []
-  key_in(tab, carry(1, 3, 2))
+  key_in(tab, move_of("1 DC"))
   wait(1s)
   expect ways_back(tab) == [3]
   tab.click("Back to move 3")
@@ -127,7 +127,7 @@ test "in a second try, only the moves since it began have the button" {
 test "a finished game has no button, and its entries open Look back" {
   tab = open_played(before_narrow_win())
   expect ways_back(tab) == [7, 8]
-  key_in(tab, carry(1, 4, 3))
+  key_in(tab, move_of("1 ED"))
   expect ways_back(tab) == []
   wait(3s)
   expect ways_back(tab) == [] and status(tab) == "Clay wins, 3 to 2."

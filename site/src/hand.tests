@@ -1,6 +1,5 @@
 import test_tabs { css, wait }
 import ./reading { click_mortar, drawn_sky, drawn_yard, open_duel, shift, status }
-import ./rules/helpers { carry }
 
 with test_tabs
 
@@ -18,7 +17,7 @@ test "a click lifts a mortar with all above it, and a second click sets them dow
 }
 
 test "the buttons split a tower, and say why a load can't go" {
-  tab = open_duel(:friend, [carry(2, 0, 1), carry(1, 3, 4)])
+  tab = open_duel(:friend, "2 AB, 1 DE")
   click_mortar(tab, 1, 0)
   expect tab.texts(css(".set-down"))
     == ["No tower this way", "Onto C Wedges it, then Ebony can score"]
@@ -39,7 +38,7 @@ test "the keys can't hold more mortars than the tower has, or none" {
 }
 
 test "a wedged tower can't be lifted" {
-  tab = open_duel(:friend, [carry(2, 0, 1), carry(1, 3, 4), carry(3, 1, 2), carry(1, 4, 5)])
+  tab = open_duel(:friend, "2 AB, 1 DE, 3 BC, 1 EF")
   expect tab.attribute(css(".wedge"), "transform") == "translate(307 374)"
   click_mortar(tab, 2, 4)
   expect status(tab) == "That tower is wedged until the sky rises."
@@ -96,7 +95,7 @@ test "a double click on Put back doesn't hit the bump that takes its place" {
 test "a click anywhere on a mortar means that mortar, wherever it's drawn and at any size" {
   set_time_limit(2m)
   (width, height) = each((1280, 800), (360, 640))
-  tab = open_duel(:friend, [carry(2, 0, 1), carry(1, 3, 2)])
+  tab = open_duel(:friend, "2 AB, 1 DC")
   tab.resize(width, height)
   for held in 0..=3 {
     // Tower B has the page's third, first and second mortars, from the ground up.

@@ -1,6 +1,5 @@
 import test_tabs { BrowserTab, becomes_true, css, role, wait }
 import ./reading { drawn_sky, drawn_tally, drawn_yard, open_duel, open_played, status }
-import ./rules/helpers { carry }
 import ./rules/samples { before_narrow_win, narrow_win }
 
 with test_tabs
@@ -41,7 +40,7 @@ test "a key that's held down does just what one press does, whatever is in hand"
   set_time_limit(2m)
   key = each("a", "b", "c", "d", "e", "left", "right", "escape", "s", "w", "u", "enter", "space")
   is_holding = each(false, true)
-  tab = open_duel(:friend, [carry(1, 6, 5), carry(1, 1, 0)])
+  tab = open_duel(:friend, "1 GF, 1 BA")
   tab.click("Turn sound off")  // Without sound, this doesn't need Chromium.
   if is_holding { tab.press("c") }
   tab.focus(css("#place-4"))
@@ -56,7 +55,7 @@ test "a key that's held down does just what one press does, whatever is in hand"
 }
 
 test "Up and Down do repeat, to run through a tall tower" {
-  tab = open_duel(:friend, [carry(2, 0, 1), carry(1, 3, 4)])
+  tab = open_duel(:friend, "2 AB, 1 DE")
   tab.press("b")
   for (key, count) in [("down", "1"), ("up", "3"), ("down", "1")] {
     tab.key_down(key)

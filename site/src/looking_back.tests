@@ -2,7 +2,7 @@ import test_tabs { css, open_tab, wait }
 import ./reading {
   drawn_sky, drawn_tally, drawn_yard, expect_drawn, key_in, open_played, point_at_mortar, status,
 }
-import ./rules/helpers { carry }
+import ./rules/helpers { move_of }
 import ./rules/openings { new_game }
 import ./rules/samples { before_narrow_win, kofis_win, narrow_win, win_after_slips }
 
@@ -88,7 +88,7 @@ test "there's no looking back until the winning move has been shown" {
   tab = open_played(before_narrow_win())
   tab.press("l")
   expect not tab.is_visible("Look back") and status(tab).starts_with("Clay's turn.")
-  key_in(tab, carry(1, 4, 3))
+  key_in(tab, move_of("1 ED"))
   tab.press("l")
   expect not tab.is_visible("Look back")
   wait(3s)

@@ -3,7 +3,7 @@ import ./reading {
   drawn_sky, drawn_yard, follow_the_scale, key_in, open_played, status, told_marks,
 }
 import ./rules/duel { Duel }
-import ./rules/helpers { carry, duel_from }
+import ./rules/helpers { duel_from, move_of }
 import ./rules/samples { kofis_win, narrow_win, narrow_win_marks, win_after_slips }
 import ./rules/weighing { weigh }
 
@@ -106,7 +106,7 @@ test "a game that ends another way has its own marks, however many of the last o
   tab.press("l")
   wait(each(30ms, 150ms, 1s))
   for key in ["escape", "u", "u"] { tab.press(key) }
-  key_in(tab, carry(2, 0, 1))
+  key_in(tab, move_of("2 AB"))
   wait(3s)
   while tab.count(css(".ending")) == 0 {
     follow_the_scale(tab)

@@ -4,17 +4,14 @@ import json
 import test_tabs { BrowserTab, css, open_blank_tab, wait }
 import ./rules/duel { Duel, Opponent, Setup }
 import ./rules/game { Game, Move }
+import ./rules/helpers { moves_in }
 import ./rules/notation { write_yard }
 import ./rules/yard { Player }
 import ./saved { SavedDuel }
 
 // Opens the page on a duel that began from "ec e ec e c ce c ce".
-pub fn open_duel(
-  opponent: Opponent,
-  moves: List<Move> = [],
-  starter: Player = :clay,
-) -> BrowserTab {
-  open_saved(json.encode(SavedDuel { setup: Setup { opponent, starter }, moves }))
+pub fn open_duel(opponent: Opponent, moves: Str = "", starter: Player = :clay) -> BrowserTab {
+  open_saved(json.encode(SavedDuel { setup: Setup { opponent, starter }, moves: moves_in(moves) }))
 }
 
 pub fn open_played(duel: Duel) -> BrowserTab { open_saved(json.encode(SavedDuel.of(duel))) }

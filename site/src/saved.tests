@@ -1,7 +1,7 @@
 // There's one duel in a browser, however many tabs show it, and it reopens as it was left.
 import test_tabs { BrowserTab, css, open_tab, wait }
 import ./reading { drawn_sky, drawn_tally, drawn_yard, key_in, open_duel, open_saved }
-import ./rules/helpers { carry }
+import ./rules/helpers { move_of, moves_in }
 import ./rules/notation { write_yard }
 import ./rules/openings { opening_count }
 import ./rules/samples { telling_moves }
@@ -73,11 +73,11 @@ type Change = carry | bump | take_back | new_game | opponents_move
 test "a tab that slept through some moves catches up, and doesn't save over them" {
   change = each(Change.carry, :bump, :take_back, :new_game, :opponents_move)
   setup = Setup { opponent: if change == :opponents_move { :kofi } else { :friend } }
-  tab = open_duel(setup.opponent, [carry(1, 4, 3)])
-  newer = SavedDuel { setup, moves: [carry(1, 4, 3), :bump, :bump, :bump] }
+  tab = open_duel(setup.opponent, "1 ED")
+  newer = SavedDuel { setup, moves: moves_in("1 ED, bump, bump, bump") }
   tab.store(:local, "duel", json.encode(newer), is_heard: false)
   match change {
-    :carry => key_in(tab, carry(1, 1, 0))
+    :carry => key_in(tab, move_of("1 BA"))
     :bump => tab.press("s")
     :take_back => tab.press("u")
     :new_game => begin_anew(tab)
@@ -91,7 +91,7 @@ test "a tab that slept through some moves catches up, and doesn't save over them
 
 test "a tab keeps its duel if what's saved is erased or spoiled" {
   illegal = json.encode(SavedDuel { moves: List.filled(7, :bump) })
-  tab = open_duel(:friend, [:bump])
+  tab = open_duel(:friend, "bump")
   tab.store(:local, "duel", each(none, some("spoiled"), some(illegal)), is_heard: each(true, false))
   tab.press("s")
   wait(1s)
@@ -112,21 +112,21 @@ test "the opponent replies once, in the tab that's being played, or in another i
   is_closed = each(false, true)
   playing = open_duel(:kofi)
   watching = open_tab("/")
-  key_in(playing, carry(1, 4, 3))
+  key_in(playing, move_of("1 ED"))
   if is_closed { playing.close() }
   wait(20s)
-  expect stored(watching).moves == [carry(1, 4, 3), carry(2, 5, 3)]
+  expect stored(watching).moves == moves_in("1 ED, 2 FD")
   expect_shown(watching, stored(watching).resume())
   expect (if is_closed { watching } else { playing }).count(css(".reasoning", showing: "Kofi")) == 1
   expect watching.count(css(".worth")) == if is_closed { 2 } else { 0 }
 }
 
 test "two tabs that reply for the opponent at the same moment agree on one move" {
-  moves = telling_moves()
-  first = open_duel(:kofi, moves)
+  before_reply = json.encode(SavedDuel { moves: moves_in(telling_moves) })
+  first = open_duel(:kofi, telling_moves)
   second = open_tab("/")
   for _ in 0..6 {
-    first.store(:local, "duel", json.encode(SavedDuel { moves }), is_heard: false)
+    first.store(:local, "duel", before_reply, is_heard: false)
     for tab in [first, second] { tab.reload() }
     wait(5s)
     duel = stored(first).resume()

@@ -2,7 +2,7 @@
 import json
 import test_tabs { BrowserTab, css, open_blank_tab, open_tab, wait }
 import ./reading { drawn_sky, drawn_tally, drawn_yard, key_in, open_played, status, told_marks }
-import ./rules/helpers { carry }
+import ./rules/helpers { move_of }
 import ./rules/samples { kofis_win, narrow_win, narrow_win_marks }
 import ./saved { SavedDuel }
 
@@ -30,7 +30,7 @@ test "a try is saved, and can be taken back to where it began but no further" {
   expect drawn_yard(tab) == "ce c ce ec c ee c e" and drawn_sky(tab) == 6
   expect drawn_tally(tab, "clay") == (2, 3) and drawn_tally(tab, "ebony") == (2, 2)
   expect tip(tab) == "Moves from before this try began can't be taken back"
-  key_in(tab, carry(2, 0, 1))
+  key_in(tab, move_of("2 AB"))
   tab.reload()
   expect tale(tab) == (1, 7) and tip(tab) == "Take back your move"
   expect tab.attribute(css("ol:has(#entry-7)"), "start") == "8"
@@ -48,7 +48,7 @@ test "Kofi replies in a try, and Take back takes both moves" {
   tab.press("u")
   expect status(tab).starts_with("Your turn.") and drawn_yard(tab) == "ce e ec c e ce c ec"
   expect drawn_tally(tab, "ebony") == (1, 3) and tale(tab) == (0, 2)
-  key_in(tab, carry(1, 3, 4))
+  key_in(tab, move_of("1 DE"))
   wait(6s)
   expect tale(tab) == (2, 2) and tab.has_text(css("#entry-3"), "Kofi carried")
   tab.press("u")
@@ -59,7 +59,7 @@ test "a finished try can be looked back over, and tried again from before it beg
   set_time_limit(2m)
   tab = open_played(narrow_win())
   try_from(tab, 9)
-  key_in(tab, carry(1, 1, 3))
+  key_in(tab, move_of("1 BD"))
   wait(3s)
   expect tab.texts(css(".ending h2")) == ["Clay wins, 3 to 2."]
   tab.click("Look back")
@@ -96,7 +96,7 @@ test "a try from move 1 shows where it began, and a stroke in it can't be taken 
 test "Play again after a try starts an ordinary game, with the other player first" {
   tab = open_played(narrow_win())
   try_from(tab, 9)
-  key_in(tab, carry(1, 1, 3))
+  key_in(tab, move_of("1 BD"))
   wait(3s)
   tab.click("Play again")
   expect status(tab).starts_with("Ebony's turn.") and tab.count(css(".story li, .try-start")) == 0

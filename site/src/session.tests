@@ -1,7 +1,10 @@
 import random
 import test_tabs { css, open_tab, wait }
-import ./reading { drawn_sky, drawn_tally, drawn_yard, expect_drawn, key_in, open_duel, status }
+import ./reading {
+  drawn_sky, drawn_tally, drawn_yard, expect_drawn, key_in, open_duel, open_played, status,
+}
 import ./rules/game { Game }
+import ./rules/helpers { bumps }
 import ./rules/openings { new_game }
 
 with test_tabs
@@ -14,7 +17,7 @@ test "a reload in the middle of a move keeps the move" {
 }
 
 test "a saved duel that breaks the rules starts afresh" {
-  tab = open_duel(:friend, List.filled(7, :bump))
+  tab = open_duel(:friend, bumps(7))
   expect drawn_sky(tab) == 5 and tab.texts(css(".player h2")) == ["Clay", "Ebony"]
 }
 
@@ -32,7 +35,7 @@ test "a move can be taken back while it's shown, weighed or answered" {
 }
 
 test "a stroke can't be taken back" {
-  tab = open_duel(:friend, [:bump])
+  tab = open_duel(:friend, "bump")
   tab.press("u")
   expect drawn_sky(tab) == 6
   tab.hover("Take back")
@@ -41,7 +44,7 @@ test "a stroke can't be taken back" {
 }
 
 test "a new game can be thought better of" {
-  tab = open_duel(:friend, [:bump])
+  tab = open_duel(:friend, "bump")
   tab.click("New game")
   expect tab.is_visible("This ends the game that you're playing.")
   tab.click("Esi")
@@ -110,15 +113,15 @@ test "the game goes on when nothing can be saved" {
 }
 
 // Plays at random until a game comes up that this player wins.
-fn moves_won_by(player: Player) -> List<Move> {
-  var rng = random.new(1), played = Duel(Setup {})
+fn duel_won_by(player: Player, opponent: Opponent) -> Duel {
+  var rng = random.new(1), played = Duel(Setup { opponent })
   while played.game.winner() != player {
-    if played.game.winner() is not none { played = Duel(Setup {}) }
+    if played.game.winner() is not none { played = Duel(Setup { opponent }) }
     moves = played.game.moves(played.game.turn)
     _ = played.play(moves[rng.below(moves.size)])
   }
 
-  SavedDuel.of(played).moves
+  played
 }
 
 test "the next opponent is offered only after a win, and only if there is one" {
@@ -127,17 +130,17 @@ test "the next opponent is offered only after a win, and only if there is one" {
     (Opponent.esi, Player.ebony, "Play again, Look back"),
     (Opponent.aberewa, Player.clay, "Play again, Look back"),
   )
-  tab = open_duel(opponent, moves_won_by(winner))
+  tab = open_played(duel_won_by(winner, opponent))
   expect tab.texts(css(".choices button")).join(", ") == offered
 }
 
 test "a rematch keeps the players, and lets the other one move first" {
-  var finished = Duel(Setup {})
+  var finished = Duel(Setup { opponent: :friend })
   while finished.game.winner() is none {
     _ = finished.play(finished.game.moves(finished.game.turn)[0])
   }
 
-  tab = open_duel(:friend, SavedDuel.of(finished).moves)
+  tab = open_played(finished)
   tab.click("Play again")
   expect tab.texts(css(".player.active h2")) == ["Ebony"] and tab.count(css(".ending")) == 0
   expect drawn_sky(tab) == 5 and drawn_tally(tab, "clay") == (0, 3)

@@ -3,14 +3,14 @@
 import test_tabs { css, wait }
 import ./reading { drawn_sky, drawn_tally, drawn_yard, follow_the_scale, open_duel, status }
 import ./rules/duel { Opponent }
-import ./rules/helpers { carry }
+import ./rules/helpers { bumps }
 import ./rules/samples { telling_moves }
 
 with test_tabs
 
 test "the opponent weighs its choices, says so, and makes the heavier move" {
   // Clay has left D and F adding up to 4, so Kofi takes the point.
-  tab = open_duel(:kofi, [carry(1, 4, 3)])
+  tab = open_duel(:kofi, "1 ED")
   wait(500ms)
   expect status(tab) == "Kofi is weighing it up…" and tab.is_disabled(css(".bump"))
   expect tab.texts(css(".heavier .plan")) == ["2 from F to D"]
@@ -30,7 +30,7 @@ test "Kofi, Esi and Aberewa look 2, 4 and 8 moves ahead, and make the move that 
     (Opponent.esi, "+0.04 −0.36", Set.of(["3 from C to D"])),
     (Opponent.aberewa, "+0.48 −0.28", Set.of(["2 from H to F"])),
   )
-  tab = open_duel(opponent, telling_moves())
+  tab = open_duel(opponent, telling_moves)
   wait(500ms)
   plan = tab.texts(css(".heavier .plan")).join("")
   expect tab.texts(css(".pans .worth")).join(" ") == worths and plans.has(plan)
@@ -39,7 +39,7 @@ test "Kofi, Esi and Aberewa look 2, 4 and 8 moves ahead, and make the move that 
 }
 
 test "chance picks among builds of equal worth" {
-  tab = open_duel(:kofi, telling_moves())
+  tab = open_duel(:kofi, telling_moves)
   var plans = Set<Text>()
   for _ in 0..8 {
     wait(500ms)
@@ -51,7 +51,7 @@ test "chance picks among builds of equal worth" {
 }
 
 test "the scale says whose lead it shows, and why a pan is empty" {
-  tab = open_duel(:friend, List.filled(6, :bump))
+  tab = open_duel(:friend, bumps(6))
   tab.press("w")
   wait(100ms)
   expect tab.texts(css(".pans .plan")).last() == "no strokes left"
@@ -61,7 +61,7 @@ test "the scale says whose lead it shows, and why a pan is empty" {
 test "a hint looks 8 moves ahead, whoever the opponent is" {
   // Here too, no other foresight gives these figures.
   opponent = each(Opponent.kofi, :esi, :aberewa, :friend)
-  tab = open_duel(opponent, [carry(1, 6, 7), :bump, :bump, carry(1, 1, 2)])
+  tab = open_duel(opponent, "1 GH, bump, bump, 1 BC")
   tab.press("w")
   wait(100ms)
   expect tab.texts(css(".pans .worth")) == ["+0.48", "−1.28"]
@@ -89,7 +89,7 @@ test "Kofi's weighing isn't passed off as a hint in a later game from the same y
 
 test "the opponent spends a stroke when the bump is the heavier" {
   // Kofi's own tower is wedged on F.
-  tab = open_duel(:kofi, [carry(1, 6, 5), carry(2, 7, 5), carry(1, 4, 3)])
+  tab = open_duel(:kofi, "1 GF, 2 HF, 1 ED")
   wait(500ms)
   expect tab.texts(css(".pans .worth")) == ["−0.37", "+0.52"]
   expect tab.texts(css(".heavier .plan")) == ["sky to 6"]
@@ -99,14 +99,14 @@ test "the opponent spends a stroke when the bump is the heavier" {
 }
 
 test "a person can't move for the opponent" {
-  tab = open_duel(:kofi, [carry(1, 4, 3)])
+  tab = open_duel(:kofi, "1 ED")
   for key in ["s", "f", "left", "w"] { tab.press(key) }
   wait(6s)
   expect drawn_sky(tab) == 5 and drawn_tally(tab, "ebony") == (1, 3)
 }
 
 test "a hint names a move without making it, and goes once the turn is over" {
-  tab = open_duel(:friend, [carry(2, 0, 1)])
+  tab = open_duel(:friend, "2 AB")
   tab.double_click(css(".weigh"))
   wait(1s)
   plan = tab.texts(css(".heavier .plan")).join("")
@@ -119,7 +119,7 @@ test "a hint names a move without making it, and goes once the turn is over" {
 test "the page goes on taking input while Aberewa searches" {
   // A worker is called at 250 ms. In a test it takes 10 ms to answer, and 10 more to search.
   takes_back = each(false, true)
-  tab = open_duel(:aberewa, [carry(1, 4, 3)])
+  tab = open_duel(:aberewa, "1 ED")
   wait(each(255ms, 265ms))
   expect status(tab) == "Aberewa is weighing it up…" and tab.count(css(".worth")) == 0
   if takes_back { tab.press("u") }
@@ -130,7 +130,7 @@ test "the page goes on taking input while Aberewa searches" {
 }
 
 test "a hint's search ends with its turn, so the next hint isn't kept waiting" {
-  tab = open_duel(:friend, [carry(1, 6, 7), :bump, :bump, carry(1, 1, 2), carry(3, 7, 5)])
+  tab = open_duel(:friend, "1 GH, bump, bump, 1 BC, 3 HF")
   for key in ["w", "u", "w"] { tab.press(key) }
   wait(100ms)
   expect tab.texts(css(".pans .worth")) == ["+0.48", "−1.28"]

@@ -1,6 +1,6 @@
 import random
 import ./rules/duel { Opponent }
-import ./rules/helpers { carry, game_of }
+import ./rules/helpers { game_of, move_of }
 
 const with_kofi = Setup { opponent: :kofi }
 
@@ -8,17 +8,17 @@ fn says(game: Game, move: Move) -> Text { forecast(with_kofi, game, move) }
 
 test "a forecast says what a carry builds, and what it leaves the rival" {
   opening = game_of("ec e ec e c ce c ce")
-  expect says(opening, carry(2, 0, 1)) == "Makes 3"
-  expect says(opening, carry(1, 4, 3)) == "Makes 2, then Kofi can score"
-  expect says(opening, carry(1, 4, 5)) == "Makes 3, then Kofi can score"
-  expect says(opening, carry(1, 0, 1)) == "Too few to beat the old height"
+  expect says(opening, move_of("2 AB")) == "Makes 3"
+  expect says(opening, move_of("1 ED")) == "Makes 2, then Kofi can score"
+  expect says(opening, move_of("1 EF")) == "Makes 3, then Kofi can score"
+  expect says(opening, move_of("1 AB")) == "Too few to beat the old height"
 }
 
 test "a forecast tells scoring, wedging and winning apart" {
   yard = "ec cee c c c ec c c"
-  expect says(game_of(yard), carry(1, 0, 1)) == "Scores, then Kofi can score"
-  expect says(game_of(yard), carry(2, 0, 1)) == "Wedges it, and stops Kofi"
-  expect says(game_of(yard, points: (2, 0)), carry(1, 0, 1)) == "Wins the game"
+  expect says(game_of(yard), move_of("1 AB")) == "Scores, then Kofi can score"
+  expect says(game_of(yard), move_of("2 AB")) == "Wedges it, and stops Kofi"
+  expect says(game_of(yard, points: (2, 0)), move_of("1 AB")) == "Wins the game"
 }
 
 test "a forecast says whom a bump would help" {

@@ -1,9 +1,9 @@
 import ../rules/duel { Setup }
-import ../rules/helpers { carry, game_of }
+import ../rules/helpers { game_of, move_of }
 
 fn weighing_of(build: Int?, bump: Int?) -> Weighing {
   Weighing {
-    build: build.map(worth => Choice { move: carry(1, 4, 3), worth }),
+    build: build.map(worth => Choice { move: move_of("1 ED"), worth }),
     bump: bump.map(worth => Choice { move: :bump, worth }),
   }
 }
@@ -26,7 +26,7 @@ test "only a forced result is called a win or a loss" {
 
 test "the reasoning counts each player's strokes" {
   game = game_of("ec e ec e c ce c ce", strokes: (1, 3))
-  expect reasoning(Duel(Setup {}), game, carry(1, 4, 5))
+  expect reasoning(Duel(Setup {}), game, move_of("1 EF"))
     == "With 1 stroke against 3, the scale says to build to 3."
   expect reasoning(Duel(Setup {}), game.after(:bump), :bump)
     == "Kofi counted 3 strokes against your 0, and chose to bump the sky."

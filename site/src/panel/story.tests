@@ -1,15 +1,14 @@
 import random
 import test_tabs { css, wait }
-import ../reading { key_in, open_duel }
+import ../reading { key_in, open_duel, open_played }
 import ../rules/duel { Duel, Setup }
-import ../rules/helpers { carry }
-import ../saved { SavedDuel }
+import ../rules/helpers { move_of }
 
 with test_tabs
 
 test "the tale says who couldn't move, after a reload too, until that move is taken back" {
-  tab = open_duel(:friend, [carry(2, 0, 1), :bump, carry(2, 2, 3), :bump, carry(1, 4, 5), :bump])
-  key_in(tab, carry(1, 6, 7))
+  tab = open_duel(:friend, "2 AB, bump, 2 CD, bump, 1 EF, bump")
+  key_in(tab, move_of("1 GH"))
   wait(1s)
   tale = tab.texts(css(".telling"))
   expect tale.size == 7 and tale[0] == "Clay carried 1 from G to H, making 3. Ebony couldn't move."
@@ -29,7 +28,7 @@ test "through whole games, a skip is told just where the same player moves next"
       _ = played.play(moves[rng.below(moves.size)])
     }
 
-    tab = open_duel(:kofi, SavedDuel.of(played).moves)
+    tab = open_played(played)
     tale = tab.texts(css(".story li")).reversed()
     tab.close()
     expect tale.size == played.turns.size

@@ -17,8 +17,6 @@ pub fn game_of(
   Game.of(yard, :clay, clay, ebony) else panic("not a game")
 }
 
-pub fn carry(count: Int, from: Place, to: Place) -> Move { :carry(Carry { from, to, count }) }
-
 // Plays on from an opening, with each pick choosing one of the moves, until someone wins.
 pub fn game_after_picks(opening: Opening, picks: [u8]) -> Game {
   var game = new_game(opening, :clay)
@@ -31,13 +29,24 @@ pub fn game_after_picks(opening: Opening, picks: [u8]) -> Game {
   game
 }
 
-// Reads moves such as "2 FG, bump", where the first carries 2 from F to G.
-pub fn moves_in(text: Str) -> List<Move> { text.split(',').list().map(read_move) }
-
-fn read_move(text: Str) -> Move {
-  [count, places] = text.words().list() else return :bump
-  carry(count.to_int() else panic("not a count"), Int(places[0] - 'A'), Int(places[1] - 'A'))
+// Reads "bump", or a carry such as "2 FG", which takes 2 from F to G.
+pub fn move_of(text: Str) -> Move {
+  if text == "bump" { return :bump }
+  [count, places] = text.words().list() else panic("{text} isn't a move")
+  :carry(Carry {
+    from: Int(places[0] - 'A'),
+    to: Int(places[1] - 'A'),
+    count: count.to_int() else panic("{count} isn't a count"),
+  })
 }
+
+// Reads a list such as "2 FG, bump".
+pub fn moves_in(text: Str) -> List<Move> {
+  if text.is_empty() { [] } else { text.split_text(", ").list().map(move_of) }
+}
+
+// Writes a list of strokes, as in "bump, bump".
+pub fn bumps(count: Size) -> Text { List.filled(count, "bump").join(", ") }
 
 pub fn duel_from(
   opponent: Opponent,

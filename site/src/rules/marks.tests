@@ -1,5 +1,5 @@
 import ./duel { Duel }
-import ./helpers { carry }
+import ./helpers { move_of }
 import ./samples { kofis_win, narrow_win, win_after_slips }
 
 // Lists the marks as in "1 slip", where the moves are numbered from 1.
@@ -51,5 +51,5 @@ test "0.52 short is a slip, but 0.48 short and a slower win aren't" {
   expect marks_in(played) == ["1 slip", "2 slip", "6 slip", "7 slip", "9 gave_it_away"]
   expect worths(played.turns[0]) == (-36, 16) and worths(played.turns[2]) == (-28, 20)
   tenth = review(played.turns[9])
-  expect 1000 <= tenth.made.worth < tenth.best.worth and tenth.best.move == carry(2, 7, 6)
+  expect 1000 <= tenth.made.worth < tenth.best.worth and tenth.best.move == move_of("2 HG")
 }

@@ -1,7 +1,6 @@
 // The duels that tests in several files play on from, or look back over.
 import ./duel { Duel }
-import ./game { Move }
-import ./helpers { duel_from, moves_in }
+import ./helpers { duel_from }
 
 // Kofi scores with each of his three moves, and the person makes two slips.
 pub fn kofis_win() -> Duel { duel_from(:kofi, 3, "1 GF, 1 EF, 1 GF, 1 EF, 1 GF, 1 EF") }
@@ -44,4 +43,4 @@ pub fn before_win_by_two_mortars() -> Duel {
 
 // After these moves from yard 0, each foresight from 1 to 8 puts a different pair of figures on the
 // scale, and Kofi has two builds of equal worth.
-pub fn telling_moves() -> List<Move> { moves_in("1 GF, 1 DC, 1 EF, 1 BA, 1 GF") }
+pub const telling_moves = "1 GF, 1 DC, 1 EF, 1 BA, 1 GF"

@@ -1,4 +1,4 @@
-import ./helpers { carry, game_after_picks, game_of }
+import ./helpers { game_after_picks, game_of, move_of, moves_in }
 import ./openings { Opening, new_game, opening_count }
 
 fn choose(game: Game, foresight: Foresight, luck: Size = 0) -> Move {
@@ -59,7 +59,7 @@ test "nor does it in the deeper searches, up to Aberewa's" {
 test "luck picks among the best builds, and only among them" {
   game = game_of("ce e ec c e ce c ec")
   chosen = List.filled_by(12, luck => weigh(game, 2, luck).build).filter_map(build => build?.move)
-  expect Set.of(chosen) == Set.of([carry(2, 2, 1), carry(1, 3, 4)])
+  expect Set.of(chosen) == Set.of(moves_in("2 CB, 1 DE"))
 }
 
 test "a standing counts points, strokes and the towers that are topped" {
@@ -95,8 +95,8 @@ test "under the same sky, who holds the strokes changes the height that it build
   yard = "cec e ec e . cc eec ."
   (holding, lacking) = (game_of(yard, strokes: (3, 0)), game_of(yard, strokes: (0, 3)))
   expect holding.yard == lacking.yard
-  expect choose(holding, 4) == carry(3, 0, 1)
-  expect choose(lacking, 4) == carry(2, 2, 3)
+  expect choose(holding, 4) == move_of("3 AB")
+  expect choose(lacking, 4) == move_of("2 CD")
 }
 
 test "seeing further wins most games" {

@@ -4,7 +4,6 @@ import ../reading {
   click_mortar, drawn_sky, drawn_tally, drawn_yard, open_duel, open_played, point_at_mortar, status,
 }
 import ../rules/duel { Setup }
-import ../rules/helpers { carry }
 import ../rules/samples { before_win_by_two_mortars }
 import ../saved { SavedDuel }
 
@@ -85,7 +84,7 @@ test "a drag ends if the browser takes the pointer away" {
 }
 
 test "a wedged tower can't be dragged" {
-  tab = open_duel(:friend, [carry(2, 0, 1), carry(1, 3, 4), carry(3, 1, 2), carry(1, 4, 5)])
+  tab = open_duel(:friend, "2 AB, 1 DE, 3 BC, 1 EF")
   point_at_mortar(tab, 2, 4)
   tab.pointer_down()
   point_at_mortar(tab, 4, 1)
@@ -95,7 +94,7 @@ test "a wedged tower can't be dragged" {
 }
 
 test "a raised load that's dragged by the rim of its lowest mortar stays whole" {
-  tab = open_duel(:friend, [carry(1, 6, 5), carry(1, 1, 0)])
+  tab = open_duel(:friend, "1 GF, 1 BA")
   click_mortar(tab, 2, 0)
   tab.point_at(css(".scene"), 307.0, 546.0)
   tab.pointer_down()
@@ -161,7 +160,7 @@ test "a drag in a held load's column carries that load, unless it's by a mortar 
   (pointer, held) = (each(Pointer.all), each(1..=3))
 
   // B is 3 high. Onto C, 1 is too few, so a drag mustn't make it up to 2.
-  tab = open_duel(:friend, [carry(2, 0, 1), carry(1, 3, 4)])
+  tab = open_duel(:friend, "2 AB, 1 DE")
   told = [
     "Too few to beat the old height.",
     "Clay carried 2 from B to C, making 4.",

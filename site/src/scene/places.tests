@@ -1,20 +1,19 @@
 import test_tabs { BrowserTab, css, wait }
 import ../reading { drawn_yard, open_duel, status }
-import ../rules/helpers { carry }
 
 with test_tabs
 
 fn lit_letters(tab: BrowserTab) -> Text { tab.texts(css(".lit .letter")).join("") }
 
 test "a tower that has no carry isn't lit, though it can still be picked up" {
-  tab = open_duel(:friend, [carry(2, 0, 1), carry(1, 3, 2), carry(2, 1, 2)])
+  tab = open_duel(:friend, "2 AB, 1 DC, 2 BC")
   expect drawn_yard(tab) == ". e eceec . c ce c ce" and lit_letters(tab) == "FH"
   tab.press("b")
   expect status(tab) == "Holding 1 from B. The new tower must be taller than 1."
 }
 
 test "no letter is lit when there's nothing to carry" {
-  tab = open_duel(:friend, [carry(2, 2, 1), carry(1, 3, 4), carry(3, 1, 4), carry(2, 5, 6)])
+  tab = open_duel(:friend, "2 CB, 1 DE, 3 BE, 2 FG")
   expect status(tab) == "Clay's turn. There's nothing to carry, so bump the sky."
   expect lit_letters(tab) == ""
 }
@@ -49,7 +48,7 @@ test "heights stay while a load is held, except under it and where a preview has
 }
 
 test "a wedged tower and bare ground have no number, whether or not a load is held" {
-  tab = open_duel(:friend, [carry(2, 0, 1), carry(1, 3, 2), carry(2, 1, 2)])
+  tab = open_duel(:friend, "2 AB, 1 DC, 2 BC")
   expect heights(tab) == "- 1 - - 1 2 1 2"
   tab.press("b")
   expect heights(tab) == "- - - - 1 2 1 2" and tab.texts(css(".wedge")) == ["wedged"]
