@@ -1,13 +1,12 @@
 import random
 import test_tabs { BoundingBox, BrowserTab, css, open_blank_tab, open_tab, wait }
-import ./reading {
-  click_mortar, drawn_scoring_line, drawn_sky, drawn_tally, drawn_yard, open_duel, open_played,
-  status,
-}
 import ./rules/duel { Duel, Setup }
 import ./rules/helpers { bumps }
 import ./rules/samples { kofis_win, narrow_win }
 import ./rules/yard { Sky }
+import ./testing/opening { open_duel, open_played }
+import ./testing/playing { click_mortar }
+import ./testing/reading { drawn_scoring_line, drawn_sky, drawn_tally, drawn_yard, status }
 import ./words
 
 with test_tabs

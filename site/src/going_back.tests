@@ -1,10 +1,12 @@
 // Back to here, which returns a game that's under way to just before a move in the tale.
 import json
 import test_tabs { BoundingBox, BrowserTab, css, open_blank_tab, open_tab, wait }
-import ./reading { drawn_sky, drawn_tally, drawn_yard, key_in, open_played, status }
-import ./rules/helpers { duel_from, move_of }
+import ./rules/helpers { move_of }
 import ./rules/samples { before_narrow_win, friends_midway, kofi_midway, narrow_win }
 import ./saved { SavedDuel }
+import ./testing/opening { open_on_phone, open_played, saved_text }
+import ./testing/playing { key_in }
+import ./testing/reading { drawn_sky, drawn_tally, drawn_yard, status, tale }
 
 with test_tabs
 
@@ -20,9 +22,6 @@ fn ways_back(tab: BrowserTab) -> List<Int> {
 
   numbers
 }
-
-// Gives the entries' words, from the first move on.
-fn tale(tab: BrowserTab) -> List<Text> { tab.texts(css(".telling")).reversed() }
 
 // Says whose turn it is, the yard and the score, as in "Clay: ce c ce c e ec e ec, 0 to 0".
 fn standing(tab: BrowserTab) -> Text {
@@ -133,13 +132,14 @@ test "a finished game has no button, and its entries open Look back" {
   expect ways_back(tab) == [] and status(tab) == "Clay wins, 3 to 2."
   tab.click(css("#entry-2 .telling"))
   expect status(tab).starts_with("Move 3 of 9.") and ways_back(tab) == []
-  expect tab.stored(:local, "duel") == json.encode(SavedDuel.of(narrow_win()))
+  expect tab.stored(:local, "duel") == saved_text(narrow_win())
 }
 
 test "a tab that slept through a stroke catches up, and doesn't go back past it" {
   tab = open_played(friends_midway())
-  bumped = duel_from(:friend, 5, "2 FG, 1 EG, 2 HG, 2 GF, 1 DE, bump")
-  newer = json.encode(SavedDuel.of(bumped))
+  var bumped = friends_midway()
+  expect bumped.play(:bump)
+  newer = saved_text(bumped)
   tab.store(:local, "duel", newer, is_heard: false)
   tab.click("Back to move 3")
   expect tab.stored(:local, "duel") == newer and drawn_sky(tab) == 6 and tale(tab).size == 6
@@ -163,12 +163,8 @@ test "Enter, pressed again or held down, goes back once" {
   expect tale(tab).size == 4 and tab.is_focused("Moves")
 }
 
-fn open_on_phone(width: Int, height: Int) -> BrowserTab {
-  tab = open_blank_tab()
-  tab.add_touch_screen()
-  tab.resize(width, height)
-  tab.store(:local, "duel", json.encode(SavedDuel.of(friends_midway())))
-  tab.visit("/")
+fn open_scrolled_to_tale(width: Int, height: Int) -> BrowserTab {
+  tab = open_on_phone(friends_midway(), width, height)
   tab.scroll_by(css("html"), 0.0, 2000.0)
   expect tab.bounding_box(css(".scene")).y < 0.0
   tab
@@ -176,7 +172,7 @@ fn open_on_phone(width: Int, height: Int) -> BrowserTab {
 
 test "on a phone, going back brings the yard into view" {
   (width, height) = each((390, 750), (667, 375))
-  tab = open_on_phone(width, height)
+  tab = open_scrolled_to_tale(width, height)
   expect not tab.overflows_horizontally(css("html"))
   if each(true, false) {
     tab.tap("Back to move 2")
@@ -192,7 +188,7 @@ test "on a phone, going back brings the yard into view" {
 test "on a phone, the second half of a double tap doesn't bump the sky or lift from a tower" {
   set_time_limit(2m)
   (height, target) = each((670, css(".bump")), (510, css("#place-7")))
-  tab = open_on_phone(390, height)
+  tab = open_scrolled_to_tale(390, height)
   button = tab.bounding_box("Back to move 5")
   (x, y) = (button.x + button.width / 2.0, button.y + button.height / 2.0)
   for _ in 0..2 {

@@ -1,5 +1,7 @@
 import test_tabs { css, wait }
-import ./reading { click_mortar, drawn_sky, drawn_yard, open_duel, shift, status }
+import ./testing/opening { open_duel }
+import ./testing/playing { click_mortar }
+import ./testing/reading { drawn_sky, drawn_yard, shift, status }
 
 with test_tabs
 

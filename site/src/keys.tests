@@ -1,6 +1,7 @@
 import test_tabs { BrowserTab, becomes_true, css, role, wait }
-import ./reading { drawn_sky, drawn_tally, drawn_yard, open_duel, open_played, status }
 import ./rules/samples { before_narrow_win, narrow_win }
+import ./testing/opening { open_duel, open_played }
+import ./testing/reading { drawn_sky, drawn_tally, drawn_yard, status }
 
 with test_tabs
 

@@ -1,10 +1,10 @@
 import test_tabs { css, open_tab, wait }
-import ./reading {
-  drawn_sky, drawn_tally, drawn_yard, expect_drawn, key_in, open_played, point_at_mortar, status,
-}
 import ./rules/helpers { move_of }
 import ./rules/openings { new_game }
 import ./rules/samples { before_narrow_win, kofis_win, narrow_win, win_after_slips }
+import ./testing/opening { open_played }
+import ./testing/playing { key_in, point_at_mortar }
+import ./testing/reading { drawn_sky, drawn_tally, drawn_yard, expect_drawn, status, tip }
 
 with test_tabs
 
@@ -26,12 +26,12 @@ test "each step shows the game as it stood before that move, with its entry from
   set_time_limit(2m)
   played = each(narrow_win(), win_after_slips())
   tab = open_played(played)
-  tale = tab.texts(css(".story li")).reversed()
+  told = tab.texts(css(".story li")).reversed()
   tab.click("Look back")
   var game = new_game(played.setup.opening, :clay)
   for position, step in played.turns {
     expect_drawn(tab, game)
-    expect status(tab) == "Move {position + 1} of {tale.size}. {tale[position]}"
+    expect status(tab) == "Move {position + 1} of {told.size}. {told[position]}"
     game = game.after(step.move)
     tab.press("right")
   }
@@ -78,7 +78,7 @@ test "nothing moves while looking back, and afterward the finished game is as it
 test "Take back says why it's off while looking back, and works again afterward" {
   tab = open_played(narrow_win())
   tab.press("l")
-  expect tab.attribute("Take back", "data-tip") == "Nothing can be taken back while you look back"
+  expect tip(tab) == "Nothing can be taken back while you look back"
   expect tab.attribute("Take back", "aria-disabled") == "true"
   for key in ["escape", "u"] { tab.press(key) }
   expect tab.count(css(".story li")) == 8

@@ -1,11 +1,11 @@
 import test_tabs { BrowserTab, css, wait }
-import ./reading {
-  drawn_sky, drawn_yard, follow_the_scale, key_in, open_played, status, told_marks,
-}
 import ./rules/duel { Duel }
 import ./rules/helpers { duel_from, move_of }
 import ./rules/samples { kofis_win, narrow_win, narrow_win_marks, win_after_slips }
 import ./rules/weighing { weigh }
+import ./testing/opening { open_played }
+import ./testing/playing { follow_the_scale, key_in }
+import ./testing/reading { drawn_sky, drawn_yard, status, told_marks }
 
 with test_tabs
 

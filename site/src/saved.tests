@@ -1,10 +1,12 @@
 // There's one duel in a browser, however many tabs show it, and it reopens as it was left.
 import test_tabs { BrowserTab, css, open_tab, wait }
-import ./reading { drawn_sky, drawn_tally, drawn_yard, key_in, open_duel, open_saved }
 import ./rules/helpers { move_of, moves_in }
 import ./rules/notation { write_yard }
 import ./rules/openings { opening_count }
 import ./rules/samples { telling_moves }
+import ./testing/opening { open_duel, open_saved }
+import ./testing/playing { key_in }
+import ./testing/reading { drawn_sky, drawn_tally, drawn_yard }
 import ./words
 
 with test_tabs

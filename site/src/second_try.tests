@@ -1,10 +1,12 @@
 // Try from here, which replaces a finished game with a new one from one of its positions.
 import json
 import test_tabs { BrowserTab, css, open_blank_tab, open_tab, wait }
-import ./reading { drawn_sky, drawn_tally, drawn_yard, key_in, open_played, status, told_marks }
 import ./rules/helpers { move_of }
 import ./rules/samples { kofis_win, narrow_win, narrow_win_marks }
 import ./saved { SavedDuel }
+import ./testing/opening { open_on_phone, open_played }
+import ./testing/playing { key_in }
+import ./testing/reading { drawn_sky, drawn_tally, drawn_yard, status, tip, told_marks }
 
 with test_tabs
 
@@ -14,29 +16,27 @@ fn try_from(tab: BrowserTab, number: Int) {
 }
 
 // Counts the tale's entries since the try began, and those from before it.
-fn tale(tab: BrowserTab) -> (Int, Int) {
+fn entry_counts(tab: BrowserTab) -> (Int, Int) {
   expect tab.texts(css(".try-start")) == ["The second try began here"]
   earlier = tab.count(css(".try-start + ol li"))
   (tab.count(css(".story li")) - earlier, earlier)
 }
 
-fn tip(tab: BrowserTab) -> Text? { tab.attribute("Take back", "data-tip") }
-
 test "a try is saved, and can be taken back to where it began but no further" {
   tab = open_played(narrow_win())
   try_from(tab, 8)
   tab.press("u")
-  expect status(tab).starts_with("Ebony's turn.") and tale(tab) == (0, 7)
+  expect status(tab).starts_with("Ebony's turn.") and entry_counts(tab) == (0, 7)
   expect drawn_yard(tab) == "ce c ce ec c ee c e" and drawn_sky(tab) == 6
   expect drawn_tally(tab, "clay") == (2, 3) and drawn_tally(tab, "ebony") == (2, 2)
   expect tip(tab) == "Moves from before this try began can't be taken back"
   key_in(tab, move_of("2 AB"))
   tab.reload()
-  expect tale(tab) == (1, 7) and tip(tab) == "Take back your move"
+  expect entry_counts(tab) == (1, 7) and tip(tab) == "Take back your move"
   expect tab.attribute(css("ol:has(#entry-7)"), "start") == "8"
   for _ in 0..2 {
     tab.press("u")
-    expect drawn_yard(tab) == "ce c ce ec c ee c e" and tale(tab) == (0, 7)
+    expect drawn_yard(tab) == "ce c ce ec c ee c e" and entry_counts(tab) == (0, 7)
   }
 }
 
@@ -47,12 +47,12 @@ test "Kofi replies in a try, and Take back takes both moves" {
   try_from(tab, 3)
   tab.press("u")
   expect status(tab).starts_with("Your turn.") and drawn_yard(tab) == "ce e ec c e ce c ec"
-  expect drawn_tally(tab, "ebony") == (1, 3) and tale(tab) == (0, 2)
+  expect drawn_tally(tab, "ebony") == (1, 3) and entry_counts(tab) == (0, 2)
   key_in(tab, move_of("1 DE"))
   wait(6s)
-  expect tale(tab) == (2, 2) and tab.has_text(css("#entry-3"), "Kofi carried")
+  expect entry_counts(tab) == (2, 2) and tab.has_text(css("#entry-3"), "Kofi carried")
   tab.press("u")
-  expect drawn_yard(tab) == "ce e ec c e ce c ec" and tale(tab) == (0, 2)
+  expect drawn_yard(tab) == "ce e ec c e ce c ec" and entry_counts(tab) == (0, 2)
 }
 
 test "a finished try can be looked back over, and tried again from before it began" {
@@ -73,23 +73,23 @@ test "a finished try can be looked back over, and tried again from before it beg
   try_from(tab, 4)
   wait(1s)
   for shown in [tab, second] {
-    expect status(shown).starts_with("Ebony's turn.") and tale(shown) == (0, 3)
+    expect status(shown).starts_with("Ebony's turn.") and entry_counts(shown) == (0, 3)
     expect drawn_yard(shown) == "ce c ce c c ec ee e" and drawn_sky(shown) == 5
     expect drawn_tally(shown, "clay") == (1, 3) and drawn_tally(shown, "ebony") == (1, 3)
   }
 
   second.press("u")
-  expect tale(second) == (0, 3)
+  expect entry_counts(second) == (0, 3)
 }
 
 test "a try from move 1 shows where it began, and a stroke in it can't be taken back" {
   tab = open_played(narrow_win())
   try_from(tab, 1)
-  expect tale(tab) == (0, 0) and drawn_yard(tab) == "ce c ce c e ec e ec"
+  expect entry_counts(tab) == (0, 0) and drawn_yard(tab) == "ce c ce c e ec e ec"
   tab.press("s")
   wait(1s)
   tab.press("u")
-  expect drawn_sky(tab) == 6 and tale(tab) == (1, 0)
+  expect drawn_sky(tab) == 6 and entry_counts(tab) == (1, 0)
   expect tip(tab) == "The sky never comes down, so that can't be taken back"
 }
 
@@ -127,20 +127,16 @@ test "a double click neither loses the finished game nor spends a stroke in the 
     expect status(tab).starts_with(outcome)
   }
 
-  expect drawn_sky(tab) == 5 and tale(tab) == (0, 0)
+  expect drawn_sky(tab) == 5 and entry_counts(tab) == (0, 0)
 }
 
 test "a finger can look back, go to a mark and try from there" {
-  tab = open_blank_tab()
-  tab.add_touch_screen()
-  tab.resize(390, 750)
-  tab.store(:local, "duel", json.encode(SavedDuel.of(kofis_win())))
-  tab.visit("/")
+  tab = open_on_phone(kofis_win())
   for target in [css("#look-back"), css("#entry-1 button"), css(".choice", text: "Next mark")] {
     tab.tap(target)
     wait(1s)
   }
 
   tab.tap("Try from here")
-  expect status(tab).starts_with("Your turn.") and tale(tab) == (0, 2)
+  expect status(tab).starts_with("Your turn.") and entry_counts(tab) == (0, 2)
 }

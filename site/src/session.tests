@@ -1,11 +1,11 @@
 import random
 import test_tabs { css, open_tab, wait }
-import ./reading {
-  drawn_sky, drawn_tally, drawn_yard, expect_drawn, key_in, open_duel, open_played, status,
-}
 import ./rules/game { Game }
 import ./rules/helpers { bumps }
 import ./rules/openings { new_game }
+import ./testing/opening { open_duel, open_played }
+import ./testing/playing { key_in }
+import ./testing/reading { drawn_sky, drawn_tally, drawn_yard, expect_drawn, status }
 
 with test_tabs
 

@@ -1,10 +1,12 @@
 // The figures in this file come from a separate minimax, which follows the README and has no
 // pruning.
 import test_tabs { css, wait }
-import ./reading { drawn_sky, drawn_tally, drawn_yard, follow_the_scale, open_duel, status }
 import ./rules/duel { Opponent }
 import ./rules/helpers { bumps }
 import ./rules/samples { telling_moves }
+import ./testing/opening { open_duel }
+import ./testing/playing { follow_the_scale }
+import ./testing/reading { drawn_sky, drawn_tally, drawn_yard, status }
 
 with test_tabs
 

@@ -1,8 +1,10 @@
 import random
 import test_tabs { css, wait }
-import ../reading { key_in, open_duel, open_played }
 import ../rules/duel { Duel, Setup }
 import ../rules/helpers { move_of }
+import ../testing/opening { open_duel, open_played }
+import ../testing/playing { key_in }
+import ../testing/reading { tale }
 
 with test_tabs
 
@@ -10,10 +12,10 @@ test "the tale says who couldn't move, after a reload too, until that move is ta
   tab = open_duel(:friend, "2 AB, bump, 2 CD, bump, 1 EF, bump")
   key_in(tab, move_of("1 GH"))
   wait(1s)
-  tale = tab.texts(css(".telling"))
-  expect tale.size == 7 and tale[0] == "Clay carried 1 from G to H, making 3. Ebony couldn't move."
+  told = tale(tab)
+  expect told.size == 7 and told[6] == "Clay carried 1 from G to H, making 3. Ebony couldn't move."
   tab.reload()
-  expect tab.texts(css(".telling")) == tale
+  expect tale(tab) == told
   tab.click("Take back")
   expect tab.count(css(".story li")) == 6 and not tab.has_text(css(".story"), "couldn't")
 }
@@ -29,12 +31,12 @@ test "through whole games, a skip is told just where the same player moves next"
     }
 
     tab = open_played(played)
-    tale = tab.texts(css(".story li")).reversed()
+    told = tab.texts(css(".story li")).reversed()
     tab.close()
-    expect tale.size == played.turns.size
-    for index, entry in tale {
+    expect told.size == played.turns.size
+    for index, entry in told {
       (mover, rival) = if entry.starts_with("You") { ("You", "Kofi") } else { ("Kofi", "You") }
-      if tale.get(index + 1) is some(next) and next.starts_with(mover) {
+      if told.get(index + 1) is some(next) and next.starts_with(mover) {
         expect entry.ends_with(" {rival} couldn't move.")
         skipped.add(rival)
       } else {

@@ -23,6 +23,9 @@ pub fn before_narrow_win() -> Duel {
   duel_from(:friend, 5, "2 FG, 1 EG, 2 HG, 2 GF, 1 DE, bump, 3 EC, 2 CD")
 }
 
+// This is its start, with Clay to play in "ce c ce c e ec e ec".
+pub fn friends_at_start() -> Duel { duel_from(:friend, 5, "") }
+
 // This is its first five moves, with no stroke yet. Ebony is to play in "ce c ce . cec ee c e".
 pub fn friends_midway() -> Duel { duel_from(:friend, 5, "2 FG, 1 EG, 2 HG, 2 GF, 1 DE") }
 

@@ -1,11 +1,9 @@
-import json
 import test_tabs { BrowserTab, css, open_blank_tab, wait }
-import ../reading {
-  click_mortar, drawn_sky, drawn_tally, drawn_yard, open_duel, open_played, point_at_mortar, status,
-}
-import ../rules/duel { Setup }
-import ../rules/samples { before_win_by_two_mortars }
-import ../saved { SavedDuel }
+import ../rules/duel { Duel, Setup }
+import ../rules/samples { before_win_by_two_mortars, friends_at_start }
+import ../testing/opening { open_duel, open_on_phone, open_played }
+import ../testing/playing { click_mortar, point_at_mortar }
+import ../testing/reading { drawn_sky, drawn_tally, drawn_yard, status }
 
 with test_tabs
 
@@ -56,9 +54,8 @@ test "S in the middle of a drag makes no move, and the drag goes on" {
 
 test "a finger's drag moves a load, unless it's interrupted" {
   is_interrupted = each(true, false)
-  tab = open_blank_tab()
-  tab.add_touch_screen()
-  tab.visit("/")
+  window = each((390, 750), (1280, 800))
+  tab = open_on_phone(Duel(Setup {}), window.0, window.1)
   tab.finger_down(css(".scene"), 471.0, 580.0)
   tab.finger_move(css(".scene"), 389.0, 580.0)
   if is_interrupted { tab.cancel_touch() } else { tab.finger_up() }
@@ -178,18 +175,6 @@ test "a drag in a held load's column carries that load, unless it's by a mortar 
   }
 }
 
-fn open_n_on_phone() -> BrowserTab {
-  tab = open_blank_tab()
-  tab.add_touch_screen()
-  tab.resize(390, 750)
-  tab.store(:local, "duel", json.encode(SavedDuel {
-    setup: Setup { opponent: :friend, opening: 5 },
-  }))
-
-  tab.visit("/")
-  tab
-}
-
 // Puts a finger over F, half a level under the sky, and gives that point of the window.
 fn touch_air_over_f(tab: BrowserTab) -> (F64, F64) {
   column = tab.bounding_box(css("#place-5"))
@@ -200,7 +185,7 @@ fn touch_air_over_f(tab: BrowserTab) -> (F64, F64) {
 
 test "a swipe to scroll that begins in the air lifts and moves nothing, however it curves" {
   drift = each(25.0, 12.0, 40.0, 0.0)
-  tab = open_n_on_phone()
+  tab = open_on_phone(friends_at_start())
   (x, y) = touch_air_over_f(tab)
   tab.finger_move(css("html"), x + drift, y - 20.0)
   tab.finger_move(css("html"), x + drift, y - 120.0 - tab.bounding_box(css("html")).y)
@@ -211,7 +196,7 @@ test "a swipe to scroll that begins in the air lifts and moves nothing, however 
 }
 
 test "a tap in the air still lifts, and a finger still drags a mortar" {
-  tab = open_n_on_phone()
+  tab = open_on_phone(friends_at_start())
   _ = touch_air_over_f(tab)
   tab.finger_up()
   expect status(tab).starts_with("Holding 2 from F.")

@@ -1,5 +1,6 @@
 import test_tabs { BrowserTab, css, wait }
-import ../reading { drawn_yard, open_duel, status }
+import ../testing/opening { open_duel }
+import ../testing/reading { drawn_yard, status }
 
 with test_tabs
 

@@ -1,6 +1,6 @@
 import test_tabs { BrowserTab, css }
-import ../reading { open_played }
 import ../rules/samples { narrow_win }
+import ../testing/opening { open_played }
 
 with test_tabs
 

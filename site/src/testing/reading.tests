@@ -1,28 +1,8 @@
-// Helpers for page tests, which set up a duel and read the yard back from where its shapes are
-// drawn.
-import json
-import test_tabs { BrowserTab, css, open_blank_tab, wait }
-import ./rules/duel { Duel, Opponent, Setup }
-import ./rules/game { Game, Move }
-import ./rules/helpers { moves_in }
-import ./rules/notation { write_yard }
-import ./rules/yard { Player }
-import ./saved { SavedDuel }
-
-// Opens the page on a duel that began from "ec e ec e c ce c ce".
-pub fn open_duel(opponent: Opponent, moves: Str = "", starter: Player = :clay) -> BrowserTab {
-  open_saved(json.encode(SavedDuel { setup: Setup { opponent, starter }, moves: moves_in(moves) }))
-}
-
-pub fn open_played(duel: Duel) -> BrowserTab { open_saved(json.encode(SavedDuel.of(duel))) }
-
-pub fn open_saved(text: Str) -> BrowserTab {
-  tab = open_blank_tab()
-  tab.store(:local, "duel", text)
-  tab.set_frame_rate(4)
-  tab.visit("/")
-  tab
-}
+// Reads back what the page shows. The yard is read from where its shapes are drawn, by measures
+// that are kept apart from those in scene/geometry.stet.
+import test_tabs { BrowserTab, css }
+import ../rules/game { Game }
+import ../rules/notation { write_yard }
 
 // Gives the stars and the pestles that are lit on a player's card.
 pub fn drawn_tally(tab: BrowserTab, player: Str) -> (Int, Int) {
@@ -69,40 +49,13 @@ pub fn expect_drawn(tab: BrowserTab, game: Game) {
   expect tab.texts(css(".player.active h2")) == [(game.winner() else game.turn).title]
 }
 
-// Moves the pointer to the mortar that has `level` others under it.
-pub fn point_at_mortar(tab: BrowserTab, place: Int, level: Int) {
-  tab.point_at(css(".scene"), F64(143 + place * 82), F64(581 - level * 46))
-}
-
-pub fn click_mortar(tab: BrowserTab, place: Int, level: Int) {
-  point_at_mortar(tab, place, level)
-  tab.pointer_down()
-  tab.pointer_up()
-}
-
-// Makes a move by the keyboard.
-pub fn key_in(tab: BrowserTab, move: Move) {
-  :carry(carry) = move else return tab.press("s")
-  tab.press("abcdefgh"[carry.from..carry.from + 1])
-  while tab.texts(css(".load-size b")) != ["{carry.count}"] { tab.press("up") }
-  tab.press(if carry.to < carry.from { "left" } else { "right" })
-}
-
-// Asks the scale for the best move, and makes it by the keyboard.
-pub fn follow_the_scale(tab: BrowserTab) {
-  tab.press("w")
-  wait(100ms)
-  match tab.texts(css(".heavier .plan")).join("").lower_ascii().words().list() {
-    [count, "from", from, "to", to] => {
-      tab.press(from)
-      while tab.texts(css(".load-size b")) != [count] { tab.click("Hold more") }
-      tab.press(to)
-    }
-    else => tab.press("s")
-  }
-}
-
 pub fn status(tab: BrowserTab) -> Text { tab.texts(css(".controls [role=status]")).join("") }
+
+// Gives the words of each entry in the tale, from the first move on.
+pub fn tale(tab: BrowserTab) -> List<Text> { tab.texts(css(".telling")).reversed() }
+
+// Gives the tip of Take back.
+pub fn tip(tab: BrowserTab) -> Text? { tab.attribute("Take back", "data-tip") }
 
 // Lists the marks in the tale as in "1 Slip", from the first move on.
 pub fn told_marks(tab: BrowserTab) -> List<Text> {
