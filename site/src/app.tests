@@ -1,7 +1,6 @@
-import random
 import test_tabs { BoundingBox, BrowserTab, css, open_blank_tab, open_tab, wait }
 import ./rules/duel { Duel, Setup }
-import ./rules/helpers { bumps }
+import ./rules/helpers { bumps, played_out, random_duels }
 import ./rules/samples { kofis_win, narrow_win }
 import ./rules/yard { Sky }
 import ./testing/opening { open_duel, open_played }
@@ -167,15 +166,9 @@ test "on a phone that's held sideways, a turn's buttons and forecasts are in the
 // Plays at random against the opponent with the longest name. Of the person's turns under this sky,
 // it gives the one for which `wordiness` is greatest.
 fn wordiest_turn(sky: Sky, wordiness: fn(Duel) -> Int) -> Duel {
-  var rng = random.new(1), turns = List<Duel>()
-  while turns.size < 200 {
-    var played = Duel(Setup { opponent: :aberewa })
-    while played.game.winner() is none {
-      if played.game.turn == :clay and played.game.yard.sky == sky { turns.push(played) }
-      moves = played.game.moves(played.game.turn)
-      _ = played.play(moves[rng.below(moves.size)])
-    }
-  }
+  turns = random_duels(:aberewa, 200, played => {
+    played.game.winner() is none and played.game.turn == :clay and played.game.yard.sky == sky
+  })
 
   turns.max_by(wordiness) else panic("there are no turns")
 }
@@ -222,9 +215,7 @@ test "a sideways phone shows the whole turn under every sky, even with the longe
 }
 
 test "on a sideways phone, the winner's banner leaves the towers and the scores showing" {
-  var played = wordiest_turn(each(5, 11), longest_forecast)
-  while played.game.winner() is none { _ = played.play(played.game.moves(played.game.turn)[0]) }
-  tab = open_played(played)
+  tab = open_played(played_out(wordiest_turn(each(5, 11), longest_forecast)))
   tab.set_reduced_motion(true)
   for (width, height) in [(800, 360), (667, 375)] {
     tab.resize(width, height)
@@ -274,10 +265,9 @@ test "a phone shows the yard, a mark's sentence and the buttons for looking back
 
 test "a phone shows the whole look back under every sky, even with the longest entries" {
   set_time_limit(2m)
-  var played = wordiest_turn(each(5..=11), last_entry_size)
+  played = wordiest_turn(each(5..=11), last_entry_size)
   index = played.turns.size - 1
-  while played.game.winner() is none { _ = played.play(played.game.moves(played.game.turn)[0]) }
-  tab = open_played(played)
+  tab = open_played(played_out(played))
   tab.set_reduced_motion(true)
   tab.click(css("#entry-{index} button"))
   expect_whole_look_back_shows(tab)

@@ -1,7 +1,7 @@
 import random
 import test_tabs { css, open_tab, wait }
 import ./rules/game { Game }
-import ./rules/helpers { bumps }
+import ./rules/helpers { bumps, played_out, random_duels }
 import ./rules/openings { new_game }
 import ./testing/opening { open_duel, open_played }
 import ./testing/playing { key_in }
@@ -112,35 +112,18 @@ test "the game goes on when nothing can be saved" {
   expect drawn_sky(tab) == 8
 }
 
-// Plays at random until a game comes up that this player wins.
-fn duel_won_by(player: Player, opponent: Opponent) -> Duel {
-  var rng = random.new(1), played = Duel(Setup { opponent })
-  while played.game.winner() != player {
-    if played.game.winner() is not none { played = Duel(Setup { opponent }) }
-    moves = played.game.moves(played.game.turn)
-    _ = played.play(moves[rng.below(moves.size)])
-  }
-
-  played
-}
-
 test "the next opponent is offered only after a win, and only if there is one" {
   (opponent, winner, offered) = each(
     (Opponent.esi, Player.clay, "Play again, Look back, Challenge Aberewa"),
     (Opponent.esi, Player.ebony, "Play again, Look back"),
     (Opponent.aberewa, Player.clay, "Play again, Look back"),
   )
-  tab = open_played(duel_won_by(winner, opponent))
+  tab = open_played(random_duels(opponent, 1, played => played.game.winner() == winner)[0])
   expect tab.texts(css(".choices button")).join(", ") == offered
 }
 
 test "a rematch keeps the players, and lets the other one move first" {
-  var finished = Duel(Setup { opponent: :friend })
-  while finished.game.winner() is none {
-    _ = finished.play(finished.game.moves(finished.game.turn)[0])
-  }
-
-  tab = open_played(finished)
+  tab = open_played(played_out(Duel(Setup { opponent: :friend })))
   tab.click("Play again")
   expect tab.texts(css(".player.active h2")) == ["Ebony"] and tab.count(css(".ending")) == 0
   expect drawn_sky(tab) == 5 and drawn_tally(tab, "clay") == (0, 3)

@@ -1,6 +1,5 @@
-import random
 import ./rules/duel { Opponent }
-import ./rules/helpers { game_of, move_of }
+import ./rules/helpers { game_of, move_of, random_duels }
 
 const with_kofi = Setup { opponent: :kofi }
 
@@ -58,17 +57,12 @@ test "a tower is read from the top down" {
 
 // Plays at random until a game comes up in which this player has just been skipped.
 fn duel_that_skips(player: Player) -> Duel {
-  var rng = random.new(1), duel = Duel(Setup {})
-  loop {
-    mover = duel.game.turn
-    moves = duel.game.moves(mover)
-    _ = duel.play(moves[rng.below(moves.size)])
-    if duel.game.winner() is not none {
-      duel = Duel(Setup {})
-    } else if mover != player and duel.game.turn == mover {
-      return duel
-    }
-  }
+  found = random_duels(:kofi, 1, duel => {
+    movers = (duel.turns.last()?.player(), duel.game.turn)
+    duel.game.winner() is none and movers == (some(player.rival()), player.rival())
+  })
+
+  found[0]
 }
 
 test "a skipped turn is explained" {

@@ -1,7 +1,5 @@
-import random
 import test_tabs { css, wait }
-import ../rules/duel { Duel, Setup }
-import ../rules/helpers { move_of }
+import ../rules/helpers { move_of, random_duels }
 import ../testing/opening { open_duel, open_played }
 import ../testing/playing { key_in }
 import ../testing/reading { tale }
@@ -22,14 +20,8 @@ test "the tale says who couldn't move, after a reload too, until that move is ta
 
 test "through whole games, a skip is told just where the same player moves next" {
   set_time_limit(2m)
-  var rng = random.new(1), skipped = Set<Text>()
-  for _ in 0..20 {
-    var played = Duel(Setup { opponent: :kofi })
-    while played.game.winner() is none {
-      moves = played.game.moves(played.game.turn)
-      _ = played.play(moves[rng.below(moves.size)])
-    }
-
+  var skipped = Set<Text>()
+  for played in random_duels(:kofi, 20, stage => stage.game.winner() is not none) {
     tab = open_played(played)
     told = tab.texts(css(".story li")).reversed()
     tab.close()

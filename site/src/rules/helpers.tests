@@ -1,3 +1,4 @@
+import random
 import ./duel { Duel, Opponent, Setup }
 import ./game { Carry, Game, Move, Points, Strokes, Tally }
 import ./notation { read_yard }
@@ -56,4 +57,28 @@ pub fn duel_from(
 ) -> Duel {
   setup = Setup { opponent, opening, starter }
   Duel.replay(setup, moves_in(moves)) else panic("a move was refused")
+}
+
+// Plays whole duels at random from yard 0, and keeps each stage of them that's wanted, until it has
+// at least `count`. They're the same on every run.
+pub fn random_duels(opponent: Opponent, count: Int, is_wanted: fn(Duel) -> Bool) -> List<Duel> {
+  var rng = random.new(1), found = List<Duel>()
+  while found.size < count {
+    var duel = Duel(Setup { opponent })
+    loop {
+      if is_wanted(duel) { found.push(duel) }
+      if duel.game.winner() is not none { break }
+      moves = duel.game.moves(duel.game.turn)
+      expect duel.play(moves[rng.below(moves.size)])
+    }
+  }
+
+  found
+}
+
+// Finishes a duel, with each player making the first move that they have.
+pub fn played_out(start: Duel) -> Duel {
+  var duel = copy start
+  while duel.game.winner() is none { expect duel.play(duel.game.moves(duel.game.turn)[0]) }
+  duel
 }
