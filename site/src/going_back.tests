@@ -7,6 +7,9 @@ import ./saved { SavedDuel }
 import ./testing/opening { open_on_phone, open_played, saved_text }
 import ./testing/playing { key_in }
 import ./testing/reading { drawn_sky, drawn_tally, drawn_yard, status, tale }
+import ./testing/timing {
+  carry_time, opponents_pause, search_time, until_calling_worker, until_searching,
+}
 
 with test_tabs
 
@@ -89,7 +92,16 @@ test "a reply that Kofi was thinking over is dropped, whichever tab goes back" {
 
   // By then the move is being shown, or Kofi is pausing, calling a worker, searching or letting
   // the scale tip.
-  wait(each(100ms, 600ms, 775ms, 785ms, 1200ms))
+  search_start = carry_time + opponents_pause
+  wait(
+    each(
+      100ms,
+      carry_time + 80ms,
+      search_start + until_calling_worker,
+      search_start + until_searching,
+      search_start + search_time + 410ms,
+    )
+  )
   each(first, second).click("Back to move 4")
   for pause in [100ms, 15s] {
     wait(pause)

@@ -6,6 +6,7 @@ import ./rules/samples { narrow_win }
 import ./rules/yard { Sky }
 import ./testing/opening { open_duel, open_played }
 import ./testing/reading { drawn_sky, drawn_yard }
+import ./testing/timing { until_weighed }
 import ./words
 
 with test_tabs
@@ -167,8 +168,8 @@ test "a phone shows the yard, a mark's sentence and the buttons for looking back
   tab.set_reduced_motion(true)
   tab.click(css("#entry-7 button"))
 
-  // By now a worker has weighed eight of the nine moves.
-  wait(170ms)
+  // This leaves the last of the nine moves still to be weighed.
+  wait(until_weighed(8))
   expect tab.count(css(".remarks p")) == 2
   expect_whole_look_back_shows(tab)
   wait(1s)

@@ -6,6 +6,7 @@ import ./rules/weighing { weigh }
 import ./testing/opening { open_played }
 import ./testing/playing { follow_the_scale, key_in }
 import ./testing/reading { drawn_sky, drawn_yard, status, told_marks }
+import ./testing/timing { search_time, until_weighed }
 
 with test_tabs
 
@@ -65,17 +66,16 @@ test "a move that's 0.52 short is marked, but not one that's 0.48 short, or a sl
 }
 
 test "marks arrive one by one, and the page says so and goes on stepping" {
-  // In a test, a worker takes 20 ms over each move.
   tab = open_played(narrow_win())
   tab.press("l")
   expect remarks(tab) == ["Marks are still arriving…"] and worths(tab) == []
-  wait(30ms)
+  wait(until_weighed(1))
   expect told_marks(tab) == ["1 Slip"] and tab.is_disabled("Next mark")
   expect remarks(tab).size == 2 and remarks(tab)[1] == "Marks are still arriving…"
   tab.press("right")
   expect status(tab).starts_with("Move 2 of 9.") and worths(tab) == []
   expect tab.texts(css(".scale small")) == ["This move is yet to be weighed."]
-  wait(40ms)
+  wait(search_time * 2)
   expect tab.is_enabled("Next mark") and worths(tab).size == 2
 
   // Leaving and coming back loses none of them.
@@ -104,7 +104,7 @@ test "a game that ends another way has its own marks, however many of the last o
   set_time_limit(2m)
   tab = open_played(narrow_win())
   tab.press("l")
-  wait(each(30ms, 150ms, 1s))
+  wait(each(until_weighed(1), until_weighed(7), 1s))
   for key in ["escape", "u", "u"] { tab.press(key) }
   key_in(tab, move_of("2 AB"))
   wait(3s)
@@ -124,7 +124,7 @@ test "a game of the best moves has no mistakes, which is said only once all are 
   while weigh(played.game, 8, 0).best() is some(best) { _ = played.play(best.move) }
   tab = open_played(played)
   tab.press("l")
-  wait(50ms)
+  wait(until_weighed(2))
   expect remarks(tab) == ["Marks are still arriving…"]
   wait(1s)
   expect remarks(tab) == ["No mistakes found."] and tab.is_disabled("Next mark")

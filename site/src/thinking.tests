@@ -7,6 +7,7 @@ import ./rules/samples { telling_moves }
 import ./testing/opening { open_duel }
 import ./testing/playing { follow_the_scale }
 import ./testing/reading { drawn_sky, drawn_tally, drawn_yard, status }
+import ./testing/timing { opponents_pause, search_time, until_calling_worker, until_searching }
 
 with test_tabs
 
@@ -119,13 +120,12 @@ test "a hint names a move without making it, and goes once the turn is over" {
 }
 
 test "the page goes on taking input while Aberewa searches" {
-  // A worker is called at 250 ms. In a test it takes 10 ms to answer, and 10 more to search.
   takes_back = each(false, true)
   tab = open_duel(:aberewa, "1 ED")
-  wait(each(255ms, 265ms))
+  wait(opponents_pause + each(until_calling_worker, until_searching))
   expect status(tab) == "Aberewa is weighing it up…" and tab.count(css(".worth")) == 0
   if takes_back { tab.press("u") }
-  wait(20ms)
+  wait(search_time)
   expect tab.count(css(".worth")) == if takes_back { 0 } else { 2 }
   wait(5s)
   expect tab.count(css(".story li")) == if takes_back { 0 } else { 2 }
