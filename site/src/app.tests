@@ -1,6 +1,6 @@
-import test_tabs { BoundingBox, BrowserTab, css, open_blank_tab, open_tab, wait }
+import test_tabs { becomes_true, BoundingBox, BrowserTab, css, open_blank_tab, open_tab, wait }
 import ./rules/helpers { bumps }
-import ./rules/samples { kofis_win, narrow_win }
+import ./rules/samples { friends_at_start, kofis_win, narrow_win }
 import ./testing/opening { open_duel, open_played }
 import ./testing/playing { click_mortar }
 import ./testing/reading { drawn_scoring_line, drawn_sky, drawn_tally, drawn_yard, status }
@@ -31,6 +31,17 @@ test "a bump raises the sky one level, and costs its player one stroke" {
   expect drawn_tally(tab, "clay") == (0, 2) and drawn_tally(tab, "ebony") == (0, 3)
   expect tab.texts(css(".strokes")) == ["2 strokes", "3 strokes"]
   expect tab.texts(css(".player.active h2")) == ["Ebony"]
+}
+
+test "the title stays for one bump, and is put away by the second" {
+  tab = open_played(friends_at_start())
+  tab.resize(1280, 800)
+  tab.press("s")
+  wait(2s)
+  expect drawn_sky(tab) == 6 and tab.is_visible(css(".title .name"))
+  tab.press("s")
+  expect becomes_true(5s, () => not tab.is_visible(css(".title .name")))
+  expect tab.is_visible("The sky stands at 7, so a tower of 6 scores")
 }
 
 test "a double click doesn't spend the other player's stroke" {

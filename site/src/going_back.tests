@@ -1,12 +1,13 @@
-// Back to here, which returns a game that's under way to just before a move in the tale.
+// Back to here, which returns a game that's under way to just before a move in the tale, and how it
+// compares with Take back.
 import json
 import test_tabs { BoundingBox, BrowserTab, css, open_blank_tab, open_tab, wait }
-import ./rules/helpers { move_of }
-import ./rules/samples { before_narrow_win, friends_midway, kofi_midway, narrow_win }
+import ./rules/helpers { duel_from, move_of }
+import ./rules/samples { before_narrow_win, friends_midway, kofi_midway, kofis_win, narrow_win }
 import ./saved { SavedDuel }
 import ./testing/opening { open_on_phone, open_played, saved_text }
 import ./testing/playing { key_in }
-import ./testing/reading { drawn_sky, drawn_tally, drawn_yard, status, tale }
+import ./testing/reading { drawn_sky, drawn_tally, drawn_yard, status, tale, tip }
 import ./testing/timing {
   carry_time, opponents_pause, search_time, until_calling_worker, until_searching,
 }
@@ -145,6 +146,31 @@ test "a finished game has no button, and its entries open Look back" {
   tab.click(css("#entry-2 .telling"))
   expect status(tab).starts_with("Move 3 of 9.") and ways_back(tab) == []
   expect tab.stored(:local, "duel") == saved_text(narrow_win())
+}
+
+test "Take back reopens a game that Kofi has won, and its moves then have the button" {
+  tab = open_played(kofis_win())
+  expect tab.count(css(".ending")) == 1 and ways_back(tab) == []
+  tab.press("u")
+  expect tab.count(css(".ending")) == 0 and status(tab).starts_with("Your turn.")
+  expect standing(tab) == "You: ce e ec c e ce c ec, 0 to 2"
+  expect tale(tab).size == 4 and ways_back(tab) == [1, 3]
+}
+
+test "the button and Take back each drop both replies after a skip, and then stop at the stroke" {
+  tab = open_played(duel_from(:kofi, 4, "bump, 2 HG, bump, 3 GF, bump, 1 DE, 2 AB, 2 CB, 1 EB"))
+  expect tale(tab)[7] == "Kofi carried 2 from C to B, making 5. You couldn't move."
+  expect ways_back(tab) == [7] and tip(tab) == "Take back your move"
+  if each(true, false) { tab.click("Back to move 7") } else { tab.press("u") }
+  expect status(tab).starts_with("Your turn.") and drawn_yard(tab) == "ec c ce . ce ecece . ."
+  expect drawn_sky(tab) == 8 and tale(tab).size == 6
+  expect tab.attribute("Take back", "aria-disabled") == "true"
+  expect tip(tab) == "The sky never comes down, so that can't be taken back"
+}
+
+test "until a person has moved, Take back is off, and its tip gives no reason" {
+  tab = open_played(duel_from(:kofi, 1, each("1 BA", "bump"), starter: :ebony))
+  expect tab.attribute("Take back", "aria-disabled") == "true" and tip(tab) == "Take back your move"
 }
 
 test "a tab that slept through a stroke catches up, and doesn't go back past it" {

@@ -1,7 +1,8 @@
 import test_tabs { css, wait }
-import ./testing/opening { open_duel }
+import ./rules/samples { friends_midway }
+import ./testing/opening { open_duel, open_played }
 import ./testing/playing { click_mortar }
-import ./testing/reading { drawn_sky, drawn_yard, shift, status }
+import ./testing/reading { drawn_sky, drawn_yard, shift, status, tale }
 
 with test_tabs
 
@@ -68,6 +69,27 @@ test "a load can be swapped for another, or put back by clicking it again" {
   expect status(tab) == "Holding 1 from G. The new tower must be taller than 1."
   click_mortar(tab, 6, 0)
   expect tab.count(css(".lifted")) == 0 and tab.is_enabled(css(".bump"))
+}
+
+test "a click on bare ground is refused while a load is held, and otherwise does nothing" {
+  tab = open_played(friends_midway())
+  tab.press("f")
+  click_mortar(tab, 3, 0)
+  expect status(tab) == "Mortars only go to the next tower along."
+  expect tab.count(css(".lifted")) == 1
+  tab.press("escape")
+  click_mortar(tab, 3, 0)
+  expect tab.count(css(".lifted")) == 0
+    and status(tab) == "Ebony's turn. There's a point to be had."
+}
+
+test "a click on a tower of one's own that the load can't go onto lifts from that tower" {
+  tab = open_duel(:friend, "2 AB, 1 DE")
+  for key in ["b", "down"] { tab.press(key) }
+  expect status(tab).starts_with("Holding 1 from B.")
+  click_mortar(tab, 2, 1)
+  expect status(tab) == "Holding 1 from C. The new tower must be taller than 2."
+  expect tale(tab).size == 2
 }
 
 test "nothing can be lifted while a move is being shown" {

@@ -1,8 +1,9 @@
 // Try from here, which replaces a finished game with a new one from one of its positions.
 import json
 import test_tabs { BrowserTab, css, open_blank_tab, open_tab, wait }
-import ./rules/helpers { move_of }
+import ./rules/helpers { duel_from, move_of, played_out }
 import ./rules/samples { kofis_win, narrow_win, narrow_win_marks }
+import ./rules/yard { Player }
 import ./saved { SavedDuel }
 import ./testing/opening { open_on_phone, open_played }
 import ./testing/playing { key_in }
@@ -91,6 +92,16 @@ test "a try from move 1 shows where it began, and a stroke in it can't be taken 
   tab.press("u")
   expect drawn_sky(tab) == 6 and entry_counts(tab) == (1, 0)
   expect tip(tab) == "The sky never comes down, so that can't be taken back"
+}
+
+test "the tip speaks of earlier moves just when a try has some, even if they're all Kofi's" {
+  (starter, index, expected) = each(
+    (Player.clay, 0, "Take back your move"),
+    (Player.ebony, 1, "Moves from before this try began can't be taken back"),
+  )
+  finished = played_out(duel_from(:kofi, 1, "", starter: starter))
+  tab = open_played(finished.try_from(index) else panic("there's no try"))
+  expect tab.attribute("Take back", "aria-disabled") == "true" and tip(tab) == expected
 }
 
 test "Play again after a try starts an ordinary game, with the other player first" {

@@ -3,7 +3,7 @@ import ../rules/duel { Duel, Setup }
 import ../rules/samples { before_win_by_two_mortars, friends_at_start }
 import ../testing/opening { open_duel, open_on_phone, open_played }
 import ../testing/playing { click_mortar, point_at_mortar }
-import ../testing/reading { drawn_sky, drawn_tally, drawn_yard, status }
+import ../testing/reading { drawn_sky, drawn_tally, drawn_yard, status, tale }
 
 with test_tabs
 
@@ -173,6 +173,33 @@ test "a drag in a held load's column carries that load, unless it's by a mortar 
     expect (y, status(tab)) == (y, told[carried - 1])
     tab.press(if carried == 1 { "escape" } else { "u" })
   }
+}
+
+test "a drag from a rival's tower puts a held load back, and says why nothing is lifted" {
+  tab = open_played(friends_at_start())
+  tab.press("f")
+  drag_across(tab, :mouse, 4, 5, 581)
+  expect tab.count(css(".lifted")) == 0 and tale(tab) == []
+  expect status(tab) == "You can only lift from a tower that you top."
+}
+
+test "a drag from a tower's letter carries the fewest that can go" {
+  tab = open_played(friends_at_start())
+  drag_across(tab, each(Pointer.all), 5, 6, 635)
+  wait(1s)
+  expect tale(tab) == ["Clay carried 2 from F to G, making 3."]
+  expect drawn_yard(tab) == "ce c ce c e . eec ec"
+}
+
+test "a drag goes by what's under the press once it begins, even if that was air when pressed" {
+  // Taking back the move puts B's three mortars back.
+  tab = open_duel(:friend, "2 AB, 1 DE, 3 BC")
+  point_at_mortar(tab, 1, 0)
+  tab.pointer_down()
+  tab.press("u")
+  point_at_mortar(tab, 2, 2)
+  tab.pointer_up()
+  expect status(tab) == "Clay carried 3 from B to C, wedging it."
 }
 
 // Puts a finger over F, half a level under the sky, and gives that point of the window.
