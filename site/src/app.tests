@@ -1,4 +1,4 @@
-import test_tabs { becomes_true, BoundingBox, BrowserTab, css, open_blank_tab, open_tab, wait }
+import test_tabs { becomes_true, css, open_tab, wait }
 import ./rules/helpers { bumps }
 import ./rules/samples { friends_at_start, kofis_win, narrow_win }
 import ./testing/opening { open_duel, open_played }

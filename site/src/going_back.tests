@@ -1,10 +1,9 @@
 // Back to here, which returns a game that's under way to just before a move in the tale, and how it
 // compares with Take back.
 import json
-import test_tabs { BoundingBox, BrowserTab, css, open_blank_tab, open_tab, wait }
+import test_tabs { BoundingBox, BrowserTab, css, open_tab, wait }
 import ./rules/helpers { duel_from, move_of }
 import ./rules/samples { before_narrow_win, friends_midway, kofi_midway, kofis_win, narrow_win }
-import ./saved { SavedDuel }
 import ./testing/opening { open_on_phone, open_played, saved_text }
 import ./testing/playing { key_in }
 import ./testing/reading { drawn_sky, drawn_tally, drawn_yard, status, tale, tip }

@@ -1,6 +1,6 @@
 // What fits in each window, and what covers what. test/large_type.mjs tries larger fonts.
-import test_tabs { BoundingBox, BrowserTab, css, open_blank_tab, open_tab, wait }
-import ./rules/duel { Duel, Setup }
+import test_tabs { BoundingBox, BrowserTab, css, open_blank_tab, wait }
+import ./rules/duel { Duel }
 import ./rules/helpers { bumps, played_out, random_duels }
 import ./rules/samples { narrow_win }
 import ./rules/yard { Sky }

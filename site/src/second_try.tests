@@ -1,6 +1,6 @@
 // Try from here, which replaces a finished game with a new one from one of its positions.
 import json
-import test_tabs { BrowserTab, css, open_blank_tab, open_tab, wait }
+import test_tabs { BrowserTab, css, open_tab, wait }
 import ./rules/helpers { duel_from, move_of, played_out }
 import ./rules/samples { kofis_win, narrow_win, narrow_win_marks }
 import ./rules/yard { Player }

@@ -1,4 +1,3 @@
-import ./rules/duel { Opponent }
 import ./rules/helpers { game_of, move_of, random_duels }
 
 const with_kofi = Setup { opponent: :kofi }

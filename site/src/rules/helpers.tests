@@ -3,7 +3,7 @@ import ./duel { Duel, Opponent, Setup }
 import ./game { Carry, Game, Move, Points, Strokes, Tally }
 import ./notation { read_yard }
 import ./openings { Opening, new_game }
-import ./yard { Place, Player, highest_sky }
+import ./yard { Player, highest_sky }
 
 // Sets up a game with Clay to move. Each pair has Clay's number first, and the strokes that are
 // left settle how high the sky is.

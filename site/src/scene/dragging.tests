@@ -1,4 +1,4 @@
-import test_tabs { BrowserTab, css, open_blank_tab, wait }
+import test_tabs { BrowserTab, css, wait }
 import ../rules/duel { Duel, Setup }
 import ../rules/samples { before_win_by_two_mortars, friends_at_start }
 import ../testing/opening { open_duel, open_on_phone, open_played }
