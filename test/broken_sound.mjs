@@ -2,13 +2,12 @@
 // A failure of sound never stops or changes a game.
 import assert from "node:assert/strict";
 import { test } from "node:test";
-import { carry, inChromium } from "./support/chromium.mjs";
-
-const setup = { opponent: "kofi", opening: 0, starter: "clay" };
+import { inChromium } from "./support/chromium.mjs";
+import { duel, kofiAtStart } from "./support/duels.mjs";
 
 test("Kofi replies in a browser whose audio throws as it starts", () => inChromium(async openTab => {
   const script = `window.AudioContext = function () { window.hasThrown = true; throw new Error("no audio"); }`;
-  const tab = await openTab({ saved: { setup, moves: [] }, script });
+  const tab = await openTab({ saved: kofiAtStart, script });
   await tab.waitForTurnAfter(0);
   for (const key of "ab") await tab.press(key);
   await tab.waitForTurnAfter(2);
@@ -43,8 +42,7 @@ function watchAudio(broken) {
 
 // Clay wedges a tower, and Ebony's stroke scores it. That has a knock, a thump, a chime and a clatter.
 async function playEverySound(openTab, script) {
-  const moves = [carry(2, 0, 1), carry(1, 3, 4)];
-  const tab = await openTab({ saved: { setup: { ...setup, opponent: "friend" }, moves }, script });
+  const tab = await openTab({ saved: duel("friend", 0, "2 AB, 1 DE"), script });
   await tab.waitForTurnAfter(2);
   for (const key of ["b", "ArrowUp", "c"]) await tab.press(key);
   await tab.waitForTurnAfter(3);

@@ -2,7 +2,8 @@
 // With the browser's font at up to 24, every button holds its words and lies within the window.
 import assert from "node:assert/strict";
 import { test } from "node:test";
-import { inChromium, movesIn } from "./support/chromium.mjs";
+import { inChromium } from "./support/chromium.mjs";
+import { against, duel, friendsMidway, kofisWin, narrowWin } from "./support/duels.mjs";
 
 // This runs in the tab, and lists what's wrong with the layout of the page, or of its open dialog.
 function findFaults() {
@@ -72,13 +73,9 @@ async function faultsAt(tab, sizes) {
   return faults;
 }
 
-const duel = (opponent, opening, moves, starter = "clay") =>
-  ({ setup: { opponent, opening, starter }, moves: movesIn(moves) });
-const gameP = duel("friend", 5, "2 FG, 1 EG, 2 HG, 2 GF, 1 DE");
-
-test("the forecasts for 1 from F in game P are whole, and at full size", () => inChromium(async openTab => {
+test("both forecasts for a held load are whole, and at full size", () => inChromium(async openTab => {
   for (const fontSize of [20, 24]) {
-    const tab = await openTab({ saved: gameP, fontSize });
+    const tab = await openTab({ saved: friendsMidway, fontSize });
     await tab.waitForTurnAfter(5);
     await tab.press("f");
     assert.deepEqual(await tab.texts(".set-down"), ["Onto E\nWins the game", "Onto G\nToo few to beat the old height"]);
@@ -90,20 +87,20 @@ test("the forecasts for 1 from F in game P are whole, and at full size", () => i
 
 // Aberewa's name makes the longest forecasts, and hers are the longest buttons after a game.
 const wordy = duel("aberewa", 0, "2 AB, 2 FE, 1 GH, 1 DC, bump, 3 EH");
-const won = duel("esi", 5, "2 FG, 1 EG, 2 HG, 2 GF, 1 DE, bump, 3 EC, 2 CD, 1 ED");
-const lost = duel("aberewa", 3, "1 GF, 1 EF, 1 GF, 1 EF, 1 GF, 1 EF");
+const won = against("esi", narrowWin);
+const lost = against("aberewa", kofisWin);
 
 // Each has a game, the keys that bring it up, and something that shows once it's there.
 const screens = {
   "a turn with a hint": [wordy, ["w"], ".weigh small"],
   "a load with one way to go": [wordy, ["b", "ArrowUp", "ArrowUp"], ".to-right small"],
   "a load with two": [duel("aberewa", 0, "1 GF, 1 DE"), ["f", "ArrowUp"], ".to-right small"],
-  "a load that's too few": [gameP, ["f"], ".to-right small"],
+  "a load that's too few": [friendsMidway, ["f"], ".to-right small"],
   "the highest sky": [duel("aberewa", 0, "bump, bump, bump, bump, bump, bump"), ["c"], ".to-right small"],
   "a win": [won, [], ".ending"],
   "a loss": [lost, [], ".ending"],
   "looking back": [won, ["l", "ArrowRight", "ArrowRight"], ".remarks:not(:has(.arriving)) strong"],
-  "How to play": [gameP, ["?"], "dialog"],
+  "How to play": [friendsMidway, ["?"], "dialog"],
   "New game": [wordy, ["n"], "dialog"],
 };
 

@@ -11,18 +11,10 @@ const mediaTypes = { ".html": "text/html", ".js": "text/javascript", ".svg": "im
 const longestWaitMs = 60_000;
 const longestRunMs = 300_000;
 
-export const carry = (count, from, to) => ({ carry: { count, from, to } });
-
-// Reads moves such as "2 FG, bump", where the first carries 2 from F to G.
-export const movesIn = text => text.split(",").map(move => {
-  const [count, places] = move.trim().split(" ");
-  return places ? carry(Number(count), ...[...places].map(letter => "ABCDEFGH".indexOf(letter))) : "bump";
-});
-
-// Calls `steps` with a function that opens a tab. Each request for a worker's script is answered
-// with what `serveWorker` makes of that script, once it has. If that's false, the script is missing.
-export async function inChromium(steps, { serveWorker = script => script } = {}) {
-  const server = await serve(serveWorker);
+// Calls `steps` with a function that opens a tab. Each request for a worker's script waits for
+// `servesWorker` to answer. If that's false, the script is missing.
+export async function inChromium(steps, { servesWorker = () => true } = {}) {
+  const server = await serve(servesWorker);
   const profile = await mkdtemp(join(tmpdir(), "sky-"));
   const chromium = launch(profile);
   const exited = once(chromium, "exit");
@@ -37,13 +29,12 @@ export async function inChromium(steps, { serveWorker = script => script } = {})
   }
 }
 
-async function serve(serveWorker) {
+async function serve(servesWorker) {
   const server = createServer(async (request, response) => {
     const path = request.url === "/" ? "/index.html" : request.url;
     const file = await readFile(join(process.env.SITE, path)).catch(() => false);
-    const body = path.includes("worker") ? await serveWorker(file) : file;
-    if (!body) return response.writeHead(404).end();
-    response.writeHead(200, { "content-type": mediaTypes[extname(path)] }).end(body);
+    if (!file || (path.includes("worker") && !await servesWorker())) return response.writeHead(404).end();
+    response.writeHead(200, { "content-type": mediaTypes[extname(path)] }).end(file);
   });
   await once(server.listen(0, "127.0.0.1"), "listening");
   return server;

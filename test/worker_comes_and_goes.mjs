@@ -4,10 +4,8 @@
 import assert from "node:assert/strict";
 import { describe, test } from "node:test";
 import { setTimeout as sleep } from "node:timers/promises";
-import { inChromium } from "./support/chromium.mjs";
-
-const saved = { setup: { opponent: "kofi", opening: 0, starter: "clay" }, moves: [] };
-const tale = ["Kofi carried 2 from H to G, making 3.", "You carried 2 from A to B, making 3."];
+import { firstExchange, kofiAtStart } from "./support/duels.mjs";
+import { withWorkerScript } from "./support/worker.mjs";
 
 // This runs in the tab. It counts the workers' jobs that are large enough to have a game in them, and
 // holds each one back for `searchMs`, as if the search took that long.
@@ -22,20 +20,12 @@ function watchSearches() {
   };
 }
 
-// While the connection is cut, requests for the script hang until it's mended or they're refused.
-function withConnection(steps) {
-  let outcome = { promise: true };
-  const connection = {
-    cut() { outcome = Promise.withResolvers(); },
-    mend: () => outcome.resolve(true),
-    refuse: () => outcome.resolve(false),
-  };
-  return inChromium(async openTab => {
-    const tab = await openTab({ saved, script: `(${watchSearches})()` });
+// Each test begins on the person's first turn against Kofi, before the script has been asked for.
+const fromFirstTurn = steps =>
+  withWorkerScript("served", { saved: kofiAtStart, script: `(${watchSearches})()` }, async (tab, setScript) => {
     await tab.waitForTurnAfter(0);
-    await steps(tab, connection);
-  }, { serveWorker: async script => await outcome.promise && script });
-}
+    await steps(tab, setScript);
+  });
 
 async function move(tab) {
   for (const key of "ab") await tab.press(key);
@@ -45,7 +35,7 @@ async function move(tab) {
 // Waits for Kofi's reply, and takes it back.
 async function expectReply(tab, withinMs) {
   await tab.waitForTurnAfter(2, withinMs);
-  assert.deepEqual(await tab.texts(".telling"), tale);
+  assert.deepEqual(await tab.texts(".telling"), firstExchange);
   await tab.press("u");
   await tab.waitForTurnAfter(0);
 }
@@ -56,24 +46,24 @@ const oneWaitMs = noWaitMs + 5000;
 
 describe("a connection that comes and goes", { concurrency: 4 }, () => {
   test("only the first move waits, even if the request fails and the next stalls too", () =>
-    withConnection(async (tab, connection) => {
-      connection.cut();
+    fromFirstTurn(async (tab, setScript) => {
+      setScript("stalled");
       await move(tab);
       await expectReply(tab, oneWaitMs);
       await move(tab);
       await expectReply(tab, noWaitMs);
-      connection.refuse();
-      connection.cut();
+      setScript("missing");
+      setScript("stalled");
       await move(tab);
       await expectReply(tab, noWaitMs);
     }));
 
   test("a script that comes late is used for the next search, and not for the last", () =>
-    withConnection(async (tab, connection) => {
-      connection.cut();
+    fromFirstTurn(async (tab, setScript) => {
+      setScript("stalled");
       await move(tab);
       await expectReply(tab, oneWaitMs);
-      connection.mend();
+      setScript("served");
       await sleep(2000);
       assert.deepEqual([await tab.read("searches"), await tab.texts(".telling")], [0, []]);
       await move(tab);
@@ -82,8 +72,8 @@ describe("a connection that comes and goes", { concurrency: 4 }, () => {
     }));
 
   test("taking the move back and making it again doesn't start the wait afresh", () =>
-    withConnection(async (tab, connection) => {
-      connection.cut();
+    fromFirstTurn(async (tab, setScript) => {
+      setScript("stalled");
       await move(tab);
       await sleep(4000);
       await tab.press("u");
@@ -92,18 +82,18 @@ describe("a connection that comes and goes", { concurrency: 4 }, () => {
     }));
 
   test("the script may stall only when it's needed again, after a search was stopped", () =>
-    withConnection(async (tab, connection) => {
+    fromFirstTurn(async (tab, setScript) => {
       await tab.read("searchMs = 60_000");
       await move(tab);
       await tab.waitFor("[data-has-searched]", 1);
-      connection.cut();
+      setScript("stalled");
       await tab.press("u");
       await move(tab);
       await expectReply(tab, oneWaitMs);
     }));
 
   test("a search that's merely long stays in the worker", () =>
-    withConnection(async tab => {
+    fromFirstTurn(async tab => {
       await tab.read("searchMs = 10_000");
       await move(tab);
       await sleep(8000);
