@@ -66,9 +66,9 @@ pub fn take_back() {
 }
 
 // On a phone the page is scrolled down to the tale, so this brings the yard back into view.
-pub fn return_to(index: Size) {
+pub fn go_back_to(index: Size) {
   var earlier = @duel
-  if earlier.return_to(index) and change_to(earlier) { Window.scroll_into_view("stage") }
+  if earlier.go_back_to(index) and change_to(earlier) { Window.scroll_into_view("stage") }
 }
 
 // Starts a new duel, always in a different yard from the last one.

@@ -68,14 +68,14 @@ view Entry(index: Size, turn: Turn) {
     } else {
       <div class="entry-line">
         <Telling turn={turn}/>
-        if session.duel.can_return_to(index) { <BackButton index={index}/> }
+        if session.duel.can_go_back_to(index) { <BackButton index={index}/> }
       </div>
     }
   </li>
 }
 
 view BackButton(index: Size) {
-  <button class="back" aria-label="Back to move {index + 1}" on.click={session.return_to(index)}>
+  <button class="back" aria-label="Back to move {index + 1}" on.click={session.go_back_to(index)}>
     "Back to here"
   </button>
 }

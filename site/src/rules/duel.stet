@@ -148,7 +148,7 @@ pub fn Duel.play(edit self, move: Move) -> Bool {
 
 // Finds the last turn that a person took, unless the sky has risen or a second try has begun since.
 pub fn Duel.turn_to_take_back(self) -> Size? {
-  claim every index in 0..@turns.size { (result == index) == @can_go_back_to(index) }
+  claim every index in 0..@turns.size { (result == index) == @can_take_back_to(index) }
   claim if result is some(index) { index < @turns.size }
 
   index = try @turns.find_last_where(turn => @is_person(turn.player()))
@@ -159,7 +159,7 @@ pub fn Duel.turn_to_take_back(self) -> Size? {
 
 // This is the rule in a player's words. The turn was a person's, any since were the opponent's, and
 // none of them was a stroke, or came before a second try began.
-pub spec fn Duel.can_go_back_to(self, index: Int) -> Bool {
+pub spec fn Duel.can_take_back_to(self, index: Int) -> Bool {
   require 0 <= index < @turns.size
 
   index >= (@try_start else 0) and every later in index..@turns.size {
@@ -172,11 +172,13 @@ pub spec fn Duel.can_go_back_to(self, index: Int) -> Bool {
 pub fn Duel.take_back(edit self) {
   claim @game.yard.sky == old @game.yard.sky
   claim every index, turn in old @turns {
-    if (old self).can_go_back_to(index) { @game == turn.before and @turns == (old @turns)[..index] }
+    if (old self).can_take_back_to(index) {
+      @game == turn.before and @turns == (old @turns)[..index]
+    }
   }
 
   claim identical(self, old self)
-    or any index in 0..old @turns.size { (old self).can_go_back_to(index) }
+    or any index in 0..old @turns.size { (old self).can_take_back_to(index) }
 
   index = @turn_to_take_back() else return
   @game = @turns[index].before
@@ -185,7 +187,7 @@ pub fn Duel.take_back(edit self) {
 
 // Whether a game that's under way can go back to just before one of its turns. As with taking back,
 // that has to be a person's turn, with no stroke from there on, and not from before a second try.
-pub fn Duel.can_return_to(self, index: Size) -> Bool {
+pub fn Duel.can_go_back_to(self, index: Size) -> Bool {
   claim result
     == (@game.winner() is none
       and (@try_start else 0) <= index < @turns.size
@@ -199,8 +201,8 @@ pub fn Duel.can_return_to(self, index: Size) -> Bool {
 }
 
 // Drops a turn and all the later ones. Returns false, and changes nothing, if that isn't allowed.
-pub fn Duel.return_to(edit self, index: Size) -> Bool {
-  claim result == (old self).can_return_to(index)
+pub fn Duel.go_back_to(edit self, index: Size) -> Bool {
+  claim result == (old self).can_go_back_to(index)
   claim if result {
     @game == (old @turns)[index].before and @turns == (old @turns)[..index]
   }
@@ -211,7 +213,7 @@ pub fn Duel.return_to(edit self, index: Size) -> Bool {
   claim @game.yard.sky == old @game.yard.sky
   claim if result { @game.turn == :clay or @setup.opponent == :friend }
 
-  if not @can_return_to(index) { return false }
+  if not @can_go_back_to(index) { return false }
   @game = @turns[index].before
   @turns.truncate(index)
   true

@@ -52,39 +52,39 @@ test "a second try can't begin after its last move" {
   expect Duel.replay(Setup {}, [Move.bump], try_start: 2) is none
 }
 
-// Lists the moves that a duel can return to, counting from 1. It tries one past the last, too.
+// Lists the moves that a duel can go back to, counting from 1. It tries one past the last, too.
 fn ways_back(duel: Duel) -> List<Int> {
   var numbers = List<Int>()
   for index in 0..=duel.turns.size {
     var earlier = copy duel
-    if earlier.return_to(index) { numbers.push(index + 1) } else { expect earlier == duel }
+    if earlier.go_back_to(index) { numbers.push(index + 1) } else { expect earlier == duel }
   }
 
   numbers
 }
 
-test "a game that's under way can return to a person's moves, and a finished one to none" {
+test "a game that's under way can go back to a person's moves, and a finished one to none" {
   expect ways_back(friends_midway()) == [1, 2, 3, 4, 5] and ways_back(kofi_midway()) == [2, 4]
   expect ways_back(Duel(Setup {})) == []
     and ways_back(narrow_win()) == []
     and ways_back(kofis_win()) == []
 }
 
-test "returning to a move gives the duel that the moves before it made" {
+test "going back to a move gives the duel that the moves before it made" {
   var duel = friends_midway()
-  expect duel.return_to(2) and duel == duel_from(:friend, 5, "2 FG, 1 EG")
+  expect duel.go_back_to(2) and duel == duel_from(:friend, 5, "2 FG, 1 EG")
 }
 
-test "there's no returning to a stroke or past one, whoever made it" {
+test "there's no going back to a stroke or past one, whoever made it" {
   expect ways_back(duel_from(:friend, 0, "1 ED, bump")) == []
   expect ways_back(duel_from(:kofi, 0, "1 ED, bump, 1 GH")) == [3]
   expect ways_back(duel_from(:kofi, 0, "bump, 1 BA, 1 ED")) == [3]
 }
 
-test "a second try can return to where it began, and no further" {
+test "a second try can go back to where it began, and no further" {
   start = narrow_win().try_from(2) else panic("there's no try")
   var duel = copy start
   expect duel.play(move_of("2 HG")) and duel.play(move_of("2 GF"))
   expect ways_back(start) == [] and ways_back(duel) == [3, 4]
-  expect duel.return_to(2) and duel == start
+  expect duel.go_back_to(2) and duel == start
 }
