@@ -48,16 +48,11 @@ view TakeBackButton() {
 }
 
 fn take_back_tip() -> Str {
-  duel = session.duel
   if looking_back.is_open { return "Nothing can be taken back while you look back" }
-  kept = duel.try_start else 0
-  has_moved = duel.turns[kept..].any(turn => duel.is_person(turn.player()))
-  if has_moved and not session.can_take_back {
-    "The sky never comes down, so that can't be taken back"
-  } else if not has_moved and kept > 0 {
-    "Moves from before this try began can't be taken back"
-  } else {
-    "Take back your move"
+  match session.duel.take_back_barrier() {
+    some(:stroke) => "The sky never comes down, so that can't be taken back"
+    some(:second_try) => "Moves from before this try began can't be taken back"
+    none => "Take back your move"
   }
 }
 

@@ -32,7 +32,7 @@ pub view Story() {
       </p>
     } else {
       <div class="moves" role="group" tabindex="0" aria-label="Moves">
-        <Entries from={duel.try_start else 0} to={told}/>
+        <Entries from={duel.inherited_count()} to={told}/>
         if duel.try_start is some(start) {
           <p class="try-start">"The second try began here"</p>
           <Entries from={0} to={start}/>

@@ -47,6 +47,9 @@ pub fn Turn.skips_rival(self) -> Bool {
   @before.after(@move).turn == @player()
 }
 
+// Neither Take back nor Back to here can pass the start of a second try, or a stroke.
+pub type Barrier = second_try | stroke
+
 pub type Duel {
   pub readonly setup: Setup,
   pub readonly turns: List<Turn>,
@@ -59,15 +62,15 @@ pub type Duel {
   claim every index, turn in @turns { game_after(@setup, moves_of(@turns)[..index]) == turn.before }
   // It's never stuck, even at the start or after a move is taken back.
   claim @game.winner() is not none or any move: Move { @game.allows(@game.turn, move) }
-  claim (@try_start else 0) <= @turns.size
+  claim if @try_start is some(start) { start <= @turns.size }
   // Nothing that's done to a duel lowers its sky, or changes who is playing.
   claim every method {
     @game.yard.sky >= old @game.yard.sky and @setup == old @setup
   }
   // Nor does anything reach the moves from before a second try began.
   claim every method {
-    kept = @try_start else 0
-    @try_start == old @try_start and @turns[..kept] == (old @turns)[..kept]
+    @try_start == old @try_start
+      and if @try_start is some(start) { @turns[..start] == (old @turns)[..start] }
   }
 
 pub spec fn moves_of(turns: [Turn]) -> [Move] { turns.map(turn => turn.move) }
@@ -89,13 +92,13 @@ pub fn Duel.new(setup: Setup) -> Duel {
 // Returns none if the rules refuse one of the moves, so saved moves don't have to be trusted.
 // So it does if a second try is said to begin after the last of them.
 pub fn Duel.replay(setup: Setup, moves: [Move], try_start: Size? = none) -> Duel? {
-  claim result?.game
-    == if (try_start else 0) <= moves.size { game_after(setup, moves) } else { none }
+  spec begins_too_late = try_start is some(start) and start > moves.size
+  claim result?.game == if begins_too_late { none } else { game_after(setup, moves) }
   claim if result is some(duel) {
     duel.setup == setup and moves_of(duel.turns) == moves and duel.try_start == try_start
   }
 
-  if (try_start else 0) > moves.size { return none }
+  if try_start is some(start) and start > moves.size { return none }
   var duel = Duel(setup)
   for index, move in moves {
     invariant duel.setup == setup and moves_of(duel.turns) == moves[..index]
@@ -146,15 +149,49 @@ pub fn Duel.play(edit self, move: Move) -> Bool {
   true
 }
 
-// Finds the last turn that a person took, unless the sky has risen or a second try has begun since.
+// Counts the turns that a second try kept from the finished game. Any other duel has none.
+pub fn Duel.inherited_count(self) -> Size { @try_start else 0 }
+
+// The claims use this, so that they share no helper with the code.
+spec fn Duel.is_before_try(self, index: Int) -> Bool { @try_start is some(start) and index < start }
+
+// Says what keeps the duel from being put back to just before a turn, or none if nothing does.
+fn Duel.barrier_since(self, index: Size) -> Barrier? {
+  proved require index < @turns.size
+
+  if index < @inherited_count() { return :second_try }
+  proof only_a_stroke_moves_the_sky(self, index)
+  if @turns[index].before.yard.sky == @game.yard.sky { none } else { :stroke }
+}
+
+// Drops a turn and all the later ones.
+fn Duel.rewind_to(edit self, index: Size) {
+  proved require index < @turns.size and @barrier_since(index) is none
+
+  @game = @turns[index].before
+  @turns.truncate(index)
+}
+
+fn Duel.last_persons_turn(self) -> Size? {
+  @turns.find_last_where(turn => @is_person(turn.player()))
+}
+
+// Take back goes to the last turn that a person took, even once the game has been won.
 pub fn Duel.turn_to_take_back(self) -> Size? {
   claim every index in 0..@turns.size { (result == index) == @can_take_back_to(index) }
   claim if result is some(index) { index < @turns.size }
 
-  index = try @turns.find_last_where(turn => @is_person(turn.player()))
-  if index < (@try_start else 0) { return none }
-  proof only_a_stroke_moves_the_sky(self, index)
-  if @turns[index].before.yard.sky == @game.yard.sky { index } else { none }
+  index = try @last_persons_turn()
+  if @barrier_since(index) is none { index } else { none }
+}
+
+// Says what stops Take back. It's none if Take back works, or there's just no move to take back
+// yet.
+pub fn Duel.take_back_barrier(self) -> Barrier? {
+  if @last_persons_turn() is some(index) { return @barrier_since(index) }
+
+  // A try can begin after moves that were all the opponent's.
+  if @inherited_count() > 0 { :second_try } else { none }
 }
 
 // This is the rule in a player's words. The turn was a person's, any since were the opponent's, and
@@ -162,7 +199,7 @@ pub fn Duel.turn_to_take_back(self) -> Size? {
 pub spec fn Duel.can_take_back_to(self, index: Int) -> Bool {
   require 0 <= index < @turns.size
 
-  index >= (@try_start else 0) and every later in index..@turns.size {
+  not @is_before_try(index) and every later in index..@turns.size {
     is_persons = @turns[later].before.turn == :clay or @setup.opponent == :friend
     is_persons == (later == index) and @turns[later].move != :bump
   }
@@ -180,27 +217,23 @@ pub fn Duel.take_back(edit self) {
   claim identical(self, old self)
     or any index in 0..old @turns.size { (old self).can_take_back_to(index) }
 
-  index = @turn_to_take_back() else return
-  @game = @turns[index].before
-  @turns.truncate(index)
+  if @turn_to_take_back() is some(index) { @rewind_to(index) }
 }
 
-// Whether a game that's under way can go back to just before one of its turns. As with taking back,
-// that has to be a person's turn, with no stroke from there on, and not from before a second try.
+// Back to here goes to any turn that a person took, but only while the game is under way.
 pub fn Duel.can_go_back_to(self, index: Size) -> Bool {
   claim result
     == (@game.winner() is none
-      and (@try_start else 0) <= index < @turns.size
+      and index < @turns.size
+      and not @is_before_try(index)
       and (@turns[index].before.turn == :clay or @setup.opponent == :friend)
       and every later in index..@turns.size { @turns[later].move != :bump })
 
   turn = @turns.get(index) else return false
-  if @game.winner() is not none or index < (@try_start else 0) { return false }
-  proof only_a_stroke_moves_the_sky(self, index)
-  @is_person(turn.player()) and turn.before.yard.sky == @game.yard.sky
+  @game.winner() is none and @is_person(turn.player()) and @barrier_since(index) is none
 }
 
-// Drops a turn and all the later ones. Returns false, and changes nothing, if that isn't allowed.
+// Goes back to just before a turn. Returns false, and changes nothing, if that isn't allowed.
 pub fn Duel.go_back_to(edit self, index: Size) -> Bool {
   claim result == (old self).can_go_back_to(index)
   claim if result {
@@ -214,8 +247,7 @@ pub fn Duel.go_back_to(edit self, index: Size) -> Bool {
   claim if result { @game.turn == :clay or @setup.opponent == :friend }
 
   if not @can_go_back_to(index) { return false }
-  @game = @turns[index].before
-  @turns.truncate(index)
+  @rewind_to(index)
   true
 }
 
