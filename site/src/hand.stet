@@ -1,12 +1,30 @@
 // The mortars that a person has picked up, and hasn't yet set down.
 import ./rules/game { Carry, Refusal }
-import ./rules/yard { Height, Place }
+import ./rules/yard { Height, Place, Yard }
 import ./session
 
 pub data Load { from: Place, count: Height }
 pub type Side = left | right
 pub type Step = Int where -1 <= it <= 1
 pub type Complaint = refused(Refusal) | still_holding
+
+// What a person has picked out in a tower's column. Each mortar comes with the count of it and all
+// that are above it.
+pub type Aim =
+  | whole_tower  // This is all that a key can name.
+  | letter
+  | standing(count: Height)
+  | raised(count: Height)  // This mortar is part of the load that's held.
+  | just_above             // This is the first level of air, over the top mortar as it's drawn.
+  | high_above
+
+// Counts the mortars that are left standing under a load.
+pub fn Load.lowest_level(self, yard: Yard) -> Int { yard.height(@from) - @count }
+
+// Whether a level of some place is in the load, or in the air over it.
+pub fn Load.reaches_down_to(self, yard: Yard, place: Place, level: Int) -> Bool {
+  place == @from and level >= @lowest_level(yard)
+}
 
 pub var held: Load? = none
 
@@ -37,31 +55,36 @@ pub fn refusal(carry: Carry) -> Refusal? {
   session.duel.game.refusal(session.duel.game.turn, :carry(carry))
 }
 
-// Picks up the mortar at `level` and all that are above it. If that would be too few to go
-// anywhere, or there's no mortar to go by, it picks up the fewest that can go.
-fn lift(place: Place, level: Int?) {
-  if not session.is_persons_turn { return }
+pub fn can_lift(place: Place) -> Bool { session.is_persons_turn and lift_refusal(place) is none }
+
+fn lift_refusal(place: Place) -> Refusal? {
   game = session.duel.game
-  height = game.yard.height(place)
+  if game.yard.top(place) != game.turn { return :not_on_top }
+  if game.yard.is_wedged(place) { :wedged } else { none }
+}
+
+// Picks up the mortar that's aimed at, and all that are above it. If that would be too few to go
+// anywhere, or there's no mortar to go by, it picks up the fewest that can go.
+fn lift(place: Place, aim: Aim) {
+  if not session.is_persons_turn { return }
   put_back()
-  if height == 0 { return }
-  if game.yard.top(place) != game.turn {
-    @complaint = :refused(:not_on_top)
-  } else if game.yard.is_wedged(place) {
-    @complaint = :refused(:wedged)
+  if session.duel.game.yard.height(place) == 0 { return }
+  if lift_refusal(place) is some(reason) {
+    @complaint = :refused(reason)
   } else {
-    pointed_at = if level is some(under) and 0 <= under < height { height - under } else { 1 }
-    @held = Load { from: place, count: max(pointed_at, fewest_to_carry(place) else 1) }
+    aimed_at = if aim is :standing(count) | :raised(count) { count } else { 1 }
+    @held = Load { from: place, count: max(aimed_at, fewest_to_carry(place) else 1) }
   }
 }
 
 // Takes hold of something to drag. In a held load's column that's the load, just as it's shown,
-// unless `level` is that of a mortar that still stands below it.
-pub fn grab(place: Place, level: Int?) {
-  load = @held else return lift(place, level)
-  kept = session.duel.game.yard.height(load.from) - load.count
-  is_on_standing_mortar = level is some(under) and 0 <= under < kept
-  if place != load.from or is_on_standing_mortar { lift(place, level) } else { @complaint = none }
+// unless the aim is a mortar that still stands below it.
+pub fn grab(place: Place, aim: Aim) {
+  if @held?.from == place and aim is not :standing(_) {
+    @complaint = none
+  } else {
+    lift(place, aim)
+  }
 }
 
 pub fn can_carry_from(place: Place) -> Bool {
@@ -99,12 +122,12 @@ pub fn bump() {
 }
 
 // A tap sets the load down if it can, and otherwise picks up from the tower that was tapped.
-pub fn tap(place: Place, level: Int?) {
-  load = @held else return lift(place, level)
+pub fn tap(place: Place, aim: Aim) {
+  load = @held else return lift(place, aim)
   game = session.duel.game
   if place == load.from {
-    lift(place, level)
-    if level is none or @held == load { put_back() }
+    lift(place, aim)
+    if aim == :whole_tower or @held == load { put_back() }
     return
   }
 
@@ -115,7 +138,7 @@ pub fn tap(place: Place, level: Int?) {
       and (refusal(carry) is none or not is_own) {
     set_down(side)
   } else if is_own {
-    lift(place, level)
+    lift(place, aim)
   } else {
     @complaint = :refused(:not_next)
   }

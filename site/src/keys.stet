@@ -81,7 +81,7 @@ fn place_commands() -> List<Command<Action>> {
 
 fn run(chosen: Action) {
   match chosen {
-    :tap(place) => hand.tap(place, none)
+    :tap(place) => hand.tap(place, :whole_tower)
     :hold(step) => hand.change_count(step)
     :set_down(side) => hand.set_down(side)
     :put_back => hand.put_back()

@@ -1,7 +1,7 @@
 // Tells a drag from a click, and keeps a dragged load between its neighbors and under the sky.
 import ../hand { Load, Side }
-import ../rules/yard { Place }
 import ../session
+import ./aiming { Point }
 import ./geometry { level_height, place_width, width }
 
 // A press has to move this many pixels sideways to become a drag.
@@ -9,7 +9,7 @@ const slack = 8.0
 
 pub type Distance = Int where -width <= it <= width
 
-data Press { pointer: Int, place: Place, level: Int?, x: F64, y: F64, can_drag: Bool }
+data Press { pointer: Int, point: Point, x: F64, y: F64, can_drag: Bool }
 
 var press: Press? = none
 
@@ -19,14 +19,12 @@ pub var offset: (Distance, Distance)? = none
 // The browser follows a drag with a click, which mustn't count as a tap.
 var has_dragged = false
 
-pub fn begin(event: PointerEvent, place: Place, level: Int?) {
+pub fn begin(event: PointerEvent, point: Point) {
   if event.button != 0 or @offset is not none { return }
 
-  // A finger that's more than one level above the top mortar is there to tap or to scroll. Over a
-  // raised load, `level` already allows for the rise.
-  is_in_the_air = level is some(under) and under > session.shown_yard.height(place)
-  can_drag = not (event.touch and is_in_the_air)
-  @press = Press { pointer: event.id, place, level, x: event.client_x, y: event.client_y, can_drag }
+  // A finger that's high above a tower is there to tap or to scroll.
+  can_drag = not (event.touch and point.aim() == :high_above)
+  @press = Press { pointer: event.id, point, x: event.client_x, y: event.client_y, can_drag }
   @has_dragged = false
 }
 
@@ -38,7 +36,7 @@ pub fn follow(event: PointerEvent) {
   if not @has_dragged {
     @has_dragged = true
     if not start.can_drag { return cancel() }
-    hand.grab(start.place, start.level)
+    hand.grab(start.point.place, start.point.aim())
   }
 
   load = hand.held else return cancel()
@@ -75,7 +73,7 @@ pub fn cancel() {
   @offset = none
 }
 
-pub fn click(place: Place, level: Int?) {
-  if not @has_dragged { hand.tap(place, level) }
+pub fn click(point: Point) {
+  if not @has_dragged { hand.tap(point.place, point.aim()) }
   @has_dragged = false
 }

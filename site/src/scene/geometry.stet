@@ -12,6 +12,9 @@ pub const yard_right = width - yard_left
 // A load that's in hand is drawn this far above its tower.
 pub const lift_height = 18
 
+// A tower's column reaches this far into the ground, to take in its letter.
+pub const footing = 56
+
 // The scenery runs this far past the viewBox, so that it fills a window of any shape.
 pub const overhang = 2000
 

@@ -5,12 +5,10 @@ import ../rules/game { Carry }
 import ../rules/yard { Place, place_count }
 import ../session
 import ../words
+import ./aiming { Point }
 import ./dragging
-import ./geometry { ground, level_height, lift_height, middle_of, place_width, top_of }
+import ./geometry { footing, ground, level_height, middle_of, place_width, top_of }
 import ./mortar { MortarShape }
-
-// A column reaches this far into the ground, to take in its letter.
-const footing = 56
 
 // These are the carries that the load in hand could make, or the one that's being looked back at.
 live previewed: List<Carry> = if looking_back.turn?.move is some(:carry(carry)) {
@@ -24,13 +22,11 @@ pub view Places() {
 }
 
 view Column(place: Place) {
-  game = session.shown_game
   yard = session.shown_yard
-  can_lift = session.is_persons_turn and yard.top(place) == game.turn and not yard.is_wedged(place)
 
   <g
     class="place"
-    class.own={can_lift}
+    class.own={hand.can_lift(place)}
     class.lit={hand.can_carry_from(place)}
     transform="translate({middle_of(place)} 0)"
   >
@@ -53,14 +49,14 @@ view Column(place: Place) {
       tabindex="0"
       aria-label={words.tower(yard, place)}
       aria-pressed={hand.held?.from == place}
-      on.pointerdown={dragging.begin(event, place, level_under(event, place))}
+      on.pointerdown={dragging.begin(event, Point.of(event, place))}
       on.pointermove={dragging.follow(event)}
       on.pointerup={dragging.finish(event)}
       on.pointercancel={dragging.cancel()}
       on.lostpointercapture={dragging.cancel()}
-      on.click={dragging.click(place, level_under(event, place))}
-      on.keydown.enter.prevent={if not event.repeat { hand.tap(place, none) }}
-      on.keydown.space.prevent={if not event.repeat { hand.tap(place, none) }}
+      on.click={dragging.click(Point.of(event, place))}
+      on.keydown.enter.prevent={if not event.repeat { hand.tap(place, :whole_tower) }}
+      on.keydown.space.prevent={if not event.repeat { hand.tap(place, :whole_tower) }}
     />
   </g>
 }
@@ -72,21 +68,6 @@ fn shows_height(place: Place) -> Bool {
   is_covered = hand.held?.from == place or is_previewed
   session.showing is none and not is_covered and 0 < yard.height(place) < yard.sky
 }
-
-// Counts the mortars under the one that's drawn at the pointer. It's negative for the letter.
-fn level_under(event: PointerEvent, place: Place) -> Int? {
-  if event.width <= 0.0 { return none }
-  above_ground = (event.height - event.y) * F64(place_width) / event.width - F64(footing)
-  level = try level_at(above_ground)
-  load = hand.held else return level
-  kept = session.duel.game.yard.height(load.from) - load.count
-  if load.from != place or level < kept { return level }
-
-  // The gap under a raised load counts as its lowest mortar, which was there a moment ago.
-  max(kept, try level_at(above_ground - F64(lift_height)))
-}
-
-fn level_at(above_ground: F64) -> Int? { (above_ground / F64(level_height)).floor().to_int() }
 
 pub view Previews() {
   for carry in @previewed key carry.to { <Preview carry={carry}/> }

@@ -40,7 +40,8 @@ pub view Towers() {
 }
 
 view StandingMortar(spot: Spot) {
-  is_lifted = @lifted is some(load) and is_in(load, spot)
+  is_lifted =
+    @lifted is some(load) and load.reaches_down_to(session.shown_yard, spot.place, spot.level)
   dragged_by = if is_lifted { dragging.offset } else { none }
   (dx, dy) = dragged_by else (0, 0)
   rise = if is_lifted { lift_height - dy } else { 0 }
@@ -55,10 +56,6 @@ view StandingMortar(spot: Spot) {
       <g class="spin" class.scored={has_scored(spot)}><MortarShape owner={spot.mortar.owner}/></g>
     </g>
   </g>
-}
-
-fn is_in(load: Load, spot: Spot) -> Bool {
-  spot.place == load.from and spot.level >= session.shown_yard.height(load.from) - load.count
 }
 
 // Whether this mortar is in a tower that's scoring or tumbling.
