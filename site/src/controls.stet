@@ -17,20 +17,16 @@ live status = match session.showing {
 }
 
 fn between_moves() -> Text {
-  duel = session.duel
   if looking_back.index is some(index) and looking_back.turn is some(turn) {
-    return "Move {index + 1} of {duel.turns.size}. {words.entry(duel.setup, turn)}"
+    return words.step(session.duel, index, turn)
   }
 
-  match hand.complaint {
-    some(:refused(reason)) => return "{words.refusal(reason)}."
-    some(:still_holding) => return "Put the load back before you bump the sky."
-    none => {}
+  match (hand.complaint, hand.held) {
+    (some(:refused(reason)), _) => "{words.refusal(reason)}."
+    (some(:still_holding), _) => words.still_holding
+    (none, some(load)) => words.holding(session.duel.game.yard, load.from, load.count)
+    (none, none) => words.situation(session.duel)
   }
-
-  load = hand.held else return words.situation(duel)
-  height = duel.game.yard.height(load.from)
-  "Holding {load.count} from {words.letter(load.from)}. The new tower must be taller than {height}."
 }
 
 pub view Controls() {

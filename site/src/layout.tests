@@ -188,7 +188,7 @@ test "a phone shows the whole look back under every sky, even with the longest e
 }
 
 fn last_entry_size(played: Duel) -> Int {
-  played.turns.last().map(turn => words.entry(played.setup, turn).size) else 0
+  played.turns.last().map(turn => words.plain_entry(played.setup, turn).size) else 0
 }
 
 test "Next stays where it is from one move to the next" {

@@ -1,4 +1,5 @@
-// The sentences that the page says about a game.
+// The sentences that the page says about a game. Those about a weighing are in
+// panel/scale_words.stet, and a view keeps its own labels and fixed text.
 import ./rules/duel { Duel, Setup, Turn }
 import ./rules/game { Game, Move, Refusal, scoring_places }
 import ./rules/outlook { Outlook, chances, outlook }
@@ -97,14 +98,42 @@ pub fn scorers(setup: Setup, turn: Turn) -> Text? {
 }
 
 // Says who was skipped after a turn, or gives none if nobody was.
-pub fn skipped(setup: Setup, turn: Turn) -> Text? {
+fn skipped(setup: Setup, turn: Turn) -> Text? {
   if turn.skips_rival() { "{name(setup, turn.player().rival())} couldn't move." } else { none }
 }
 
+pub data Sentence { text: Text, is_about_points: Bool = false }
+
 // Gives a turn's whole entry in the tale.
-pub fn entry(setup: Setup, turn: Turn) -> Text {
-  sentences = [some(deed(setup, turn)), scorers(setup, turn), skipped(setup, turn)]
-  sentences.filter_map(sentence => sentence).join(" ")
+pub fn entry(setup: Setup, turn: Turn) -> List<Sentence> {
+  var sentences: List<Sentence> = [Sentence { text: deed(setup, turn) }]
+  if scorers(setup, turn) is some(text) { sentences.push(Sentence { text, is_about_points: true }) }
+  if skipped(setup, turn) is some(text) { sentences.push(Sentence { text }) }
+  sentences
+}
+
+pub fn plain_entry(setup: Setup, turn: Turn) -> Text {
+  entry(setup, turn).map(sentence => sentence.text).join(" ")
+}
+
+// Says which of a duel's turns is being looked back at, and what happened in it.
+pub fn step(duel: Duel, index: Size, turn: Turn) -> Text {
+  "Move {index + 1} of {duel.turns.size}. {plain_entry(duel.setup, turn)}"
+}
+
+pub fn holding(yard: Yard, from: Place, count: Int) -> Text {
+  "Holding {count} from {letter(from)}. The new tower must be taller than {yard.height(from)}."
+}
+
+pub const still_holding = "Put the load back before you bump the sky."
+
+pub fn take_back_tip(duel: Duel, is_looking_back: Bool) -> Str {
+  if is_looking_back { return "Nothing can be taken back while you look back" }
+  match duel.take_back_barrier() {
+    some(:stroke) => "The sky never comes down, so that can't be taken back"
+    some(:second_try) => "Moves from before this try began can't be taken back"
+    none => "Take back your move"
+  }
 }
 
 // Says how things stand between moves.
@@ -116,7 +145,7 @@ pub fn situation(duel: Duel) -> Text {
   }
 
   who = name(setup, game.turn)
-  goes_again = duel.turns.last()?.before.turn == game.turn
+  goes_again = duel.turns.last() is some(last) and last.skips_rival()
   if not duel.is_person(game.turn) {
     return if goes_again {
       "You can't move, so {who} goes again…"

@@ -4,6 +4,7 @@ import widgets/tooltips
 import ../looking_back
 import ../session
 import ../sound
+import ../words
 import ./help { Help }
 import ./new_game { NewGame }
 import ./scale { Scale }
@@ -40,20 +41,11 @@ view TakeBackButton() {
     class="icon"
     aria-label="Take back"
     aria-disabled={not session.can_take_back}
-    data-tip={take_back_tip()}
+    data-tip={words.take_back_tip(session.duel, is_looking_back: looking_back.is_open)}
     on.click={session.take_back()}
   >
     <Icon name={icons.undo_2}/>
   </button>
-}
-
-fn take_back_tip() -> Str {
-  if looking_back.is_open { return "Nothing can be taken back while you look back" }
-  match session.duel.take_back_barrier() {
-    some(:stroke) => "The sky never comes down, so that can't be taken back"
-    some(:second_try) => "Moves from before this try began can't be taken back"
-    none => "Take back your move"
-  }
 }
 
 view SoundButton() {

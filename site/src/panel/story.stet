@@ -81,11 +81,10 @@ view BackButton(index: Size) {
 }
 
 view Telling(turn: Turn) {
-  setup = session.duel.setup
-
   <span class="telling">
-    {words.deed(setup, turn)}
-    if words.scorers(setup, turn) is some(news) { " " <strong>{news}</strong> }
-    if words.skipped(setup, turn) is some(reason) { " {reason}" }
+    for index, sentence in words.entry(session.duel.setup, turn) key index {
+      if index > 0 { " " }
+      if sentence.is_about_points { <strong>{sentence.text}</strong> } else { "{sentence.text}" }
+    }
   </span>
 }

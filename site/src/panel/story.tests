@@ -18,6 +18,12 @@ test "the tale says who couldn't move, after a reload too, until that move is ta
   expect tab.count(css(".story li")) == 6 and not tab.has_text(css(".story"), "couldn't")
 }
 
+test "in an entry, only the sentences about points are in bold" {
+  tab = open_duel(:friend, "2 AB, 1 DE, 2 BC")
+  expect tale(tab)[2] == "Clay carried 2 from B to C, making 4. Clay scored on C!"
+  expect tab.texts(css(".telling strong")) == ["Clay scored on C!"]
+}
+
 test "through whole games, a skip is told just where the same player moves next" {
   set_time_limit(2m)
   var skipped = Set<Text>()
