@@ -62,7 +62,7 @@ dialog h2 { font: 700 1.5rem/1.2 var(--font-heading); }
   .stage.looking-back { grid-template-rows: auto minmax(0, 1fr) auto; max-height: max(100dvh, 480px + 45 * var(--growth)); }
 }
 
-/* From this width, a low window has those buttons on one row, as controls.css says. */
+/* From this width, a low window has those buttons on one row, as controls/look_back.css says. */
 @media (max-height: 500px) and (min-width: 480px) {
   .stage.looking-back { max-height: max(100dvh, 320px + 30 * var(--growth)); }
 }

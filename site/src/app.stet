@@ -1,5 +1,5 @@
 import worker
-import ./controls { Controls }
+import ./controls/controls { Controls }
 import ./ending { Banner }
 import ./keys
 import ./looking_back
