@@ -17,10 +17,20 @@
   /* The picture shrinks on a phone, so its lettering is scaled up there. */
   --label-scale: 1;
 
-  /* This is how much larger than usual the browser's font is. Room that's kept for words grows with it. */
+  /* This is how much larger than the usual 16px the browser's font is. A length that's kept for words
+     is its usual size plus a multiple of this, and has a name that says what it holds.
+     - For a width, the multiple is about the usual size over 16, so that the same words fit on a line.
+     - For a button's height, it's about how many lines it holds, counting the space between them.
+     - For a whole screen's height it's far more, since sentences and rows of buttons also wrap.
+     test/large_type.mjs checks that they're enough. */
   --growth: max(0px, 1rem - 16px);
 
-  /* In a window that's lower than this the page scrolls, so a large font doesn't crowd out the yard. */
+  /* The score cards' two lines grow by less than this. A high sky's label and the winner's banner
+     both move down by it, to stay clear of them. */
+  --scoreboard-growth: calc(4 * var(--growth));
+
+  /* This holds the scores, a yard that can be made out, and a turn's strip with its words wrapped.
+     In a window that's lower than this the page scrolls, so a large font doesn't crowd out the yard. */
   --least-height: calc(320px + 38 * var(--growth));
 }
 
@@ -35,7 +45,7 @@ body { margin: 0; background: var(--night); }
 .picture { grid-area: picture; padding-top: 16px; transition: padding-top 700ms; }
 
 /* The picture draws back from a high sky, whose label would otherwise go behind the scoreboard. */
-.picture.high-sky { padding-top: calc(56px + 4 * var(--growth)); }
+.picture.high-sky { padding-top: calc(56px + var(--scoreboard-growth)); }
 
 dialog { background: var(--paper); color: var(--ebony); }
 dialog h2 { font: 700 1.5rem/1.2 var(--font-heading); }
@@ -46,9 +56,10 @@ dialog h2 { font: 700 1.5rem/1.2 var(--font-heading); }
   .stage { max-height: max(100dvh, var(--least-height)); }
 }
 
+/* In a low window the scores and the strip are tighter, so less room is kept for both. */
 @media (max-height: 500px) {
   :root { --label-scale: 1.4; --least-height: calc(320px + 20 * var(--growth)); }
-  .picture.high-sky { padding-top: calc(46px + 3 * var(--growth)); }
+  .picture.high-sky { padding-top: calc(46px + 0.75 * var(--scoreboard-growth)); }
 }
 
 /* On a phone the scoreboard gets a row of its own, and the picture spills a little at each side. */
@@ -58,13 +69,18 @@ dialog h2 { font: 700 1.5rem/1.2 var(--font-heading); }
   .scoreboard { grid-area: scores; }
   .picture, .picture.high-sky { margin-inline: -3%; padding-top: 0; }
 
-  /* Looking back has more to say under the yard, so the picture shrinks until all of it fits. */
-  .stage.looking-back { grid-template-rows: auto minmax(0, 1fr) auto; max-height: max(100dvh, 480px + 45 * var(--growth)); }
+  /* Looking back has more to say under the yard, so the picture shrinks until all of it fits. The least
+     height then has to hold three lines of status, three of remarks and the rows of buttons. */
+  .stage.looking-back {
+    --least-height: calc(480px + 45 * var(--growth));
+    grid-template-rows: auto minmax(0, 1fr) auto;
+    max-height: max(100dvh, var(--least-height));
+  }
 }
 
-/* From this width, a low window has those buttons on one row, as controls/look_back.css says. */
+/* From this width, a low window keeps only a line or a row for each, as the sheets in controls/ say. */
 @media (max-height: 500px) and (min-width: 480px) {
-  .stage.looking-back { max-height: max(100dvh, 320px + 30 * var(--growth)); }
+  .stage.looking-back { --least-height: calc(320px + 30 * var(--growth)); max-height: max(100dvh, var(--least-height)); }
 }
 
 @media (prefers-reduced-motion: reduce) {

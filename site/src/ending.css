@@ -1,9 +1,12 @@
 .ending {
+  /* This holds the result on one line, and the epilogue on two. */
+  --banner-width: calc(400px + 25 * var(--growth));
+
   z-index: 1;
   grid-area: picture;
   place-self: start center;
-  max-width: min(400px + 25 * var(--growth), 86%);
-  margin-top: calc(92px + 4 * var(--growth));
+  max-width: min(var(--banner-width), 86%);
+  margin-top: calc(92px + var(--scoreboard-growth));
   padding: 14px 30px 18px;
   border-radius: 18px;
   background: var(--paper);
@@ -31,5 +34,5 @@ p { margin: 0; font: italic 1.05rem/1.35 var(--font-heading); }
 
 /* On a phone that's held sideways, it fits between the scores and the towers. */
 @media (max-height: 500px) and (min-width: 621px) {
-  .ending { max-width: 86%; margin-top: calc(60px + 4 * var(--growth)); }
+  .ending { max-width: 86%; margin-top: calc(60px + var(--scoreboard-growth)); }
 }
