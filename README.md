@@ -1,56 +1,42 @@
 # The Sky Moves Up
 
-A stacking duel under a low sky that either player can bump higher. It comes from the Akan tale of
-the woman whose pestle knocked the sky until it drew away, and of the mortars that were piled up to
-reach it. Play Kofi, Esi or Aberewa, who look 2, 4 and 8 moves ahead, or a friend at the same screen.
+This is a stacking duel under a low sky that either player can bump higher. It comes from the Akan
+tale of the woman whose pestle knocked the sky until it drew away, and of the mortars that were piled
+up to reach it. You play in a browser, against the computer or a friend at the same screen.
 
-    stet run --watch     # serves the page at http://127.0.0.1:8080
-    stet test --scripts  # needs Chromium for the page tests, and for the scripts in test/
-    stet prove
-    stet release         # writes the site to site/dist
+## Playing a first move
 
-Click a mortar to lift it with all that are above it, and click the next tower to set them down. You
-can also drag them, or use the keys that **How to play** lists. Each button says what its move would
-do. The scale shows how the opponent weighed building against bumping, and **Weigh it** does the
-same for you. During a game, **Back to here** in the tale returns to a move of yours. After one,
-**Look back** marks your mistakes, and lets you try a move again.
+Start the page from this folder, and open http://127.0.0.1:8080.
 
-A tower's letter is lit only when it's a person's turn, and they have an allowed carry from it. While
-a load is held the towers keep their heights, except its own, and any whose preview has the new one.
-While the winner's banner is up, the title and the line that says where the sky stands are put away.
+    stet run --watch
 
-A drag that begins anywhere in a held load's column carries just that load, unless it begins on a
-mortar that still stands below it, which lifts from there. A finger's drag that begins more than one
-level above a tower's top mortar, where that's drawn, raised or not, lifts and moves nothing, even over
-a held load. A tap or a mouse works all the way up to the sky. However long Space or Enter is held, it
-presses only what had the focus when it went down, and once.
+On your first visit you play Clay, the red mortars, against Kofi, and it's your turn.
 
-With the browser's font at up to 24, in windows from 320 wide, each button holds its words and lies
-within the window's width. No words are shrunk or cut: buttons grow or take more rows, and the page
-scrolls.
+1. Click the lower mortar of tower A, or press A. The line under the yard says "Holding 2 from A. The
+   new tower must be taller than 2."
+2. Click tower B, or press B. It says "You carried 2 from A to B, making 3."
+3. Kofi replies. The tale, which lists the moves, says "Kofi carried 2 from H to G, making 3."
 
-The opponent's moves, hints and marks are searched for in a worker, however long that takes. If the
-worker's script can't be loaded, or hasn't come within five seconds, the page searches just as far by
-itself, and takes no input during each search. It doesn't wait for the script again, but goes back to
-the worker if one does start.
-
-The page is written in Stet, whose pages are experimental. It has only been tried in Chromium.
+**How to play** pictures the rules and lists the keys, and **New game** chooses another opponent.
 
 ## The rules
 
-Twelve mortars stand in a row of eight places, under a sky at level 5. A tower belongs to whoever's
-mortar is on top. On your turn you do one of two things.
+Twelve mortars stand in a row of eight places, A to H, under a sky at level 5. A tower belongs to
+whoever's mortar is on top. On your turn you do one of two things.
 
 - **Carry.** Lift any number of mortars from a tower of yours, and set them in the same order on the
   next tower to the left or right. That must end up taller than yours was, and fit under the sky.
-- **Bump.** Spend one of your three pestle strokes to raise the sky one level.
+- **Bump.** Spend one of your three pestle strokes to raise the sky one level. It never comes down.
 
 A tower that comes exactly one short of the sky **scores** for its owner, and then tumbles: from the
 bottom up, each mortar rolls to the lowest place, the nearest first. A tower that touches the sky is
 **wedged**, and can't move or be built on. The next stroke, by either player, makes it score. The
 first to score three times wins.
 
-The brief left these open, and they're settled here:
+A game starts from one of six different yards, and never from the last game's. Each is its own mirror
+image with the colors swapped, so it's the same for both players.
+
+These cases come up less often.
 
 - You must move if you can, even if only a bump is left. A player who can't move is skipped, and the
   tale says so at the end of the entry for the move before.
@@ -60,15 +46,11 @@ The brief left these open, and they're settled here:
 - If one stroke frees two towers, both score. Then the left one tumbles first, while the other still
   stands. This is the one rule that treats the two ends of the yard differently.
 - If one stroke would bring both players to three, whoever struck it wins, 3 to 2.
-- You can't bump the sky while you hold a load. S then only tells you to put it back.
-- A move can be taken back, along with the opponent's reply, unless the sky has risen since, or it
-  was made before a second try began.
-- A new game starts from one of six yards, each of which is the same for both players.
-- The game is saved in the browser, and every tab shows that one game. A tab that has missed some
-  moves catches up when it's next used, and doesn't make the move that was asked for. The opponent
-  replies in the tab where you moved, or after ten seconds in another.
 
 ### How a move is weighed
+
+Kofi, Esi and Aberewa look 2, 4 and 8 moves ahead. The scale shows how your opponent weighed building
+against bumping, and **Weigh it** does the same for you, 8 moves ahead.
 
 Each player counts 1 for a point and 0.20 for each stroke that they have left. A tower that they top
 counts 0.04, and 0.02 more for each mortar. If it's wedged it counts 0.65 instead, or 0.15 if they
@@ -76,55 +58,102 @@ have no stroke left to free it. A move is worth its player's lead once both have
 strokes included, for as many moves as are looked at. A win outweighs any lead, and a sooner win a
 later one. If building and bumping are level the opponent builds, and chance picks among equal builds.
 
-### Going back
+### Taking back and going back
 
-While a game is under way, **Back to here** beside a person's move in the tale returns the game to just
-before that move, with that person to play. That move and the later ones leave the tale, a held load is
-put back, and a reply that the opponent was thinking over is dropped. It asks for no confirmation.
+**Take back** (U) undoes the last move that a person made, with the opponent's replies, even after the
+game is won. **Back to here**, beside a person's move in the tale, goes back to just before that move,
+with that person to play. Its buttons go as soon as the winning move is made, while it's still being
+shown.
 
-These moves have no button:
+Neither can undo a stroke by either player, or any move before it, since the sky never comes down. Nor
+can they undo the moves from before a second try began.
 
-- A stroke, by either player, and every move before it, since the sky never comes down.
-- The moves from before a second try began, which can't be taken back.
-
-The buttons go as soon as the winning move is made, while it's still being shown.
+Going back asks for no confirmation. That move and the later ones leave the tale, a held load is put
+back, and a reply that the opponent was thinking over is dropped, in every tab. On a phone, the yard
+comes into view.
 
 ### Looking back
 
 Once someone has won, **Look back** (L) steps through the game, and an entry of the tale goes straight
-to its move. Each step shows how things stood before that move, and points the move out. Nothing can be
-lifted, bumped or taken back meanwhile, and nothing is saved. Done, a reload, a new game or a change
-in another tab ends it.
+to its move. Each step shows how things stood before that move. A carry's load is ringed, with an arrow
+to its preview, and those two towers show no height of their own. A bump has arrows up to the sky.
 
-Each move that a person made is weighed as Weigh it would have, 8 moves ahead, and compared with the
-best. It gets the first mark that fits, so a slower win or a quicker loss has none.
+Nothing can be lifted, bumped or taken back meanwhile, nothing is saved, and L does nothing more. Done,
+a reload, a new game or a change in another tab ends it.
+
+Each move that a person made is weighed as Weigh it would have, and compared with the best. It gets the
+first mark that fits, so a slower win or a quicker loss has none.
 
 1. **Gave the game away:** it loses, and the best doesn't.
 2. **Missed a sure win:** the best wins, and it doesn't.
 3. **Slip:** neither wins or loses, and it's worth at least 0.50 less.
 
-At a person's move, **Try from here** replaces the finished game with a new one from that position. It
-has the same players and keeps the earlier moves, which can't be taken back. Its sky may be lower than
-the finished game's, but never comes down from there.
+The marks arrive one by one and in order, so **Next mark** never passes over one that's yet to come. It
+doesn't go round from the last mark to the first.
 
-The ticket left these open, and they're settled here:
+At a person's move, **Try from here** replaces the finished game with a second try from that position.
+It has the same players and keeps the earlier moves. Its sky may be lower than the finished game's, but
+never comes down from there. The tale of a try from a try shows only where the latest one began.
 
-- Moves are weighed in order, so Next mark never passes over a mark that's yet to arrive. It doesn't
-  go round from the last mark to the first.
-- Next mark and Try from here have no keys of their own, and are reached by Tab. L does nothing while
-  you're already looking back.
-- Looking back rings the load, and draws an arrow to its preview. Those two towers show no height of
-  their own. A bump has arrows up to the sky.
-- The tale of a try from a try shows only where the latest one began.
+## How the page behaves
+
+**Lifting.** A click on a mortar lifts it with all that are above it, and a click on the next tower
+sets that load down. Each button says what its move would do. A tower's letter is lit only when it's a
+person's turn, and they have an allowed carry from it. A load is held only on a person's own turn, and
+comes from a tower of theirs that isn't wedged. Meanwhile the towers go on showing their heights,
+except its own, and any whose preview has the new one. You can't bump the sky while you hold a load,
+and S then only tells you to put it back.
+
+**Dragging.** You can also drag a load. A drag that begins anywhere in a held load's column carries
+just that load, unless it begins on a mortar that still stands below it, which lifts from there. A
+finger's drag that begins more than one level above a tower's top mortar, where that's drawn, raised
+or not, lifts and moves nothing, even over a held load. A tap or a mouse works all the way up to the
+sky.
+
+**Presses.** However long Space or Enter is held, it presses only what had the focus when it went down,
+and once. A double click or tap on Back to here goes back once, and presses nothing that comes under
+it. Next mark and Try from here have no keys of their own, and are reached by Tab.
+
+**Saving.** The game is saved in the browser after each change, and reopens as it was left. So each
+saved number and name has to keep its meaning. Every tab shows that one game. A tab that has missed
+some moves catches up when it's next used, and neither makes the move that was asked for nor saves over
+the others. The opponent replies in the tab where you moved, or after ten seconds in another.
+
+**Searching.** The opponent's moves, hints and marks are searched for in a worker, however long that
+takes, so the page goes on taking input. If the worker's script can't be loaded, or hasn't come within
+five seconds, the page searches just as far by itself, and takes input only between searches. It
+doesn't wait for the script again, but goes back to the worker if one does start.
+
+**Sound.** A failure of sound never stops or changes a game, which goes on in silence.
+
+**Layout.** A window that's 620 wide or less has the upright layout, which fits a phone, and during
+play it scrolls if it's short. A wider phone that's held sideways shows the scores, the yard, the status
+line and the turn's buttons without scrolling, under every sky. While looking back, a phone that's held
+either way shows the scores, the yard, the status line, a mark's sentence and the five buttons, again
+without scrolling. While the winner's banner is up, the title and the line that says where the sky
+stands are put away. Bump looks no louder than Weigh it, and the scale's Build and Bump look like labels.
+
+**Large fonts.** With the browser's font at up to 24, in windows from 320 wide, each button holds its
+words, lies within the window's width and covers no other. No words are shrunk or cut: buttons grow or
+take more rows, and the page scrolls.
+
+## Known limits
+
+- On a small screen, the winner's banner can cover the label "wedged".
+- At 640x320, under a sky at 6, the score cards slice the title.
+- After a double click on Back to here, Space goes back again.
+- On a phone, a second tap half a second after Done can land on Take back.
+- "There's a point to be had." is said even where that point loses the game.
+- A browser has no lock on what's saved, so if two tabs move in the same few milliseconds, one of the
+  moves may be lost.
+- The page is written in Stet, whose pages are experimental. It has only been tried in Chromium.
 
 ## What's proved
 
-These hold for every game and every move. The claims are in site/src/rules and site/src/saved.stet,
-and laws.stet is the place to start.
-
-The proofs are about the rules, and not the page around them. What the page draws and says, what it
-keeps in the browser, and which move a key or button asks for are only tested. One thing about the
-controls is proved, in session.stet: none of them spends a person's stroke while a load is held in that tab.
+The compiler proves the following for every game and every move. The claims are in site/src/rules and
+site/src/saved.stet, and laws.stet is the place to start. They're about the rules, and not the page
+around them. Just one thing about the controls is proved, in session.stet: none of them spends a
+person's stroke while a load is held in that tab.
 
 **The game**
 
@@ -153,13 +182,9 @@ controls is proved, in session.stet: none of them spends a person's stroke while
 
 - The game is always the one that its list of moves gives, starting under a sky at 5 with no points
   and three strokes each.
-- Taking back returns to the game as it was before the last move that a person made, and drops that
-  move and the replies to it. If one of those was a stroke or came before a second try began, or
-  there's no such move, it does nothing.
-- Going back gives exactly the game that stood before the chosen move, with a person to play, and keeps
-  the earlier moves as they were. It's allowed exactly when nobody has won, the move was a person's, it
-  didn't come before a second try began, and neither it nor a later one was a stroke. Otherwise it changes
-  nothing. It never moves the sky.
+- Take back and Back to here each work exactly when the rules above allow, and otherwise change nothing.
+  Each gives exactly the game that stood before a person's move, keeps the earlier moves as they were,
+  and leaves the sky where it is. The reason that Take back's tip gives is only tested.
 - The position that's kept for looking back at a move is the one that the moves before it give.
 - A second try can be made exactly when someone has won and the move was a person's. It has the same
   players, the earlier moves and the game as it stood before that move. Nothing in that try lowers its
@@ -197,57 +222,31 @@ mortars in a written yard, which would have to overflow 64 bits. That doesn't co
 Seven things that the page takes for granted are tested each time, and panic if they're false.
 `stet check -v` lists them, with an eighth in marks.stet that's proved never to happen. Three are that
 the help's pictures follow the rules, and the others are about the page's state, such as that a wedged
-tower is never held. The build checks that each opening is a game.
+tower is never held. The build checks that each opening is a game, and that only searching.stet uses a
+worker.
 
 ## What's only tested
 
-- That the six opening yards differ, that each is its own mirror image with the colors swapped, and
-  that a new game doesn't start from the last one's.
-- That each saved number still means the yard that it always has, and each saved name the same player
-  or move, so that a game that's saved today reopens as it was left.
-- That the page has Kofi, Esi and Aberewa look 2, 4 and 8 moves ahead and play what they found, and
-  that a hint looks 8. The tests use games in which each depth puts different figures on the scale.
-- That chance picks among equal builds.
-- That the search runs in a worker, so the page goes on taking input, and that the page searches just as
-  far by itself. A script checks each depth with the worker's script missing. Two more have it stall,
-  fail or come late, and check that there's one wait and one reply. The compiler checks that only
-  searching.stet uses a worker.
-- That a failure of sound never stops or changes a game, which goes on in silence. A script has each
-  part of the browser's audio that the page uses throw in turn.
-- That tabs follow one another, and that none saves over moves that it hasn't seen. A browser has no
-  lock on what's saved, so of two moves in the same few milliseconds, one may be lost.
-- That a load is held only on a person's own turn, so never when the opponent bumps, and comes from a
-  tower of theirs that isn't wedged. This is looked at after each event in the page's tests.
-- That a drag carries a held load as it's shown, from every half level of its column. That a finger's
-  drag does nothing from above its limit, and what a mouse's does from below.
-- That a held Space or Enter presses no control that the focus comes to. That's tried on each one that
-  Tab reaches, during a turn, after a win, while looking back and in both dialogs.
-- That each button holds its words, lies within the window's width and covers no other. A script tries
-  ten screens in 70 windows, with the font at 16, 20 and 24. The other tests use the usual font size.
-- That a phone that's held sideways shows the scores, the yard, the status line and the turn's buttons
-  without scrolling, under every sky. That's tried at five sizes, from 640x320 to 932x430. A window
-  that's 620 wide or less has the upright layout, and during play it scrolls if it's short.
-- That Back to here is beside just the moves that can be gone back to, puts a held load back, drops the
-  opponent's reply in every tab, and brings the yard into view on a phone. That a double click or tap
-  goes back once, and presses nothing that comes under it. A script goes back 48 moves in a game of 63.
-- That the winner's banner covers no line of words. That's tried on one finished game, at ten sizes.
-- That looking back draws the positions that were played, and changes neither the game nor what's
-  saved. That it's open only on a finished game, and holds no mark from another game or for an
-  opponent's move, is looked at after each event in the page's tests.
-- That marks arrive one by one while the page goes on taking input. With no worker, it takes input
-  only between one move's search and the next. A script looks back over a game of 64 moves.
-- That a phone shows the scores, the yard, the status line, a mark's sentence and the five buttons for
-  looking back, unscrolled and under every sky. That's tried at nine sizes, upright and sideways, from
-  320x568 to 932x430.
-- Everything else on the page: that it shows the game that the rules have, its sentences and
-  forecasts, the pointer, touch and keys, that it saves after each change, that it fits an upright
-  phone, and that no button covers another. The tests read the towers and the sky back from where
-  they're drawn, once through a whole game.
+The other rules are tested and not proved. That takes in the six yards, chance's pick among equal builds,
+and all that the page draws, says, saves and does with a click, a touch or a key.
 
-No test listens to the sound or judges the animation. Bump should be no louder than Weigh it, and the
-scale's Build and Bump should look like labels. How those look has only been judged by eye.
+- **Page tests** play the game and read the towers and the sky back from where they're drawn, once
+  through a whole game. After each event they check that any held load may be held, and that looking
+  back and its marks belong to the finished game. They tell each opponent's depth by games in which
+  every depth puts different figures on the scale.
+- **Layout** is tried at chosen sizes. For phones those run from 320x568 to 932x430, and for large fonts
+  there are ten screens in 70 windows, with the font at 16, 20 and 24.
+- **Scripts** in test/ run the built page in Chromium. They withhold the worker's script, make each part
+  of the browser's audio throw, enlarge the font, and look back and go back in a game of 64 moves.
+
+No test listens to the sound or judges the animation. How the buttons and labels look has only been
+judged by eye.
 
 ## The code
+
+    stet prove           # proves the claims
+    stet test --scripts  # runs the tests and the scripts, which need Chromium
+    stet release         # writes the site to site/dist
 
 | In site/src | What it has |
 |-|-|
@@ -255,11 +254,13 @@ scale's Build and Bump should look like labels. How those look has only been jud
 | session, hand, thinking | The duel in play, the mortars that are held, and the opponent's turns. |
 | searching | Whether a search runs in a worker or on the page. |
 | looking_back, marking | The move of a finished duel that's shown, and the weighing of its moves. |
-| scene/ | The SVG picture, and dragging. |
-| controls, scoreboard, ending, panel/ | The HTML around it. |
+| scene/ | The SVG picture, what a pointer is on, and dragging. |
+| controls/ | The status line, and the buttons for a turn, a rematch and looking back. |
+| scoreboard, ending, panel/ | The rest of the HTML. |
 | words, keys, sound, saved | The sentences, the shortcuts, the sounds and what's kept. |
+| testing/ | The page tests' helpers. The duels that they play are in rules/samples.tests. |
 
-It uses Stet's look, icons, dialog, tooltips and shortcuts. Three parts that might have fitted were
-left. extra/sortable reorders one row at a time, where a carry moves a run of mortars in an SVG.
+The page uses Stet's look, icons, dialog, tooltips and shortcuts. Three parts that might have fitted
+were left. extra/sortable reorders one row at a time, where a carry moves a run of mortars in an SVG.
 extra/undo steps back through any change, where this has to stop at a stroke, and the list of moves
 is already kept for the tale. widgets/toasts would only repeat the status line under the yard.

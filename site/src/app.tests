@@ -3,7 +3,7 @@ import ./rules/helpers { bumps }
 import ./rules/samples { friends_at_start, kofis_win, narrow_win }
 import ./testing/opening { open_duel, open_played }
 import ./testing/playing { click_mortar }
-import ./testing/reading { drawn_scoring_line, drawn_sky, drawn_tally, drawn_yard, status }
+import ./testing/reading { drawn_scoring_line, drawn_sky, drawn_tally, drawn_yard, status, tale }
 
 with test_tabs
 
@@ -13,6 +13,17 @@ test "the first screen shows the opening yard under a low sky" {
   expect drawn_sky(tab) == 5 and drawn_scoring_line(tab) == 4
   expect tab.texts(css(".lit .letter")) == ["A", "C", "E", "G"]
   expect tab.is_visible("The sky stands at 5, so a tower of 4 scores")
+}
+
+test "the README's first move goes as it says, by the mouse or by the keys" {
+  is_by_keys = each(false, true)
+  tab = open_tab("/")
+  if is_by_keys { tab.press("a") } else { click_mortar(tab, 0, 0) }
+  expect status(tab) == "Holding 2 from A. The new tower must be taller than 2."
+  if is_by_keys { tab.press("b") } else { click_mortar(tab, 1, 0) }
+  expect status(tab) == "You carried 2 from A to B, making 3."
+  wait(4s)
+  expect tale(tab)[1..] == ["Kofi carried 2 from H to G, making 3."]
 }
 
 test "Bump is as quiet as Weigh it, since it can't be undone" {

@@ -206,7 +206,7 @@ test "Next stays where it is from one move to the next" {
   }
 }
 
-test "the banner slices through no line of words, and the sky's line is back once it goes" {
+test "the banner covers no letter, height, score or control, and the sky's line is back afterward" {
   set_time_limit(2m)
   tab = open_played(narrow_win())
   tab.set_reduced_motion(true)
